@@ -1,0 +1,118 @@
+// Small schedules for tests, and a slow model of their dates that shares no code with the program.
+import ./calendar { Calendar, Span, Weekday }
+import ./schedule { Link, LinkKind, Money, Schedule, Task }
+
+// Monday, 2027-03-01. The samples count their days from here.
+pub const monday = 20_878
+
+// Each week has a letter for every day that's worked, from Monday on.
+pub table Crew | week: Str | holiday: Int? {
+  weekdays     | "MTWTF--" | none
+  six_days     | "MTWTFS-" | 9
+  weekends     | "-----SS" | 12
+  part_time    | "M-W-F--" | 2
+  nonstop      | "MTWTFSS" | none
+}
+
+pub type Few = Int where 0 <= it <= 9
+pub type Lag = Int where -7 <= it <= 9
+
+// `back` is how many tasks to skip on the way back to the predecessor, and wraps around.
+pub data Tie { back: Few = 0, kind: LinkKind, lag: Lag = 0, lag_crew: Crew? = none }
+
+pub data Job {
+  days: Few,
+  crew: Crew = :weekdays,
+  cents: i32 = 0,
+  not_before: Few? = none,
+  ties: List<Tie> = [],
+}
+
+// The first job has nothing before it, so its ties are ignored.
+fn predecessor_of(position: Int, tie: Tie) -> Int? {
+  if position == 0 { none } else { position - 1 - tie.back % position }
+}
+
+fn Crew.calendar(self) -> Frozen<Calendar> {
+  weekdays = Weekday.all.filter(weekday => @week[Int(weekday)] != '-')
+  holidays: List<Int> = if @holiday is some(day) { [monday + day] } else { [] }
+  Frozen.of(Calendar.of(@name, weekdays, holidays) else panic("every crew works"))
+}
+
+pub fn schedule_of(jobs: [Job]) -> Schedule {
+  var tasks = List<Task>()
+  for position, job in jobs {
+    links = job.ties.filter_map(tie => {
+      predecessor = try predecessor_of(position, tie)
+      lag_crew = tie.lag_crew else jobs[predecessor].crew
+      Link { predecessor, kind: tie.kind, lag: tie.lag, lag_calendar: lag_crew.calendar() }
+    })
+
+    tasks.push(Task {
+      id: "T{position}",
+      name: "Task {position}",
+      days: job.days,
+      cost: Money.units(Int(job.cents)),
+      calendar: job.crew.calendar(),
+      not_before: job.not_before.map(day => monday + day),
+      links,
+    })
+  }
+
+  Schedule { start: monday, tasks }
+}
+
+pub fn span(start: Int, finish: Int) -> Span {
+  Span { start: monday + start, finish: monday + finish }
+}
+
+pub fn Crew.works(self, day: Int) -> Bool {
+  @week[(day - monday).floor_mod(7)] != '-' and @holiday != day - monday
+}
+
+pub fn Crew.walk(self, from: Int, days: Int) -> Int {
+  var time = from, left = days.abs()
+  while left > 0 {
+    if @works(if days > 0 { time } else { time - 1 }) { left -= 1 }
+    time += days.sign()
+  }
+
+  time
+}
+
+fn allows(tie: Tie, earlier: Job, earlier_span: Span, job: Job, tried: Span) -> Bool {
+  is_from_start = tie.kind is :start_to_start | :start_to_finish
+  from = if is_from_start { earlier_span.start } else { earlier_span.finish }
+  due = (tie.lag_crew else earlier.crew).walk(from, tie.lag)
+  if job.days == 0 or tie.kind is :finish_to_start | :start_to_start { return tried.start >= due }
+
+  for day in tried.finish..due {
+    if tie.lag > 0 or earlier.crew.works(day) or job.crew.works(day) { return false }
+  }
+
+  true
+}
+
+// Tries each start in turn, until every link allows it.
+pub fn model_dates(jobs: [Job]) -> List<Span> {
+  var dates = List<Span>()
+  for position, job in jobs {
+    var start = monday + (job.not_before else 0)
+    loop {
+      tried = Span { start, finish: job.crew.walk(start, job.days) }
+      is_allowed = job.crew.works(start) and job.ties.all(tie => {
+        earlier = predecessor_of(position, tie) else return true
+        allows(tie, jobs[earlier], dates[earlier], job, tried)
+      })
+
+      if is_allowed {
+        dates.push(tried)
+        break
+      }
+
+      start += 1
+    }
+  }
+
+  dates
+}

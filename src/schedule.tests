@@ -1,0 +1,35 @@
+import ./samples { Crew, Job, Tie, model_dates, schedule_of, span }
+
+// The dates of a two-day task that's tied to one that's worked from Monday to Friday of week two.
+fn dates_after(tie: Tie, crew: Crew = :weekdays) -> Span {
+  jobs = [Job { days: 5, not_before: 7 }, Job { days: 2, crew, ties: [tie] }]
+  schedule_of(jobs).dates()[1]
+}
+
+test "each kind of link, with a lag and with a lead" {
+  expect dates_after(Tie { kind: :finish_to_start }) == span(14, 16)
+  expect dates_after(Tie { kind: :finish_to_start, lag: 2 }) == span(16, 18)
+  expect dates_after(Tie { kind: :finish_to_start, lag: -1 }) == span(11, 15)
+  expect dates_after(Tie { kind: :start_to_start, lag: 1 }) == span(8, 10)
+  expect dates_after(Tie { kind: :start_to_start, lag: -2 }) == span(3, 5)
+  expect dates_after(Tie { kind: :finish_to_finish }) == span(10, 12)
+  expect dates_after(Tie { kind: :finish_to_finish, lag: 1 }) == span(11, 15)
+  expect dates_after(Tie { kind: :start_to_finish, lag: 3 }) == span(8, 10)
+}
+
+test "a lag counts on its own calendar" {
+  expect dates_after(Tie { kind: :finish_to_start, lag: 3, lag_crew: :nonstop }) == span(15, 17)
+}
+
+test "a weekend is only a gap before a handover if one of the crews works it" {
+  expect dates_after(Tie { kind: :start_to_finish }) == span(3, 5)
+  expect dates_after(Tie { kind: :start_to_finish }, :nonstop) == span(5, 7)
+}
+
+test "a lead doesn't reach back before the project's start" {
+  expect dates_after(Tie { kind: :start_to_start, lag: -7 }) == span(0, 2)
+}
+
+test "dates agree with trying each day in turn" (jobs: List<Job>) {
+  expect schedule_of(jobs).dates() == model_dates(jobs)
+}
