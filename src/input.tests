@@ -1,0 +1,68 @@
+import ./samples { span }
+
+const site = `{"name": "site", "week": ["mon", "tue", "wed", "thu", "fri"]}`
+
+fn file_with(tasks: Str, calendars: Str = site) -> Text {
+  `{"start": "2027-03-01", "calendars": [` + calendars + `], "tasks": [` + tasks + `]}`
+}
+
+fn refusal(tasks: Str, calendars: Str = site) -> Text {
+  _ = read(file_with(tasks, calendars)) catch e { return "{e}" }
+  "accepted"
+}
+
+test "tasks may be listed in any order, and a lag counts on the predecessor's calendar" {
+  schedule = read(
+    file_with(
+      `{"id": "B", "days": 1, "cost": 10.5, "links": [{"from": "A", "lag": 2}]},`
+        + `{"id": "A", "name": "Pour", "days": 2, "calendar": "short", "not_before": "2027-03-02"},`
+        + `{"id": "C", "days": 1, "links": [`
+        + `{"from": "B", "kind": "SS", "lag": 3, "lag_calendar": "every day"}]}`,
+      site + `, {"name": "short", "week": ["tue", "mon"], "holidays": ["2027-03-08"]}`,
+    )
+  )
+
+  expect schedule.tasks.map(task => task.name) == ["Pour", "B", "C"]
+  expect schedule.tasks[1].cost == 10.50
+  expect schedule.dates() == [span(1, 9), span(16, 17), span(21, 22)]
+}
+
+expect read("\u{feff}" + file_with(`{"id": "A", "days": 1}`)).tasks.size == 1
+
+test "mistakes in the tasks are named" {
+  expect refusal("") == "there are no tasks"
+  expect refusal(`{"id": "A", "days": 1}, {"id": "A", "days": 2}`) == `two tasks have the id "A"`
+  expect refusal(`{"id": "A", "days": 1, "calendar": "x"}`) == `task A: there is no calendar "x"`
+  expect refusal(`{"id": "A", "days": 1, "links": [{"from": "Z"}]}`)
+    == `task A: there is no task "Z" to link from`
+  expect refusal(
+    `{"id": "A", "days": 1}, {"id": "B", "days": 1, "links": [` + `{"from": "A", "kind": "XX"}]}`
+  ) == `task B: a link is FS, SS, FF or SF, and not "XX"`
+}
+
+test "a value that's out of range or a misspelled field is refused" {
+  expect refusal(`{"id": "A", "days": N}`.replace("N", each("-1", "1.5", "3652426")))
+    .contains("tasks[0].days")
+  expect refusal(`{"id": "A", "days": 1, "cost": 0.001}`).contains("tasks[0].cost")
+  expect refusal(`{"id": " ", "days": 1}`).contains("can't be blank")
+  expect refusal(`{"id": "A", "days": 1, "link": []}`).contains("link")
+}
+
+test "mistakes in the calendars are named" {
+  task = `{"id": "A", "days": 1}`
+  expect refusal(task, "") == "there are no calendars"
+  expect refusal(task, "{site}, {site}") == `there is already a calendar called "site"`
+  expect refusal(task, site.replace("site", "every day"))
+    == `there is already a calendar called "every day"`
+  expect refusal(task, `{"name": "idle", "week": []}`) == `the calendar "idle" has no working days`
+}
+
+test "a loop is shown in the order of its links" {
+  expect refusal(`{"id": "A", "days": 1, "links": [{"from": "A"}]}`)
+    == "the links form a loop: A -> A"
+  expect refusal(
+    `{"id": "A", "days": 1, "links": [{"from": "C", "kind": "FF"}]},`
+      + `{"id": "B", "days": 1, "links": [{"from": "A"}]},`
+      + `{"id": "C", "days": 1, "links": [{"from": "B"}]}`
+  ) == "the links form a loop: B -> C -> A -> B"
+}
