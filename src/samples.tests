@@ -33,7 +33,7 @@ fn predecessor_of(position: Int, tie: Tie) -> Int? {
   if position == 0 { none } else { position - 1 - tie.back % position }
 }
 
-fn Crew.calendar(self) -> Frozen<Calendar> {
+pub fn Crew.calendar(self) -> Frozen<Calendar> {
   weekdays = Weekday.all.filter(weekday => @week[Int(weekday)] != '-')
   holidays: List<Int> = if @holiday is some(day) { [monday + day] } else { [] }
   Frozen.of(Calendar.of(@name, weekdays, holidays) else panic("every crew works"))
