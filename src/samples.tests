@@ -1,5 +1,6 @@
 // Small schedules for tests, and a slow model of their dates that shares no code with the program.
 import ./calendar { Calendar, Span, Weekday }
+import ./plan { Plan }
 import ./schedule { Link, LinkKind, Money, Schedule, Task }
 
 // Monday, 2027-03-01. The samples count their days from here.
@@ -115,4 +116,14 @@ pub fn model_dates(jobs: [Job]) -> List<Span> {
   }
 
   dates
+}
+
+// A line for each row, such as "T1 work 3 after [0, 2] pinned 7".
+pub fn sketch(plan: Plan) -> List<Text> {
+  plan.rows.map(row => {
+    var line = "T{row.task} {row.role} {row.days}"
+    if not row.after.is_empty() { line += " after {row.after}" }
+    if row.pin is some(pin) { line += " pinned {pin.day - monday}" }
+    line
+  })
 }

@@ -1,0 +1,61 @@
+// Restates each link as a point in its predecessor, followed by a waiting period.
+import ./calendar { Calendar, Day, Span }
+import ./schedule { Link, Schedule, Task }
+
+// A point in a task. A cut comes after that many working days, with some still to go.
+pub type Anchor = start | cut(Size) | finish
+
+pub data Route {
+  predecessor: Size,
+  anchor: Anchor,
+  wait_days: Size,
+  wait_calendar: Frozen<Calendar>,
+}
+
+// The route that holds a task's start where the link does. There's none if that's before the
+// predecessor starts, since a finish-to-start link can't reach back in time.
+pub fn route_to_start(schedule: Schedule, dates: [Span], task: Task, link: Link) -> Route? {
+  if link.lag >= 0 and not task.has_finish_held_by(link) { return route_by_lag(schedule, link) }
+  earliest = schedule.earliest_start(task, link, dates)
+  route_by_date(schedule, dates, task, link, earliest)
+    else route_by_date(schedule, dates, task, link, task.calendar.next_working_day(earliest))
+}
+
+// A route that counts the link's own lag, and so stays right wherever the predecessor moves.
+fn route_by_lag(schedule: Schedule, link: Link) -> Route {
+  earlier = schedule.tasks[link.predecessor]
+  route = Route {
+    predecessor: link.predecessor,
+    anchor: if link.kind.from is :start { :start } else { :finish },
+    wait_days: link.lag,
+    wait_calendar: link.lag_calendar,
+  }
+
+  is_part_of_work =
+    route.anchor is :start and 0 < link.lag < earlier.days and link.lag_calendar == earlier.calendar
+  if is_part_of_work { Route { ..route, anchor: :cut(link.lag), wait_days: 0 } } else { route }
+}
+
+// A route that's measured on today's dates, to end as near to `time` as the task's crew can tell.
+// It never leaves from the finish for a link from the start, or an overrun would move it.
+fn route_by_date(schedule: Schedule, dates: [Span], task: Task, link: Link, time: Day) -> Route? {
+  span = dates[link.predecessor]
+  if time < span.start { return none }
+
+  calendar = schedule.tasks[link.predecessor].calendar
+  days_done = calendar.days_between(span.start, time)
+  (anchor, anchor_time) = if link.kind.from is :start or days_done == 0 {
+    (Anchor.start, span.start)
+  } else if time >= span.finish {
+    (Anchor.finish, span.finish)
+  } else {
+    (Anchor.cut(days_done), calendar.advance(span.start, days_done))
+  }
+
+  Route {
+    predecessor: link.predecessor,
+    anchor,
+    wait_days: task.calendar.days_between(anchor_time, time),
+    wait_calendar: task.calendar,
+  }
+}
