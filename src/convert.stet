@@ -1,5 +1,5 @@
 // Builds the finish-to-start plan for a schedule. Each row keeps its crew's calendar.
-import ./calendar { Span }
+import ./calendar { Calendar, Span }
 import ./pieces
 import ./plan { Pin, Plan, Row }
 import ./routes { Anchor, Route }
@@ -7,16 +7,18 @@ import ./schedule { Schedule, Task }
 
 // What the links ask of one task.
 type Needs {
-  to_start: List<Route> = [],
+  to_start: List<Route>,
+  to_finish: List<Route>,
   anchors: Set<Anchor> = Set(),  // Where routes to other tasks leave it.
 }
 
 fn find_needs(schedule: Schedule, dates: [Span]) -> List<Needs> {
   var needs = List<Needs>()
-  for task in schedule.tasks {
-    to_start = task.links.filter_map(link => routes.route_to_start(schedule, dates, task, link))
-    for route in to_start { needs[route.predecessor].anchors.add(route.anchor) }
-    needs.push(Needs { to_start })
+  for at, task in schedule.tasks {
+    to_start = task.links.filter_map(link => routes.route_to_start(schedule, dates, at, link))
+    to_finish = task.links.filter_map(link => routes.route_to_finish(schedule, dates, at, link))
+    for route in to_start + to_finish { needs[route.predecessor].anchors.add(route.anchor) }
+    needs.push(Needs { to_start, to_finish })
   }
 
   needs
@@ -80,6 +82,14 @@ fn Builder.add_task(edit self, schedule: Schedule, dates: [Span], position: Size
     days_done += piece.days
     if days_done < task.days { @anchor_rows[(position, :cut(days_done))] = row }
     after = [row]
+  }
+
+  if not needs.to_finish.is_empty() {
+    after.append(@follow(position, needs.to_finish))
+
+    // On the crew's calendar, this would slip from Friday evening to Monday morning.
+    calendar = Frozen.of(Calendar.every_day())
+    after = [@plan.add(Row { ..blank, role: :finish_milestone, calendar, after })]
   }
 
   @anchor_rows[(position, :finish)] = after[0]

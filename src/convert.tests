@@ -45,6 +45,30 @@ test "a task that starts before its predecessor does is pinned" {
     == ["T0 work 5 pinned 7", "T1 work 2 pinned 3"]
 }
 
+test "tasks that finish together meet at a milestone, and a split holds the second one's start" {
+  expect rows_for(Tie { kind: :finish_to_finish }) == [
+    "T0 work 3 pinned 7",
+    "T0 work 2 after [0]",
+    "T1 work 2 after [0]",
+    "T1 finish_milestone 0 after [2, 1]",
+  ]
+}
+
+test "a long task that finishes with a short one is pinned, but still waits for it" {
+  expect rows_for(Tie { kind: :finish_to_finish }, days: 8)
+    == ["T0 work 5 pinned 7", "T1 work 8 pinned 2", "T1 finish_milestone 0 after [1, 0]"]
+}
+
+test "a task that can't finish until another is under way waits for its first piece" {
+  expect rows_for(Tie { kind: :start_to_finish, lag: 2 }) == [
+    "T0 start_milestone 0 pinned 7",
+    "T0 work 2 after [0]",
+    "T0 work 3 after [1]",
+    "T1 work 2 after [0]",
+    "T1 finish_milestone 0 after [3, 1]",
+  ]
+}
+
 test "every task keeps the dates that the model gives it" (jobs: List<Job>) {
   plan = plan_for(jobs)
   expect plan.outlines().map(outline => outline.span(plan.dates)) == model_dates(jobs)

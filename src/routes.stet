@@ -14,11 +14,30 @@ pub data Route {
 
 // The route that holds a task's start where the link does. There's none if that's before the
 // predecessor starts, since a finish-to-start link can't reach back in time.
-pub fn route_to_start(schedule: Schedule, dates: [Span], task: Task, link: Link) -> Route? {
+pub fn route_to_start(schedule: Schedule, dates: [Span], position: Size, link: Link) -> Route? {
+  task = schedule.tasks[position]
   if link.lag >= 0 and not task.has_finish_held_by(link) { return route_by_lag(schedule, link) }
   earliest = schedule.earliest_start(task, link, dates)
   route_by_date(schedule, dates, task, link, earliest)
     else route_by_date(schedule, dates, task, link, task.calendar.next_working_day(earliest))
+}
+
+// The route that keeps a task from finishing before the link allows, for a link to its finish.
+// Holding its start isn't enough for that, since the predecessor may overrun once it has begun.
+pub fn route_to_finish(schedule: Schedule, dates: [Span], position: Size, link: Link) -> Route? {
+  task = schedule.tasks[position]
+  if not task.has_finish_held_by(link) { return none }
+  if link.lag >= 0 and link.due(dates[link.predecessor]) <= dates[position].finish {
+    return route_by_lag(schedule, link)
+  }
+
+  route_by_date(schedule, dates, task, link, schedule.earliest_finish(task, link, dates))
+}
+
+// Whether nothing in the plan stands for this link to the task at `position`.
+pub fn is_dropped(schedule: Schedule, dates: [Span], position: Size, link: Link) -> Bool {
+  route_to_start(schedule, dates, position, link) is none
+    and route_to_finish(schedule, dates, position, link) is none
 }
 
 // A route that counts the link's own lag, and so stays right wherever the predecessor moves.
