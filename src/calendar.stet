@@ -59,6 +59,8 @@ pub fn Calendar.day(self, rank: Int) -> Day {
 
 pub fn Calendar.days_between(self, from: Day, to: Day) -> Int { @rank(to) - @rank(from) }
 
+pub fn Calendar.is_working(self, day: Day) -> Bool { @days_between(day, day + 1) == 1 }
+
 pub fn Calendar.next_working_day(self, from: Day) -> Day { @day(@rank(from)) }
 
 // The end of the last working day that's over by `time`.

@@ -8,6 +8,7 @@ pub type Role =
   | start_milestone
   | finish_milestone
   | lag(predecessor: Size)
+  | days_off
 
 // A date that a row can't start before.
 pub data Pin { day: Day, reason: PinReason }
@@ -102,7 +103,7 @@ pub fn Plan.outlines(self) -> List<Outline> {
         outlines[row.task].exit = at
       }
       :finish_milestone => outlines[row.task].exit = at
-      :lag(_) => {}
+      :lag(_) | :days_off => {}
     }
   }
 
