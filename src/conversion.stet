@@ -1,0 +1,42 @@
+// The whole conversion, which checks its own result before anything is written.
+import ./calendar { date_of }
+import ./convert { convert }
+import ./flatten { flatten }
+import ./plan { Plan }
+import ./schedule { Schedule }
+
+// Whether the owner's tool can give each task a calendar.
+pub type Target = with_calendars | without_calendars
+
+pub fn plan_for(schedule: Schedule, target: Target) -> Plan {
+  claim if succeeds {
+    keeps_dates(schedule, result) and keeps_totals(schedule, result)
+  }
+
+  dates = schedule.dates()
+
+  // Refusing a schedule that runs past the year 9999 also bounds how many rows a task can become.
+  for span in dates { _ = date_of(span.last_day()) }
+
+  var plan = convert(schedule, dates)
+  if target is :without_calendars { plan = flatten(plan) }
+  if not keeps_dates(schedule, plan) { panic("the conversion moved a task") }
+  if not keeps_totals(schedule, plan) { panic("the conversion changed a task's days or cost") }
+  plan
+}
+
+fn keeps_dates(schedule: Schedule, plan: Plan) -> Bool {
+  plan.outlines().map(outline => outline.span(plan.dates)) == schedule.dates()
+}
+
+// Waiting periods and milestones count toward the cost, so they have to be free.
+fn keeps_totals(schedule: Schedule, plan: Plan) -> Bool {
+  var days = List.filled(schedule.tasks.size, 0), cents = List.filled(schedule.tasks.size, 0)
+  for row in plan.rows {
+    if row.role is :work { days[row.task] += row.days }
+    cents[row.task] += row.cost.units
+  }
+
+  days == schedule.tasks.map(task => Int(task.days))
+    and cents == schedule.tasks.map(task => task.cost.units)
+}
