@@ -1,0 +1,90 @@
+// Writes a plan as CSV, for the owner's tool to import.
+import csv
+import time
+import ./calendar { Span, date_of }
+import ./plan { Plan, Row }
+import ./schedule { Money, Schedule }
+
+type Kind = task | milestone | wait
+
+data Line {
+  id: Int,
+  name: Text,
+  kind: Kind,
+  original: Text,
+  days: Int,
+  cost: Money,
+  calendar: Text,
+  predecessors: Text,
+  not_before: time.Date?,
+  start: time.Date,
+  finish: time.Date,
+}
+
+Line is csv.Csv
+
+// Planning tools number their rows from 1.
+pub fn row_id(position: Size) -> Int { position + 1 }
+
+fn kind_of(row: Row) -> Kind {
+  match row.role {
+    :work => if row.days > 0 { :task } else { :milestone }
+    :start_milestone | :finish_milestone => :milestone
+    :lag(_) | :days_off => :wait
+  }
+}
+
+fn row_names(schedule: Schedule, plan: Plan) -> List<Text> {
+  var piece_counts = List.filled(schedule.tasks.size, 0)
+  for row in plan.rows {
+    if row.role is :work { piece_counts[row.task] += 1 }
+  }
+
+  var pieces_named = List.filled(schedule.tasks.size, 0)
+  plan.rows.map(row => {
+    name = schedule.tasks[row.task].name
+    match row.role {
+      :work => {
+        pieces_named[row.task] += 1
+        count = piece_counts[row.task]
+        if count == 1 { name } else { "{name} ({pieces_named[row.task]} of {count})" }
+      }
+      :start_milestone => "{name}: start"
+      :finish_milestone => "{name}: finish"
+      :lag(predecessor) => "{name}: wait after {schedule.tasks[predecessor].name}"
+      :days_off => "{name}: days off"
+    }
+  })
+}
+
+// The first and last days to show. A finish milestone goes with the day that it ends.
+fn shown_days(row: Row, span: Span) -> (Int, Int) {
+  if row.role is :finish_milestone { return (span.start - 1, span.start - 1) }
+  (span.start, span.last_day())
+}
+
+pub fn to_csv(schedule: Schedule, plan: Plan) -> Text {
+  var writer = csv.Writer.for_programs(',')
+  writer.write_header<Line>()
+  for at, name in row_names(schedule, plan) {
+    row = plan.rows[at]
+    (first_day, last_day) = shown_days(row, plan.dates[at])
+    line = Line {
+      id: row_id(at),
+      name,
+      kind: kind_of(row),
+      original: schedule.tasks[row.task].id,
+      days: row.days,
+      cost: row.cost,
+      calendar: row.calendar.name,
+      predecessors: row.after.sorted().map(earlier => "{row_id(earlier)}").join(";"),
+      not_before: row.pin.map(pin => date_of(pin.day)),
+      start: date_of(first_day),
+      finish: date_of(last_day),
+    }
+
+    writer.write_record(line) catch e { panic("a Line has just the header's columns: {e}") }
+  }
+
+  writer.take_text()
+}

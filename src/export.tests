@@ -1,0 +1,60 @@
+import ./conversion { Target, plan_for }
+import ./samples { Crew, Job, Tie, model_dates, monday, schedule_of }
+
+fn csv_for(jobs: [Job], target: Target) -> Text {
+  schedule = schedule_of(jobs)
+  to_csv(schedule, plan_for(schedule, target))
+}
+
+test "each kind of row has its name and dates" {
+  ties = [Tie { kind: :start_to_start }, Tie { kind: :finish_to_finish, lag: 1 }]
+  jobs = [Job { days: 6, cents: 600, not_before: 1 }, Job { days: 1, crew: :nonstop, ties }]
+  expect csv_for(jobs, :without_calendars).lines() == [
+    "id,name,kind,original,days,cost,calendar,predecessors,not_before,start,finish",
+    "1,Task 0: start,milestone,T0,0,0.00,every day,,2027-03-02,2027-03-02,2027-03-02",
+    "2,Task 0 (1 of 2),task,T0,4,4.00,every day,1,,2027-03-02,2027-03-05",
+    "3,Task 0: days off,wait,T0,2,0.00,every day,2,,2027-03-06,2027-03-07",
+    "4,Task 0 (2 of 2),task,T0,2,2.00,every day,3,,2027-03-08,2027-03-09",
+    "5,Task 1,task,T1,1,0.00,every day,1;4,,2027-03-10,2027-03-10",
+    "6,Task 1: wait after Task 0,wait,T1,1,0.00,every day,4,,2027-03-10,2027-03-10",
+    "7,Task 1: finish,milestone,T1,0,0.00,every day,5;6,,2027-03-10,2027-03-10",
+  ]
+}
+
+// Schedules the file as the owner's tool would, from its days, calendars, links and pins alone.
+fn imported_dates(lines: [Line]) -> List<Span> {
+  var dates = List<Span>()
+  for line in lines {
+    expect line.id == dates.size + 1
+    crew = Crew.from_name(line.calendar) else :nonstop
+    var start = if line.not_before is some(date) { Int(date.day_number()) } else { monday }
+    for id in line.predecessors.split(';').filter_map(word => word.to_int()) {
+      expect id < line.id
+      start = max(start, dates[id - 1].finish)
+    }
+
+    while not crew.works(start) { start += 1 }
+    dates.push(Span { start, finish: crew.walk(start, line.days) })
+  }
+
+  dates
+}
+
+test "the imported file gives every task its dates, days and cost" (
+  jobs: List<Job>,
+  target: Target,
+) {
+  lines = csv.decode<Line>(csv_for(jobs, target), ',')
+  dates = imported_dates(lines)
+  for position, expected in model_dates(jobs) {
+    own = lines.filter(line => line.original == "T{position}" and line.kind is not :wait)
+    expect own.map(line => dates[line.id - 1].start).min() == expected.start
+    expect own.map(line => dates[line.id - 1].finish).max() == expected.finish
+    expect own.map(line => line.start).min() == date_of(expected.start)
+    expect own.map(line => line.finish).max() == date_of(max(expected.start, expected.finish - 1))
+    expect own.sum(line => line.days) == jobs[position].days
+    expect own.sum(line => line.cost.units) == jobs[position].cents
+  }
+
+  expect lines.all(line => line.kind is not :wait or (line.cost == 0 and line.days > 0))
+}

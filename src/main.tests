@@ -1,0 +1,57 @@
+// These tests run the real main on a simulated machine.
+import server/scenarios { CommandResult, check_all_or_nothing, read_file, run_command, write_file }
+
+const ward = """
+  \{
+    "start": "2027-03-01",
+    "calendars": [\{"name": "site", "week": ["mon", "tue", "wed", "thu", "fri"]}],
+    "tasks": [
+      \{"id": "A", "name": "Walls, east", "days": 6, "cost": 600},
+      \{"id": "B", "name": "Wiring", "days": 4, "links": [\{"from": "A", "lag": -2}]}
+    ]
+  }
+  """
+
+fn with_tool(scene: fn()) {
+  scenarios.run(main, autostart: false, files: [("ward.json", ward)], scene)
+}
+
+fn refusal(exit_code: Int, message: Str) -> CommandResult {
+  CommandResult { exit_code, stderr: "simplelinks: {message}\n" }
+}
+
+test "the new schedule is written, with or without calendars" with scenarios {
+  with_tool(() => {
+    expect run_command("ward.json --out new.csv --keep-calendars").exit_code == 0
+    expect (read_file("new.csv") else "").lines() == [
+      "id,name,kind,original,days,cost,calendar,predecessors,not_before,start,finish",
+      `1,"Walls, east (1 of 2)",task,A,4,400.00,site,,,2027-03-01,2027-03-04`,
+      `2,"Walls, east (2 of 2)",task,A,2,200.00,site,1,,2027-03-05,2027-03-08`,
+      "3,Wiring,task,B,4,0.00,site,1,,2027-03-05,2027-03-10",
+    ]
+
+    expect run_command("ward.json --out new.csv").exit_code == 0
+    expect read_file("new.csv") is some(text) and text.contains("Wiring: days off")
+  })
+}
+
+test "a refusal has its own exit code, and writes nothing" with scenarios {
+  with_tool(() => {
+    write_file("loop.json", ward.replace(`"from": "A"`, `"from": "B"`))
+    write_file("late.json", ward.replace("2027-03-01", "9999-12-30"))
+    expect run_command("loop.json -o new.csv") == refusal(1, "the links form a loop: B -> B")
+    expect run_command("late.json -o new.csv") == refusal(1, "the schedule runs past the year 9999")
+    expect run_command("none.json -o new.csv") == refusal(2, `"none.json": no such file or folder`)
+    expect run_command("ward.json -o ./ward.json")
+      == refusal(2, "--out would overwrite the original schedule")
+    expect run_command("ward.json -o none/new.csv").exit_code == 3
+    expect read_file("new.csv") is none and read_file("ward.json") == ward
+  })
+}
+
+test "whatever fails, the file is the old one or the new one" with scenarios {
+  with_tool(() => {
+    write_file("new.csv", "an earlier conversion")
+    check_all_or_nothing("ward.json -o new.csv")
+  })
+}
