@@ -81,6 +81,20 @@ pub fn Plan.add(edit self, take row: Row) -> Size {
   @rows.size - 1
 }
 
+// The rows' dates if one of them moves to `span`.
+pub fn Plan.dates_if(self, moved: Size, span: Span) -> List<Span> {
+  var dates = copy @dates
+  dates[moved] = span
+  for at in moved + 1..@rows.size {
+    row = @rows[at]
+    if row.after.any(earlier => dates[earlier].finish != @dates[earlier].finish) {
+      dates[at] = @place(row, dates)
+    }
+  }
+
+  dates
+}
+
 // Where an original task is among the rows.
 pub data Outline {
   entry: Size,  // Its start milestone, or else its first piece.

@@ -94,10 +94,15 @@ fn allows(tie: Tie, earlier: Job, earlier_span: Span, job: Job, tried: Span) -> 
   true
 }
 
-// Tries each start in turn, until every link allows it.
-pub fn model_dates(jobs: [Job]) -> List<Span> {
+// Tries each start in turn, until every link allows it. `moved` sets one job's dates.
+pub fn model_dates(jobs: [Job], moved: (Int, Span)? = none) -> List<Span> {
   var dates = List<Span>()
   for position, job in jobs {
+    if moved is some((moved_job, moved_to)) and moved_job == position {
+      dates.push(moved_to)
+      continue
+    }
+
     var start = monday + (job.not_before else 0)
     loop {
       tried = Span { start, finish: job.crew.walk(start, job.days) }

@@ -77,3 +77,17 @@ pub fn Schedule.dates(self) -> List<Span> {
   for task in @tasks { dates.push(@place(task, dates)) }
   dates
 }
+
+// The dates if one task moves to `span`, given the `planned` ones.
+pub fn Schedule.dates_if(self, planned: [Span], moved: Size, span: Span) -> List<Span> {
+  var dates = copy planned
+  dates[moved] = span
+  for at in moved + 1..@tasks.size {
+    task = @tasks[at]
+    if task.links.any(link => dates[link.predecessor] != planned[link.predecessor]) {
+      dates[at] = @place(task, dates)
+    }
+  }
+
+  dates
+}

@@ -1,0 +1,138 @@
+// Delays each original task in both models, and compares what follows.
+import cores
+import ./calendar { Day, Span }
+import ./plan { Outline, Plan }
+import ./schedule { Schedule }
+
+pub table DelayKind | label: Str {
+  late_start        | "late start"
+  overrun           | "overrun"
+}
+
+// `days` are working days of the task's own crew.
+pub data Delay { task: Size, kind: DelayKind, days: Size }
+
+// A task whose dates aren't the same in the two models.
+pub data Difference { task: Size, original: Span, converted: Span }
+
+pub data Outcome {
+  // How many calendar days the end of the project slips by.
+  original_slip: Int,
+  converted_slip: Int,
+  differences: List<Difference>,
+}
+
+// What the report keeps of a delay with differences. All of them would take memory that grows with
+// the square of the schedule's size.
+pub data Finding {
+  delay: Delay,
+  original_slip: Int,
+  converted_slip: Int,
+  tasks_differing: Size,
+  largest: Difference,
+}
+
+pub type Models {
+  pub readonly schedule: Schedule,
+  pub readonly dates: List<Span>,
+  pub readonly plan: Plan,
+  pub readonly last_day: Day,
+  outlines: List<Outline>,
+}
+
+pub fn Models.new(take schedule: Schedule, take plan: Plan) -> Models {
+  dates = schedule.dates()
+  Models { last_day: last_day_of(dates), outlines: plan.outlines(), schedule, dates, plan }
+}
+
+fn last_day_of(dates: [Span]) -> Day {
+  dates.map(span => span.last_day()).max() else panic("a schedule has tasks")
+}
+
+// Each kind of delay for each task, except that a milestone has no work to overrun.
+pub fn Models.delays(self, days: Size) -> List<Delay> {
+  var delays = List<Delay>()
+  for task in 0..@schedule.tasks.size {
+    delays.push(Delay { task, kind: :late_start, days })
+    if @schedule.tasks[task].days > 0 { delays.push(Delay { task, kind: :overrun, days }) }
+  }
+
+  delays
+}
+
+// The delayed task's new dates in the original. An overrun shows once the work is under way, so it
+// leaves the start alone, even where a link to the finish would let a longer task begin sooner.
+fn Models.delayed_span(self, delay: Delay) -> Span {
+  task = @schedule.tasks[delay.task]
+  start = @dates[delay.task].start
+  match delay.kind {
+    :late_start => task.calendar.place(task.calendar.advance(start, delay.days), task.days)
+    :overrun => task.calendar.place(start, task.days + delay.days)
+  }
+}
+
+// Gives the plan the same news as the original: the date on which the task now starts, or the date
+// on which its last piece now finishes. Returns the dates of the original tasks.
+fn Models.converted_dates(self, delay: Delay, delayed: Span) -> List<Span> {
+  outline = @outlines[delay.task]
+  row_dates = match delay.kind {
+    :late_start => {
+      row = @plan.rows[outline.entry]
+      @plan.dates_if(outline.entry, row.calendar.place(delayed.start, row.days))
+    }
+    :overrun => {
+      start = @plan.dates[outline.last_piece].start
+      @plan.dates_if(outline.last_piece, Span { start, finish: delayed.finish })
+    }
+  }
+
+  @outlines.map(other => other.span(row_dates))
+}
+
+fn compare(original: [Span], converted: [Span]) -> List<Difference> {
+  require original.size == converted.size
+
+  var differences = List<Difference>()
+  for task in 0..original.size {
+    if original[task] != converted[task] {
+      differences.push(Difference { task, original: original[task], converted: converted[task] })
+    }
+  }
+
+  differences
+}
+
+pub fn Models.outcome(self, delay: Delay) -> Outcome {
+  delayed = @delayed_span(delay)
+  original = @schedule.dates_if(@dates, delay.task, delayed)
+  converted = @converted_dates(delay, delayed)
+  Outcome {
+    original_slip: last_day_of(original) - @last_day,
+    converted_slip: last_day_of(converted) - @last_day,
+    differences: compare(original, converted),
+  }
+}
+
+// How many calendar days later the task is in the new schedule. Negative means earlier.
+pub fn Difference.start_gap(self) -> Int { @converted.start - @original.start }
+pub fn Difference.finish_gap(self) -> Int { @converted.finish - @original.finish }
+
+fn Difference.largest_gap(self) -> Int { max(@start_gap().abs(), @finish_gap().abs()) }
+
+fn Models.finding(self, delay: Delay) -> Finding? {
+  outcome = @outcome(delay)
+  Finding {
+    delay,
+    original_slip: outcome.original_slip,
+    converted_slip: outcome.converted_slip,
+    tasks_differing: outcome.differences.size,
+    largest: try outcome.differences.max_by(difference => difference.largest_gap()),
+  }
+}
+
+// The delays whose consequences differ, with those that most misjudge the project's end first.
+pub fn Models.findings(self, delays: [Delay]) -> List<Finding> {
+  cores.map(delays, delay => @finding(delay)).filter_map(finding => finding).sorted_by(finding => {
+    (-(finding.converted_slip - finding.original_slip).abs(), -finding.largest.largest_gap())
+  })
+}
