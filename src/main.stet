@@ -4,17 +4,24 @@ import io
 import system
 import ./calendar { DateOutOfRange }
 import ./conversion
+import ./delays { Models }
 import ./export
 import ./input
+import ./report { report }
 
-// Converts a schedule to finish-to-start links.
+type DelayDays = Int where 1 <= it <= input.max_days
+
+// Converts a schedule to finish-to-start links, and reports where delays then differ.
 data Options {
   schedule: cli.File,
   out: cli.File,         // where to write the new schedule, as CSV
   keep_calendars: Bool,  // for a tool that can give each task a calendar
+  delay: DelayDays = 5,  // how many working days to delay each task by
 }
 
-Options is cli.Cli { schedule as "SCHEDULE", out as "-o --out FILE" }
+Options is cli.Cli {
+  schedule as "SCHEDULE", out as "-o --out FILE", delay as "--delay DAYS"
+}
 
 type Failure = bad_schedule(Text) | bad_usage(Text) | not_written(Text)
 
@@ -35,8 +42,11 @@ fn run(options: Options) {
     :without_calendars
   }
 
-  table = export.to_csv(schedule, conversion.plan_for(schedule, target))
+  models = Models(schedule, conversion.plan_for(schedule, target))
+  table = export.to_csv(models.schedule, models.plan)
+  findings = report(models, options.delay)
   io.save(options.out.path(), table) catch e { fail Failure.not_written("{e}") }
+  io.write_stdout(findings) catch e { fail Failure.not_written("the report was lost: {e}") }
 }
 
 fn report_error(exit_code: u8, message: Str) -> u8 {

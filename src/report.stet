@@ -1,0 +1,114 @@
+// Tells the planner what the conversion did, and what it couldn't keep.
+import unicode
+import ./calendar { date_of }
+import ./delays { Difference, Models }
+import ./export { row_id }
+import ./plan { Pin, Plan }
+import ./routes
+import ./schedule { Link }
+
+pub fn report(models: Models, delay_days: Size) -> Text {
+  [
+    summary(models),
+    pins_section(models),
+    dropped_links_section(models),
+    delays_section(models, delay_days),
+  ].join("\n")
+}
+
+fn summary(models: Models) -> Text {
+  tasks = models.schedule.tasks.size.with_noun("task")
+  rows = models.plan.rows.size.with_noun("row")
+  "Converted {tasks} into {rows}, with finish-to-start links alone.\n"
+    + "Every task keeps its dates, working days and cost. "
+    + "The project finishes on {date_of(models.last_day)}.\n"
+}
+
+// A heading, with a table below it unless there are no rows.
+fn section(heading: Str, columns: List<Text>, rows: List<List<Text>>) -> Text {
+  var text = "{heading}\n"
+  if rows.is_empty() { return text }
+  for line in unicode.format_table([copy columns] + rows, []).lines() { text.add("  {line}\n") }
+  text
+}
+
+fn signed(number: Int) -> Text {
+  if number > 0 { "+{number}" } else { "{number}" }
+}
+
+// Such as "SS+2 from A".
+fn describe_link(models: Models, link: Link) -> Text {
+  lag = if link.lag == 0 { "" } else { signed(link.lag) }
+  "{link.kind.code}{lag} from {models.schedule.tasks[link.predecessor].id}"
+}
+
+data PinnedRow { at: Size, pin: Pin }
+
+fn pinned_rows(plan: Plan) -> List<PinnedRow> {
+  var pinned = List<PinnedRow>()
+  for at, row in plan.rows {
+    if row.pin is some(pin) { pinned.push(PinnedRow { at, pin }) }
+  }
+
+  pinned
+}
+
+fn pins_section(models: Models) -> Text {
+  rows: List<List<Text>> = pinned_rows(models.plan).map(pinned => {
+    task = models.schedule.tasks[models.plan.rows[pinned.at].task]
+    why = match pinned.pin.reason {
+      :given => "the original has this limit too"
+      :stands_in_for(link) => "{describe_link(models, link)} starts it before its predecessor"
+    }
+
+    ["{row_id(pinned.at)}", task.id, task.name, "{date_of(pinned.pin.day)}", why]
+  })
+
+  section("Pinned dates: {rows.size}", ["Row", "Task", "Name", "Not before", "Why"], rows)
+}
+
+fn dropped_links_section(models: Models) -> Text {
+  var rows = List<List<Text>>()
+  for at, task in models.schedule.tasks {
+    for link in task.links {
+      if routes.is_dropped(models.schedule, models.dates, at, link) {
+        rows.push([task.id, task.name, describe_link(models, link)])
+      }
+    }
+  }
+
+  section("Links with no finish-to-start form: {rows.size}", ["Task", "Name", "Link"], rows)
+}
+
+// Such as "B starts 2 days earlier".
+fn describe_difference(models: Models, difference: Difference) -> Text {
+  (verb, gap) = if difference.start_gap().abs() > difference.finish_gap().abs() {
+    ("starts", difference.start_gap())
+  } else {
+    ("finishes", difference.finish_gap())
+  }
+
+  id = models.schedule.tasks[difference.task].id
+  "{id} {verb} {gap.abs().with_noun("day")} {if gap < 0 { "earlier" } else { "later" }}"
+}
+
+fn delays_section(models: Models, days: Size) -> Text {
+  tried = models.delays(days)
+  findings = models.findings(tried)
+  at_the_end = findings.count(finding => finding.original_slip != finding.converted_slip)
+  heading = "Delays of {days.with_noun("working day")}: {tried.size} tried, "
+    + "{findings.size} with different consequences, {at_the_end} with a different project finish"
+  rows: List<List<Text>> = findings.map(finding => [
+    models.schedule.tasks[finding.delay.task].id,
+    finding.delay.kind.label,
+    signed(finding.original_slip),
+    signed(finding.converted_slip),
+    "{finding.tasks_differing}",
+    describe_difference(models, finding.largest),
+  ])
+
+  columns: List<Text> = ["Task", "Delay", "Original slip", "New slip", "Tasks off", "Furthest off"]
+  text = section(heading, columns, rows)
+  if rows.is_empty() { return text }
+  text + "  A slip is how many calendar days later the project finishes.\n"
+}
