@@ -7,7 +7,7 @@ import ./conversion
 import ./delays { Models }
 import ./export
 import ./input
-import ./report { report }
+import ./report { explain, report }
 
 type DelayDays = Int where 1 <= it <= input.max_days
 
@@ -17,10 +17,14 @@ data Options {
   out: cli.File,         // where to write the new schedule, as CSV
   keep_calendars: Bool,  // for a tool that can give each task a calendar
   delay: DelayDays = 5,  // how many working days to delay each task by
+  explain: List<Text>,   // list every task that's off after delays of this one
 }
 
 Options is cli.Cli {
-  schedule as "SCHEDULE", out as "-o --out FILE", delay as "--delay DAYS"
+  schedule as "SCHEDULE",
+  out as "-o --out FILE",
+  delay as "--delay DAYS",
+  explain as "--explain TASK"
 }
 
 type Failure = bad_schedule(Text) | bad_usage(Text) | not_written(Text)
@@ -36,6 +40,11 @@ fn run(options: Options) {
   }
 
   schedule = input.read(source) catch e { fail Failure.bad_schedule("{e}") }
+  explained = options.explain.map(id => {
+    schedule.tasks.find_where(task => task.id == id)
+      else fail Failure.bad_usage("--explain: there is no task \"{id}\"")
+  })
+
   target: conversion.Target = if options.keep_calendars {
     :with_calendars
   } else {
@@ -44,7 +53,9 @@ fn run(options: Options) {
 
   models = Models(schedule, conversion.plan_for(schedule, target))
   table = export.to_csv(models.schedule, models.plan)
-  findings = report(models, options.delay)
+  var findings = report(models, options.delay)
+  for task in explained { findings += "\n" + explain(models, task, options.delay) }
+
   io.save(options.out.path(), table) catch e { fail Failure.not_written("{e}") }
   io.write_stdout(findings) catch e { fail Failure.not_written("the report was lost: {e}") }
 }

@@ -44,6 +44,21 @@ test "the report is printed, for delays of the size that's asked for" with scena
   })
 }
 
+test "one task's delays can be shown in full" with scenarios {
+  with_tool(() => {
+    result = run_command("ward.json -o new.csv --keep-calendars --delay 2 --explain A")
+    expect result.stdout.lines().last_items(5) == [
+      "A, late start of 2 working days: 0 tasks off",
+      "",
+      "A, overrun of 2 working days: 1 task off",
+      "  Task  Name    In the original           In the new schedule",
+      "  B     Wiring  2027-03-09 to 2027-03-12  2027-03-05 to 2027-03-10",
+    ]
+    expect run_command("ward.json -o new.csv --explain Z")
+      == refusal(2, `--explain: there is no task "Z"`)
+  })
+}
+
 test "a refusal has its own exit code, and writes nothing" with scenarios {
   with_tool(() => {
     write_file("loop.json", ward.replace(`"from": "A"`, `"from": "B"`))

@@ -1,6 +1,7 @@
 // Tells the planner what the conversion did, and what it couldn't keep.
+import printf { replace_control_chars }
 import unicode
-import ./calendar { date_of }
+import ./calendar { Span, date_of }
 import ./delays { Difference, Models }
 import ./export { row_id }
 import ./plan { Pin, Plan }
@@ -112,3 +113,28 @@ fn delays_section(models: Models, days: Size) -> Text {
   if rows.is_empty() { return text }
   text + "  A slip is how many calendar days later the project finishes.\n"
 }
+
+// Lists every task that's off after each delay of one task.
+pub fn explain(models: Models, task: Size, days: Size) -> Text {
+  id = replace_control_chars(models.schedule.tasks[task].id)
+  models.delays(days)
+    .filter(delay => delay.task == task)
+    .map(delay => {
+      rows: List<List<Text>> = models.outcome(delay).differences.map(difference => {
+        other = models.schedule.tasks[difference.task]
+        [
+          other.id,
+          other.name,
+          describe_span(difference.original),
+          describe_span(difference.converted),
+        ]
+      })
+
+      heading = "{id}, {delay.kind.label} of {days.with_noun("working day")}: "
+        + "{rows.size.with_noun("task")} off"
+      section(heading, ["Task", "Name", "In the original", "In the new schedule"], rows)
+    })
+    .join("\n")
+}
+
+fn describe_span(span: Span) -> Text { "{date_of(span.start)} to {date_of(span.last_day())}" }
