@@ -1,0 +1,30 @@
+#!/bin/sh
+# Runs the built program, $PROGRAM, on the largest values that it takes. It starts in an empty folder.
+set -eu
+
+# Writes a schedule of one weekday task, with these days and this cost.
+one_task() {
+  cat > in.json <<END
+{"start": "0000-01-03",
+ "calendars": [{"name": "site", "week": ["mon", "tue", "wed", "thu", "fri"]}],
+ "tasks": [{"id": "A", "days": $1, "cost": $2}]}
+END
+}
+
+# The longest task that fits before the year 10000 is split at each of its weekends.
+one_task 2608875 92233720368547758.07
+"$PROGRAM" in.json --out out.csv --delay 3652425 > report
+grep -qF 'Converted 1 task into 1,043,549 rows' report
+grep -qF 'finishes on 9999-12-31' report
+tail -n 1 out.csv | grep -qF '9999-12-27,9999-12-31'
+
+one_task 6 -92233720368547758.07
+"$PROGRAM" in.json --out out.csv > report
+grep -qF ',-15372286728091293.01,' out.csv
+
+one_task 2608876 0
+code=0
+"$PROGRAM" in.json --out refused.csv 2> error || code=$?
+test "$code" = 1
+grep -qF 'past the year 9999' error
+test ! -e refused.csv
