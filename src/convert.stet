@@ -29,9 +29,12 @@ type Builder {
   // The row that finishes at each anchor of each task so far.
   anchor_rows: Map<(Size, Anchor), Size> = Map(),
 }
+  claim every _, row in @anchor_rows { row < @plan.rows.size }
 
 // Adds any waiting periods that these routes need, and returns the rows that they end with.
 fn Builder.follow(edit self, task: Size, wanted: [Route]) -> List<Size> {
+  claim @plan.has_rows(result) and @plan.rows.size >= (old @plan).rows.size
+
   var ends = List<Size>()
   for route in wanted {
     var end = @anchor_rows.get((route.predecessor, route.anchor)) else panic("it was asked for")

@@ -25,6 +25,9 @@ pub fn flatten(source: Plan) -> Plan {
 
 // Adds a row for each unbroken run of the crew's working days, and returns the last.
 fn add_runs(edit flat: Plan, take row: Row, crew: Calendar, span: Span) -> Size {
+  proved require flat.has_rows(row.after)
+  claim (old flat).rows.size <= result < flat.rows.size
+
   var next = row, time = span.start
   for piece in pieces.split(row.days, row.cost, breaks_in(crew, span)) {
     run = crew.place(time, piece.days)
@@ -50,6 +53,9 @@ fn breaks_in(crew: Calendar, span: Span) -> List<Int> {
 
 // Adds a row that has to start at `start`, where only days off keep it from starting sooner.
 fn add_at(edit flat: Plan, take row: Row, start: Day) -> Size {
+  proved require flat.has_rows(row.after)
+  claim (old flat).rows.size <= result < flat.rows.size
+
   ready = flat.ready_time(row.after, flat.dates)
   if row.pin is some(pin) and pin.day > ready {
     return flat.add(Row { ..row, pin: Pin { ..pin, day: start } })

@@ -72,9 +72,14 @@ pub fn Plan.place(self, row: Row, dates: [Span]) -> Span {
   row.calendar.place(max(ready, row.pin?.day else ready), row.days)
 }
 
+pub spec fn Plan.has_rows(self, positions: [Size]) -> Bool {
+  every at in positions { at < @rows.size }
+}
+
 // Returns the row's position.
 pub fn Plan.add(edit self, take row: Row) -> Size {
-  require row.after.all(earlier => earlier < @rows.size)
+  proved require @has_rows(row.after)
+  claim result == (old @rows).size and @rows.size == result + 1
 
   @dates.push(@place(row, @dates))
   @rows.push(row)
