@@ -2,7 +2,7 @@
 import ./calendar { date_of }
 import ./convert { convert }
 import ./flatten { flatten }
-import ./plan { Plan }
+import ./plan { Plan, Row }
 import ./schedule { Schedule }
 
 // Whether the owner's tool can give each task a calendar.
@@ -31,12 +31,32 @@ fn keeps_dates(schedule: Schedule, plan: Plan) -> Bool {
 
 // Waiting periods and milestones count toward the cost, so they have to be free.
 fn keeps_totals(schedule: Schedule, plan: Plan) -> Bool {
+  claim if result {
+    every task in 0..schedule.tasks.size {
+      days_worked(plan.rows, task) == schedule.tasks[task].days
+        and cents_charged(plan.rows, task) == schedule.tasks[task].cost.units
+    }
+  }
+
   var days = List.filled(schedule.tasks.size, 0), cents = List.filled(schedule.tasks.size, 0)
-  for row in plan.rows {
+  for at, row in plan.rows {
+    invariant every task in 0..schedule.tasks.size {
+      days[task] == days_worked(plan.rows[..at], task)
+        and cents[task] == cents_charged(plan.rows[..at], task)
+    }
+
     if row.role is :work { days[row.task] += row.days }
     cents[row.task] += row.cost.units
   }
 
   days == schedule.tasks.map(task => Int(task.days))
     and cents == schedule.tasks.map(task => task.cost.units)
+}
+
+spec fn days_worked(rows: [Row], task: Int) -> Int {
+  rows.sum(row => if row.task == task and row.role is :work { Int(row.days) } else { 0 })
+}
+
+spec fn cents_charged(rows: [Row], task: Int) -> Int {
+  rows.sum(row => if row.task == task { row.cost.units } else { 0 })
 }

@@ -92,6 +92,11 @@ fn Models.converted_dates(self, delay: Delay, delayed: Span) -> List<Span> {
 fn compare(original: [Span], converted: [Span]) -> List<Difference> {
   require original.size == converted.size
 
+  // A task is listed if, and only if, its start or its finish differs.
+  claim every task in 0..original.size {
+    (original[task] != converted[task]) == any listed in result { listed.task == task }
+  }
+
   var differences = List<Difference>()
   for task in 0..original.size {
     if original[task] != converted[task] {
@@ -120,6 +125,8 @@ pub fn Difference.finish_gap(self) -> Int { @converted.finish - @original.finish
 fn Difference.largest_gap(self) -> Int { max(@start_gap().abs(), @finish_gap().abs()) }
 
 fn Models.finding(self, delay: Delay) -> Finding? {
+  claim (result is none) == @outcome(delay).differences.is_empty()
+
   outcome = @outcome(delay)
   Finding {
     delay,

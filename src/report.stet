@@ -46,6 +46,17 @@ fn describe_link(models: Models, link: Link) -> Text {
 data PinnedRow { at: Size, pin: Pin }
 
 fn pinned_rows(plan: Plan) -> List<PinnedRow> {
+  // Every pin is listed with its own row and date, and nothing else is.
+  claim every at in 0..plan.rows.size {
+    if plan.rows[at].pin is some(pin) {
+      any listed in result { listed.at == at and listed.pin.day == pin.day }
+    }
+  }
+
+  claim every listed in result {
+    listed.at < plan.rows.size and plan.rows[listed.at].pin?.day == listed.pin.day
+  }
+
   var pinned = List<PinnedRow>()
   for at, row in plan.rows {
     if row.pin is some(pin) { pinned.push(PinnedRow { at, pin }) }
