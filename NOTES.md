@@ -16,3 +16,23 @@
 3. The new links are all finish-to-start, and never form a loop.
 4. I'm told of every date that was pinned, and a date is only pinned if no link holds it.
 5. If a delay moves any task differently in the new schedule, the report says so.
+
+## Other rules
+- Every task is as early as it can be, never before the project's start, and is worked without a
+  break. So a link to its finish moves its start too.
+- A milestone falls on the morning of the first working day that its links allow, so one that follows
+  a Friday finish is on Monday. An inserted finish milestone is dated on its task's last day.
+- A link to a finish with no lag, or with a lead, ignores days on which neither crew works.
+- Tasks that are linked in a circle are refused, whatever the kinds of link. Two tasks may have
+  several links in the same direction.
+- An overrun never moves the task's own start.
+- Both models get the same news of a delay: the date on which the task now starts, or finishes.
+- In the new schedule a task starts with its first piece, and finishes with its finish milestone if
+  it has one.
+- A task's own `not_before` is kept and reported as a pin. A later pin replaces it, and without
+  calendars one that holds the task on a day off moves to its first working day.
+- Cost is shared by working days, to the cent, and may be negative. Waiting periods and inserted
+  milestones cost nothing.
+- Rows follow the order of the file, except that predecessors are moved ahead.
+- An unknown field, a schedule with no tasks and a date after the year 9999 are refused.
+- `--out` replaces its file all at once, and can't be the original schedule.
