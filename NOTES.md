@@ -6,7 +6,7 @@
   periods. If it can give each task a calendar, `--keep-calendars` makes a much shorter schedule
   that responds to delays far more like the original.
 - **What is a delay?** The spec gives no kind or size. Each task is tried with a late start and with
-  an overrun, of 5 working days unless `--delay` says otherwise.
+  an overrun, of 3 working days unless `--delay` says otherwise.
 - **Which files do the two tools use?** The spec names none, so the command reads JSON and writes
   CSV.
 

@@ -16,7 +16,7 @@ data Options {
   schedule: cli.File,
   out: cli.File,         // where to write the new schedule, as CSV
   keep_calendars: Bool,  // for a tool that can give each task a calendar
-  delay: DelayDays = 5,  // how many working days to delay each task by
+  delay: DelayDays = 3,  // how many working days to delay each task by
   explain: List<Text>,   // list every task that's off after delays of this one
 }
 

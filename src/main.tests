@@ -37,10 +37,17 @@ test "the new schedule is written, with or without calendars" with scenarios {
 
 test "the report is printed, for delays of the size that's asked for" with scenarios {
   with_tool(() => {
-    expect run_command("ward.json -o new.csv").stdout.contains("Delays of 5 working days")
+    expect run_command("ward.json -o new.csv").stdout.contains("Delays of 3 working days")
     expect run_command("ward.json -o new.csv --keep-calendars --delay 2").stdout
       .contains("A     overrun  +2             0         1          B starts 4 days earlier")
     expect run_command("ward.json -o new.csv --delay 0").exit_code == 2
+  })
+}
+
+test "the default delay isn't a whole week, which would hide fixed weekends" with scenarios {
+  with_tool(() => {
+    expect run_command("ward.json -o new.csv").stdout.contains("late start")
+    expect not run_command("ward.json -o new.csv --delay 5").stdout.contains("late start")
   })
 }
 
