@@ -49,6 +49,22 @@ test "the delay that most misjudges the project's end comes first" {
   expect models.findings(models.delays(1)).map(finding => finding.delay.task) == [2, 0]
 }
 
+test "the project finishes with its latest task, which needn't be the last one listed" {
+  models = models_for([Job { days: 3 }, Job { days: 1 }], each(Target.all))
+  expect models.outcome(Delay { task: 0, kind: :overrun, days: 1 })
+    == Outcome { original_slip: 1, converted_slip: 1, differences: [] }
+  expect models.outcome(Delay { task: 1, kind: :overrun, days: 1 })
+    == Outcome { original_slip: 0, converted_slip: 0, differences: [] }
+}
+
+test "a task can be the furthest off by its start alone" {
+  ties = [Tie { kind: :finish_to_finish }]
+  lead = [Tie { kind: :finish_to_start, lag: -1, back: 1 }]
+  models = models_for([Job { days: 2 }, Job { days: 1, ties }, Job { days: 1, ties: lead }])
+  expect models.finding(Delay { task: 0, kind: :overrun, days: 2 })?.largest
+    == Difference { task: 1, original: span(3, 4), converted: span(1, 4) }
+}
+
 // Schedules every row again, a day at a time, with the delay keyed into the task's rows.
 fn model_converted(plan: Plan, delay: Delay, delayed: Span) -> List<Span> {
   var row_dates = List<Span>(), task_dates = List<Span>()
@@ -74,7 +90,41 @@ fn model_converted(plan: Plan, delay: Delay, delayed: Span) -> List<Span> {
   task_dates
 }
 
-test "just the delays and tasks that differ in a slow model are found" (
+// The last day on which any task is worked, or a milestone falls.
+fn model_last_day(dates: [Span]) -> Int {
+  var last_day = monday
+  for each_span in dates {
+    last_day = max(last_day, max(each_span.start, each_span.finish - 1))
+  }
+
+  last_day
+}
+
+fn model_outcome(jobs: [Job], plan: Plan, delay: Delay) -> Outcome {
+  job = jobs[delay.task]
+  planned = model_dates(jobs)
+  var start = planned[delay.task].start
+  if delay.kind is :late_start { start = job.crew.walk(start, delay.days + 1) - 1 }
+  finish = job.crew.walk(start, job.days + if delay.kind is :overrun { delay.days } else { 0 })
+  original = model_dates(jobs, (delay.task, Span { start, finish }))
+  converted = model_converted(plan, delay, Span { start, finish })
+  Outcome {
+    original_slip: model_last_day(original) - model_last_day(planned),
+    converted_slip: model_last_day(converted) - model_last_day(planned),
+    differences: List
+      .filled_by(jobs.size, at => {
+        Difference { task: at, original: original[at], converted: converted[at] }
+      })
+      .filter(difference => difference.original != difference.converted),
+  }
+}
+
+fn model_days_off(difference: Difference) -> Int {
+  (was, now) = (difference.original, difference.converted)
+  max((now.start - was.start).abs(), (now.finish - was.finish).abs())
+}
+
+test "just the delays and tasks that differ in a slow model are found, with the worst first" (
   first: Job,
   others: List<Job>,
   target: Target,
@@ -82,33 +132,30 @@ test "just the delays and tasks that differ in a slow model are found" (
 ) {
   jobs = [copy first] + others
   models = models_for(jobs, target)
-  planned = model_dates(jobs)
   days = extra + 1
-  findings = models.findings(models.delays(days))
+  var expected = List<Finding>()
   for task, job in jobs {
     for kind in DelayKind.all {
+      if kind is :overrun and job.days == 0 { continue }
       delay = Delay { task, kind, days }
-      finding = findings.first_where(finding => finding.delay == delay)
-      if kind is :overrun and job.days == 0 {
-        expect finding is none
-        continue
-      }
+      outcome = model_outcome(jobs, models.plan, delay)
+      expect models.outcome(delay) == outcome
 
-      var start = planned[task].start
-      if kind is :late_start { start = job.crew.walk(start, days + 1) - 1 }
-      finish = job.crew.walk(start, job.days + if kind is :overrun { days } else { 0 })
-      original = model_dates(jobs, (task, Span { start, finish }))
-      converted = model_converted(models.plan, delay, Span { start, finish })
-      expected = List
-        .filled_by(jobs.size, at => {
-          Difference { task: at, original: original[at], converted: converted[at] }
-        })
-        .filter(difference => difference.original != difference.converted)
-
-      expect models.outcome(delay).differences == expected
-      expect (finding?.tasks_differing else 0) == expected.size
+      largest = outcome.differences.max_by(difference => model_days_off(difference)) else continue
+      expected.push(Finding {
+        delay,
+        original_slip: outcome.original_slip,
+        converted_slip: outcome.converted_slip,
+        tasks_differing: outcome.differences.size,
+        largest,
+      })
     }
   }
+
+  // The sorts are stable, so the second one leaves its ties in the order of the first.
+  expected.sort_by(finding => -model_days_off(finding.largest))
+  expected.sort_by(finding => -(finding.original_slip - finding.converted_slip).abs())
+  expect models.findings(models.delays(days)) == expected
 }
 
 test "with calendars, links to a start with no lead respond to every delay as they did" (

@@ -1,7 +1,7 @@
 import csv
 import ./conversion { Target, plan_for }
 import ./export { to_csv }
-import ./samples { Job, Tie, schedule_of }
+import ./samples { Few, Job, Tie, schedule_of }
 
 fn models_for(jobs: [Job], target: Target = :with_calendars) -> Models {
   schedule = schedule_of(jobs)
@@ -56,4 +56,64 @@ test "the report lists just the dates that are pinned in the file" (
   })
 
   expect in_report == in_file
+}
+
+test "a project finish is also different if the new schedule slips more" {
+  ties = [Tie { kind: :finish_to_start, lag: -1 }]
+  jobs = [Job { days: 3, not_before: 3 }, Job { days: 1, ties }]
+  expect delays_section(models_for(jobs, :without_calendars), 4).lines()[..4] == [
+    "Delays of 4 working days: 4 tried, 2 with different consequences, 1 with a different project finish",
+    "  Task  Delay       Original slip  New slip  Tasks off  Furthest off",
+    "  T0    late start  +4             +6        2          T0 finishes 2 days later",
+    "  T0    overrun     +4             +4        1          T1 finishes 4 days earlier",
+  ]
+}
+
+// The cells of each row of a section's table, which are at least two spaces apart.
+fn table_rows(text: Str) -> List<List<Text>> {
+  lines: List<List<Text>> = text.lines().map(line => {
+    line.split_text("  ").filter_map(cell => if cell.is_blank() { none } else { Text(cell.trim()) })
+  })
+
+  rows = lines.filter(cells => cells.size > 1)
+  copy rows[min(1, rows.size)..]
+}
+
+test "every delay that differs has its own line, and is counted in the heading" (
+  first: Job,
+  others: List<Job>,
+  target: Target,
+  extra: Few,
+) {
+  jobs = [copy first] + others
+  models = models_for(jobs, target)
+  days = extra + 2
+  findings = models.findings(models.delays(days))
+  text = delays_section(models, days)
+  expect report(models, days).ends_with(text)
+
+  tried = jobs.size + jobs.count(job => job.days > 0)
+  same_finish = findings.count(finding => finding.original_slip == finding.converted_slip)
+  expect text.lines()[0]
+    == "Delays of {days} working days: {tried} tried, {findings.size} with different consequences, "
+      + "{findings.size - same_finish} with a different project finish"
+
+  rows = table_rows(text)
+  expect rows.size == findings.size
+  for at, finding in findings {
+    [task, kind, original_slip, converted_slip, tasks_off, furthest] =
+      rows[at] else panic("6 cells")
+    expect task == "T{finding.delay.task}" and kind == finding.delay.kind.name.replace("_", " ")
+    expect original_slip.to_int() == finding.original_slip
+    expect converted_slip.to_int() == finding.converted_slip
+    expect tasks_off.to_int() == finding.tasks_differing
+
+    // As in "T1 starts 2 days earlier", which has to be true, and of the end that moved most.
+    [id, verb, count, _, direction] = furthest.words().list() else panic("5 words")
+    moved = (count.to_int() else panic("a number")) * if direction == "later" { 1 } else { -1 }
+    (was, now) = (finding.largest.original, finding.largest.converted)
+    expect id == "T{finding.largest.task}"
+    expect moved == if verb == "starts" { now.start - was.start } else { now.finish - was.finish }
+    expect moved.abs() == max((now.start - was.start).abs(), (now.finish - was.finish).abs())
+  }
 }
