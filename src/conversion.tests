@@ -1,5 +1,5 @@
 import ./calendar { DateOutOfRange }
-import ./samples { Job, schedule_of }
+import ./samples { Job, model_dates, monday, schedule_of }
 
 test "every schedule passes the checks" (jobs: List<Job>, target: Target) {
   expect plan_for(schedule_of(jobs), target).outlines().size == jobs.size
@@ -19,4 +19,40 @@ test "a schedule that runs past the year 9999 is refused" {
   var schedule = schedule_of([Job { days: 1 }])
   schedule.tasks[0].days = 3_000_000
   expect plan_for(schedule, each(Target.all)) fails DateOutOfRange {}
+}
+
+test "a task has at most one pin, which is its own limit or else a date that no link holds" (
+  jobs: List<Job>,
+  target: Target,
+) {
+  plan = plan_for(schedule_of(jobs), target)
+  dates = model_dates(jobs)
+  for task, job in jobs {
+    pinned = plan.rows.filter(row => row.task == task and row.pin is not none)
+    limit = job.not_before.map(day => monday + day)
+    [row] = pinned else {
+      expect pinned.is_empty() and limit is none
+      continue
+    }
+
+    pin = row.pin else panic("it's pinned")
+    first = plan.rows.first_where(own => own.task == task and own.role is :work | :start_milestone)
+    expect first == row
+
+    // The first working day on which the links and the task's own limit would let it start.
+    ready = row.after.map(earlier => plan.dates[earlier].finish).max() else monday
+    unpinned = job.crew.walk(max(ready, limit else monday), 1) - 1
+    match pin.reason {
+      :given => {
+        expect unpinned == dates[task].start
+        is_moved = target is :without_calendars and (limit else monday) > ready
+        expect limit is some(day) and pin.day == if is_moved { unpinned } else { day }
+      }
+      :stands_in_for(link) => {
+        expect unpinned < dates[task].start and pin.day == dates[task].start
+        expect dates[task].start < dates[link.predecessor].start
+        expect schedule_of(jobs).tasks[task].links.has(link)
+      }
+    }
+  }
 }

@@ -53,3 +53,8 @@ test "every task keeps its dates, and is worked on just its crew's days" (jobs: 
 
   expect worked == expected
 }
+
+test "only the first piece of a pinned task is pinned" {
+  expect sketch(flat_plan_for([Job { days: 6, not_before: 2 }]))
+    == ["T0 work 3 pinned 2", "T0 days_off 2 after [0]", "T0 work 3 after [1]"]
+}
