@@ -117,3 +117,39 @@ test "every delay that differs has its own line, and is counted in the heading" 
     expect moved.abs() == max((now.start - was.start).abs(), (now.finish - was.finish).abs())
   }
 }
+
+// The lost links of a task that's tied to one that's worked from Monday to Friday of week two.
+fn lost_links(tie: Tie, days: Few) -> List<Text> {
+  jobs = [Job { days: 5, not_before: 7 }, Job { days, ties: [tie] }]
+  table_rows(dropped_links_section(models_for(jobs))).map(cells => Text(cells[2]))
+}
+
+test "a link to a finish is only lost if it can hold neither end, whatever its lag" {
+  expect lost_links(Tie { kind: :finish_to_finish, lag: -1 }, days: 8) == []
+  expect lost_links(Tie { kind: :finish_to_finish, lag: -6 }, days: 2) == ["FF-6 from T0"]
+  expect lost_links(Tie { kind: :start_to_finish, lag: 1 }, days: 2) == []
+
+  // This one finishes on the Friday before its predecessor starts.
+  expect lost_links(Tie { kind: :start_to_finish }, days: 2) == ["SF from T0"]
+}
+
+test "a link is listed as lost just if it leaves no link in the new schedule" (
+  first: Job,
+  others: List<Job>,
+  target: Target,
+) {
+  models = models_for([copy first] + others, target)
+  rows = models.plan.rows
+  text = dropped_links_section(models)
+  listed = table_rows(text)
+  expect text.lines()[0] == "Links with no finish-to-start form: {listed.size}"
+  for at, task in models.schedule.tasks {
+    for earlier in 0..at {
+      links = task.links.count(link => link.predecessor == earlier)
+      lost = listed.count(cells => cells[0] == "T{at}" and cells[2].ends_with(" from T{earlier}"))
+      is_linked =
+        rows.any(row => row.task == at and row.after.any(end => rows[end].task == earlier))
+      expect lost <= links and is_linked == (lost < links)
+    }
+  }
+}
