@@ -4,6 +4,8 @@
 // A task that works on Friday alone runs from Friday to Saturday.
 import time
 
+part proofs/calendar
+
 // A day, or the midnight that begins it, counted from 1970-01-01.
 pub type Day = Int
 
@@ -17,15 +19,59 @@ pub type Calendar {
   // In order, and only those that the week would otherwise work.
   holidays: List<Day>,
 }
+  claim is_rising(@holidays)
+  claim every holiday in @holidays { @week.works(holiday) }
 
 // The days that are worked in every week, in order, counted from Thursday as day 0 was one.
 type Week { worked: List<Int> } where not worked.is_empty()
+  claim is_rising(@worked) and every day in @worked { 0 <= day < 7 }
+
+spec fn is_rising(days: [Int]) -> Bool {
+  every later in 0..days.size {
+    every earlier in 0..later { days[earlier] < days[later] }
+  }
+}
+
+spec fn Week.works(self, day: Int) -> Bool { @worked.has(day.floor_mod(7)) }
+
+// Whether the crew works on this day. The claims on dates come down to this.
+pub spec fn Calendar.works(self, day: Int) -> Bool { @week.works(day) and not @holidays.has(day) }
+
+// How many days are worked from one time to another, counted a day at a time.
+pub spec fn Calendar.days_worked(self, from: Int, to: Int) -> Int {
+  decreases to - from
+
+  if to <= from { 0 } else { @days_worked(from, to - 1) + Int(@works(to - 1)) }
+}
+
+// 1970-01-01 was a Thursday.
+pub spec fn falls_on(day: Int, weekday: Weekday) -> Bool {
+  day.floor_mod(7) == (Int(weekday) - Int(Weekday.thu)).floor_mod(7)
+}
 
 // Returns none for a week with no working day, in which nothing could ever be done.
 pub fn Calendar.of(name: Str, weekdays: [Weekday], holidays: [Day] = []) -> Calendar? {
+  claim (result is none) == weekdays.is_empty()
+  claim if result is some(made) {
+    every day: Day {
+      made.works(day) == (weekdays.any(weekday => falls_on(day, weekday)) and not holidays.has(day))
+    }
+  }
+
   var worked = weekdays.map(weekday => (Int(weekday) + 4) % 7).sorted()
   worked.dedup()
   if worked.is_empty() { return none }
+
+  prove every day: Day {
+    worked.has(day.floor_mod(7)) == weekdays.any(weekday => falls_on(day, weekday))
+  } by {
+    prove every weekday in weekdays {
+      falls_on(day, weekday) == (day.floor_mod(7) == (Int(weekday) + 4) % 7)
+    }
+
+    prove worked.has(day.floor_mod(7))
+      == weekdays.map(weekday => (Int(weekday) + 4) % 7).has(day.floor_mod(7))
+  }
 
   var days_lost = holidays.filter(day => worked.has(day.floor_mod(7))).sorted()
   days_lost.dedup()
@@ -34,41 +80,89 @@ pub fn Calendar.of(name: Str, weekdays: [Weekday], holidays: [Day] = []) -> Cale
 
 // The calendar with no days off, as for concrete that cures.
 pub fn Calendar.every_day() -> Calendar {
+  claim every day: Day { result.works(day) }
+
   Calendar { name: "every day", week: Week { worked: [0, 1, 2, 3, 4, 5, 6] }, holidays: [] }
 }
 
+spec fn below(days: [Int], limit: Int) -> Int { days.count(day => day < limit) }
+
+spec fn Week.exact_rank(self, day: Int) -> Int {
+  opaque
+  day.floor_div(7) * @worked.size + below(@worked, day.floor_mod(7))
+}
+
+// A day's rank, for proofs. `rank_steps` shows that it goes up by one after each working day.
+pub spec fn Calendar.exact_rank(self, day: Int) -> Int {
+  opaque
+  @week.exact_rank(day) - below(@holidays, day)
+}
+
 fn Week.rank(self, day: Day) -> Int {
+  claim result == @exact_rank(day)
+
   day_of_week = day.floor_mod(7)
   day.floor_div(7) * @worked.size + @worked.count(worked => worked < day_of_week)
 }
 
 fn Week.day(self, rank: Int) -> Day {
+  claim @works(result) and @exact_rank(result) == rank
+
+  proof week_day_has_rank(self, rank.floor_div(@worked.size), rank.floor_mod(@worked.size))
   rank.floor_div(@worked.size) * 7 + @worked[rank.floor_mod(@worked.size)]
 }
 
 // The rank of the first working day on or after `day`.
 pub fn Calendar.rank(self, day: Day) -> Int {
+  claim result == @exact_rank(day)
+
+  proof count_below(@holidays, day, @holidays.partition_point(holiday => holiday < day))
   @week.rank(day) - @holidays.partition_point(holiday => holiday < day)
 }
 
 // The working day that has this rank.
 pub fn Calendar.day(self, rank: Int) -> Day {
+  claim @works(result) and @exact_rank(result) == rank
+
   holidays_before = @holidays.partition_point(holiday => @rank(holiday) <= rank)
-  @week.day(rank + holidays_before)
+  day = @week.day(rank + holidays_before)
+  proof day_has_rank(self, rank, holidays_before, day)
+  day
 }
 
-pub fn Calendar.days_between(self, from: Day, to: Day) -> Int { @rank(to) - @rank(from) }
+// This is negative if `to` comes first.
+pub fn Calendar.days_between(self, from: Day, to: Day) -> Int {
+  claim result == if from <= to { @days_worked(from, to) } else { -@days_worked(to, from) }
 
-pub fn Calendar.is_working(self, day: Day) -> Bool { @days_between(day, day + 1) == 1 }
+  @rank(to) - @rank(from)
+}
 
-pub fn Calendar.next_working_day(self, from: Day) -> Day { @day(@rank(from)) }
+pub fn Calendar.is_working(self, day: Day) -> Bool {
+  claim result == @works(day)
+
+  @days_between(day, day + 1) == 1
+}
+
+pub fn Calendar.next_working_day(self, from: Day) -> Day {
+  claim from <= result and @works(result) and @days_worked(from, result) == 0
+
+  @day(@rank(from))
+}
 
 // The end of the last working day that's over by `time`.
-pub fn Calendar.last_work_end(self, time: Day) -> Day { @day(@rank(time) - 1) + 1 }
+pub fn Calendar.last_work_end(self, time: Day) -> Day {
+  claim result <= time and @works(result - 1) and @days_worked(result, time) == 0
+
+  @day(@rank(time) - 1) + 1
+}
 
 // The end of `days` working days that begin at `from`. For a negative count, the start of that many
 // that end at `from`.
 pub fn Calendar.advance(self, from: Day, days: Int) -> Day {
+  claim if days == 0 { result == from }
+  claim if days > 0 { @days_worked(from, result) == days and @works(result - 1) }
+  claim if days < 0 { @days_worked(result, from) == -days and @works(result) }
+
   if days == 0 { return from }
   rank = @rank(from) + days
   if days > 0 { @day(rank - 1) + 1 } else { @day(rank) }
@@ -77,8 +171,19 @@ pub fn Calendar.advance(self, from: Day, days: Int) -> Day {
 // When some work starts and finishes. The two are equal for a milestone.
 pub data Span { start: Day, finish: Day }
 
+// Work starts on the first working day once it's ready, and finishes as soon as its days are done.
+pub spec fn Calendar.is_placed(self, span: Span, ready: Int, days: Int) -> Bool {
+  ready <= span.start
+    and @works(span.start)
+    and @days_worked(ready, span.start) == 0
+    and @days_worked(span.start, span.finish) == days
+    and if days == 0 { span.finish == span.start } else { @works(span.finish - 1) }
+}
+
 // Places `days` of work as early as possible, given that it can't start before `ready`.
 pub fn Calendar.place(self, ready: Day, days: Int) -> Span {
+  claim if days >= 0 { @is_placed(result, ready, days) }
+
   start = @next_working_day(ready)
   Span { start, finish: @advance(start, days) }
 }
