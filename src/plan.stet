@@ -35,6 +35,42 @@ pub type Plan {
   claim every at in 0..@rows.size {
     every earlier in @rows[at].after { earlier < at }
   }
+  // The dates are those that the rows' own links, pins and calendars give them.
+  claim @dates.size == @rows.size
+  claim every at in 0..@rows.size { is_scheduled(@start, @rows[at], @dates, @dates[at]) }
+
+// The latest of `start` and these rows' finishes.
+pub spec fn latest_finish(start: Int, after: [Size], dates: [Span]) -> Int {
+  claim start <= result
+  claim every earlier in after { earlier >= dates.size or dates[earlier].finish <= result }
+  claim result == start
+    or any earlier in after { earlier < dates.size and dates[earlier].finish == result }
+
+  last = after.last() else return start
+  others = latest_finish(start, after[..after.size - 1], dates)
+  if last < dates.size { max(others, dates[last].finish) } else { others }
+}
+
+// Whether a finish-to-start tool would put `row` at `span`, in a project that begins at `start`.
+pub spec fn is_scheduled(start: Int, row: Row, dates: [Span], span: Span) -> Bool {
+  ready = latest_finish(start, row.after, dates)
+  row.calendar.is_placed(
+    span,
+    if row.pin is some(pin) { max(ready, pin.day) } else { ready },
+    row.days,
+  )
+}
+
+// Only the finishes of the rows that it follows decide where a row goes.
+pub proof fn same_finishes(start: Int, after: [Size], dates: [Span], others: [Span]) {
+  require every earlier in after {
+    earlier < dates.size
+      and earlier < others.size
+      and dates[earlier].finish == others[earlier].finish
+  }
+
+  claim latest_finish(start, after, dates) == latest_finish(start, after, others)
+}
 
 pub fn Plan.new(start: Day) -> Plan { Plan { start } }
 
@@ -61,6 +97,8 @@ proof fn chain_moves_down(plan: Plan, path: [Size], step: Int) {
 
 // The time by which the project has begun, and these rows have all finished.
 pub fn Plan.ready_time(self, after: [Size], dates: [Span]) -> Day {
+  claim result == latest_finish(@start, after, dates)
+
   var ready = @start
   for earlier in after { ready = max(ready, dates[earlier].finish) }
   ready
@@ -68,6 +106,8 @@ pub fn Plan.ready_time(self, after: [Size], dates: [Span]) -> Day {
 
 // Where a row goes, given the dates of the rows that it follows.
 pub fn Plan.place(self, row: Row, dates: [Span]) -> Span {
+  claim is_scheduled(@start, row, dates, result)
+
   ready = @ready_time(row.after, dates)
   row.calendar.place(max(ready, row.pin?.day else ready), row.days)
 }
@@ -83,17 +123,49 @@ pub fn Plan.add(edit self, take row: Row) -> Size {
 
   @dates.push(@place(row, @dates))
   @rows.push(row)
+  prove every at in 0..@rows.size { is_scheduled(@start, @rows[at], @dates, @dates[at]) } by {
+    same_finishes(@start, @rows[at].after, old @dates, @dates)
+  }
+
   @rows.size - 1
+}
+
+// Whether scheduling every other row afresh gives these dates, when one is held at `span`.
+pub spec fn Plan.are_dates_if(self, dates: [Span], moved: Int, span: Span) -> Bool {
+  dates.size == @rows.size and every at in 0..dates.size {
+    if at == moved { dates[at] == span } else { is_scheduled(@start, @rows[at], dates, dates[at]) }
+  }
 }
 
 // The rows' dates if one of them moves to `span`.
 pub fn Plan.dates_if(self, moved: Size, span: Span) -> List<Span> {
+  claim @are_dates_if(result, moved, span)
+
   var dates = copy @dates
   dates[moved] = span
+  prove every at in 0..moved { is_scheduled(@start, @rows[at], dates, dates[at]) } by {
+    same_finishes(@start, @rows[at].after, dates, @dates)
+  }
+
   for at in moved + 1..@rows.size {
+    invariant dates.size == @rows.size and dates[moved] == span
+    invariant every later in at..@rows.size { dates[later] == @dates[later] }
+    invariant every done in 0..at {
+      done == moved or is_scheduled(@start, @rows[done], dates, dates[done])
+    }
+
+    spec before = dates
     row = @rows[at]
     if row.after.any(earlier => dates[earlier].finish != @dates[earlier].finish) {
       dates[at] = @place(row, dates)
+    } else {
+      proof same_finishes(@start, row.after, dates, @dates)
+    }
+
+    prove every done in 0..=at {
+      done == moved or is_scheduled(@start, @rows[done], dates, dates[done])
+    } by {
+      same_finishes(@start, @rows[done].after, before, dates)
     }
   }
 
