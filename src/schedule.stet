@@ -1,6 +1,8 @@
 // The original schedule, with its four kinds of link, and the dates that follow from it.
 import ./calendar { Calendar, Day, Span }
 
+part proofs/schedule
+
 pub type Money = Decimal(2)
 
 pub type End = start | finish
@@ -34,6 +36,69 @@ pub data Task {
 // Every task comes after its predecessors.
 pub data Schedule { start: Day, tasks: List<Task> }
 
+// Whether the link's lag has run out by `time`, given its predecessor's dates.
+pub spec fn Link.is_over(self, predecessor: Span, time: Int) -> Bool {
+  from = if @kind is :start_to_start | :start_to_finish {
+    predecessor.start
+  } else {
+    predecessor.finish
+  }
+
+  if @lag > 0 { return @lag_calendar.days_worked(from, time) >= @lag }
+  if @lag < 0 { return @lag_calendar.days_worked(time + 1, from) < -@lag }
+  time >= from
+}
+
+// Whether a link lets its task finish at `finish`. Unless it has a lag, it overlooks days on which
+// neither crew works.
+pub spec fn Schedule.may_finish(self, task: Task, link: Link, earlier: Span, finish: Day) -> Bool {
+  link.predecessor < @tasks.size and every day: Day {
+    if finish <= day and not link.is_over(earlier, day) {
+      link.lag <= 0
+        and not task.calendar.works(day)
+        and not @tasks[link.predecessor].calendar.works(day)
+    }
+  }
+}
+
+pub spec fn Schedule.link_allows(self, task: Task, link: Link, earlier: Span, span: Span) -> Bool {
+  if task.days > 0 and link.kind is :finish_to_finish | :start_to_finish {
+    @may_finish(task, link, earlier, span.finish)
+  } else {
+    link.is_over(earlier, span.start)
+  }
+}
+
+// Whether the task could be done in `span`, given the dates of the tasks before it.
+pub spec fn Schedule.allows(self, task: Task, before: [Span], span: Span) -> Bool {
+  task.calendar.is_placed(span, span.start, task.days)
+    and span.start >= @start
+    and span.start >= (task.not_before else @start)
+    and every link in task.links {
+      link.predecessor < before.size and @link_allows(task, link, before[link.predecessor], span)
+    }
+}
+
+pub spec fn Schedule.is_earliest(self, task: Task, before: [Span], span: Span) -> Bool {
+  opaque
+  @allows(task, before, span) and every other: Span {
+    if @allows(task, before, other) { span.start <= other.start }
+  }
+}
+
+// Whether every task is as early as it can be.
+pub spec fn Schedule.are_dates(self, dates: [Span]) -> Bool {
+  dates.size == @tasks.size
+    and every at in 0..dates.size { @is_earliest(@tasks[at], dates[..at], dates[at]) }
+}
+
+// The same, except that one task is held at `span`.
+pub spec fn Schedule.are_dates_if(self, dates: [Span], moved: Int, span: Span) -> Bool {
+  dates.size == @tasks.size and every at in 0..dates.size {
+    if at == moved { dates[at] == span } else { @is_earliest(@tasks[at], dates[..at], dates[at]) }
+  }
+}
+
 pub fn End.of(self, span: Span) -> Day {
   match self {
     :start => span.start
@@ -43,6 +108,8 @@ pub fn End.of(self, span: Span) -> Day {
 
 // The time that the link waits for, given its predecessor's dates.
 pub fn Link.due(self, predecessor: Span) -> Day {
+  claim every time: Day { @is_over(predecessor, time) == (time >= result) }
+
   @lag_calendar.advance(@kind.from.of(predecessor), @lag)
 }
 
@@ -52,6 +119,13 @@ pub fn Task.has_finish_held_by(self, link: Link) -> Bool { link.kind.to is :fini
 // The earliest finish that a link to a task's finish allows. Friday evening is as good as Monday
 // morning if neither crew works in between, but a positive lag has to run its whole length.
 pub fn Schedule.earliest_finish(self, task: Task, link: Link, dates: [Span]) -> Day {
+  claim link.predecessor < dates.size
+  claim if link.predecessor < @tasks.size {
+    every finish: Day {
+      @may_finish(task, link, dates[link.predecessor], finish) == (finish >= result)
+    }
+  }
+
   due = link.due(dates[link.predecessor])
   if link.lag > 0 { return due }
   max(task.calendar.last_work_end(due), @tasks[link.predecessor].calendar.last_work_end(due))
@@ -59,6 +133,15 @@ pub fn Schedule.earliest_finish(self, task: Task, link: Link, dates: [Span]) -> 
 
 // The earliest start that one of a task's links allows, which may be on a day off.
 pub fn Schedule.earliest_start(self, task: Task, link: Link, dates: [Span]) -> Day {
+  claim link.predecessor < dates.size
+  claim if link.predecessor < @tasks.size {
+    every span: Span {
+      if task.calendar.is_placed(span, span.start, task.days) {
+        @link_allows(task, link, dates[link.predecessor], span) == (span.start >= result)
+      }
+    }
+  }
+
   if not task.has_finish_held_by(link) { return link.due(dates[link.predecessor]) }
   last_day = @earliest_finish(task, link, dates) - 1
   task.calendar.day(task.calendar.rank(last_day) - (task.days - 1))
@@ -66,13 +149,32 @@ pub fn Schedule.earliest_start(self, task: Task, link: Link, dates: [Span]) -> D
 
 // `dates` has those of the tasks before this one.
 fn Schedule.place(self, task: Task, dates: [Span]) -> Span {
+  claim if dates.size <= @tasks.size { @is_earliest(task, dates, result) }
+
   var ready = max(@start, task.not_before else @start)
-  for link in task.links { ready = max(ready, @earliest_start(task, link, dates)) }
+  for at, link in task.links {
+    invariant every done in task.links[..at] { done.predecessor < dates.size }
+    invariant every span: Span {
+      if dates.size <= @tasks.size and task.calendar.is_placed(span, span.start, task.days) {
+        (span.start >= ready)
+          == (span.start >= @start
+            and span.start >= (task.not_before else @start)
+            and every done in task.links[..at] {
+              @link_allows(task, done, dates[done.predecessor], span)
+            })
+      }
+    }
+
+    ready = max(ready, @earliest_start(task, link, dates))
+  }
+
   task.calendar.place(ready, task.days)
 }
 
 // The dates of each task, which is as early as it can be.
 pub fn Schedule.dates(self) -> List<Span> {
+  claim @are_dates(result)
+
   var dates = List<Span>()
   for task in @tasks { dates.push(@place(task, dates)) }
   dates
@@ -80,12 +182,26 @@ pub fn Schedule.dates(self) -> List<Span> {
 
 // The dates if one task moves to `span`, given the `planned` ones.
 pub fn Schedule.dates_if(self, planned: [Span], moved: Size, span: Span) -> List<Span> {
+  claim if @are_dates(planned) { @are_dates_if(result, moved, span) }
+
   var dates = copy planned
   dates[moved] = span
   for at in moved + 1..@tasks.size {
+    invariant dates.size == planned.size and dates[moved] == span
+    invariant every later in at..dates.size { dates[later] == planned[later] }
+    invariant if @are_dates(planned) {
+      every done in 0..at {
+        done == moved or @is_earliest(@tasks[done], dates[..done], dates[done])
+      }
+    }
+
     task = @tasks[at]
     if task.links.any(link => dates[link.predecessor] != planned[link.predecessor]) {
-      dates[at] = @place(task, dates)
+      dates[at] = @place(task, dates[..at])
+    } else {
+      proof if at < planned.size {
+        same_predecessors(self, task, planned[..at], dates[..at], planned[at])
+      }
     }
   }
 
