@@ -39,6 +39,13 @@ pub type Models {
   pub readonly last_day: Day,
   outlines: List<Outline>,
 }
+  claim @schedule.are_dates(@dates) and is_last_day(@dates, @last_day)
+
+// The last day on which any task is worked, or a milestone falls.
+spec fn is_last_day(dates: [Span], day: Int) -> Bool {
+  (every span in dates { span.start <= day and span.finish - 1 <= day })
+    and any span in dates { span.start == day or span.finish - 1 == day }
+}
 
 pub fn Models.new(take schedule: Schedule, take plan: Plan) -> Models {
   dates = schedule.dates()
@@ -46,11 +53,23 @@ pub fn Models.new(take schedule: Schedule, take plan: Plan) -> Models {
 }
 
 fn last_day_of(dates: [Span]) -> Day {
+  claim is_last_day(dates, result)
+
   dates.map(span => span.last_day()).max() else panic("a schedule has tasks")
 }
 
-// Each kind of delay for each task, except that a milestone has no work to overrun.
+// Any task can start late, but a milestone has no work to overrun.
+pub spec fn Models.can_happen(self, delay: Delay) -> Bool {
+  delay.task < @schedule.tasks.size
+    and (delay.kind is :late_start or @schedule.tasks[delay.task].days > 0)
+}
+
 pub fn Models.delays(self, days: Size) -> List<Delay> {
+  // Every delay of this size is tried, and no other.
+  claim every delay: Delay {
+    result.has(delay) == (delay.days == days and @can_happen(delay))
+  }
+
   var delays = List<Delay>()
   for task in 0..@schedule.tasks.size {
     delays.push(Delay { task, kind: :late_start, days })
@@ -63,6 +82,15 @@ pub fn Models.delays(self, days: Size) -> List<Delay> {
 // The delayed task's new dates in the original. An overrun shows once the work is under way, so it
 // leaves the start alone, even where a link to the finish would let a longer task begin sooner.
 fn Models.delayed_span(self, delay: Delay) -> Span {
+  spec crew = @schedule.tasks[delay.task].calendar
+  spec work = @schedule.tasks[delay.task].days
+  spec planned = @dates[delay.task].start
+  claim match delay.kind {
+    :late_start => crew.days_worked(planned, result.start) == delay.days
+      and crew.is_placed(result, result.start, work)
+    :overrun => result.start == planned and crew.is_placed(result, planned, work + delay.days)
+  }
+
   task = @schedule.tasks[delay.task]
   start = @dates[delay.task].start
   match delay.kind {
@@ -108,6 +136,16 @@ fn compare(original: [Span], converted: [Span]) -> List<Difference> {
 }
 
 pub fn Models.outcome(self, delay: Delay) -> Outcome {
+  spec moved = @delayed_span(delay)
+  spec in_original = @schedule.dates_if(@dates, delay.task, moved)
+  spec in_plan = @converted_dates(delay, moved)
+  claim every task in 0..@schedule.tasks.size {
+    (in_original[task] != in_plan[task]) == any listed in result.differences { listed.task == task }
+  }
+
+  claim is_last_day(in_original, @last_day + result.original_slip)
+  claim is_last_day(in_plan, @last_day + result.converted_slip)
+
   delayed = @delayed_span(delay)
   original = @schedule.dates_if(@dates, delay.task, delayed)
   converted = @converted_dates(delay, delayed)
@@ -126,6 +164,7 @@ fn Difference.largest_gap(self) -> Int { max(@start_gap().abs(), @finish_gap().a
 
 fn Models.finding(self, delay: Delay) -> Finding? {
   claim (result is none) == @outcome(delay).differences.is_empty()
+  claim if result is some(found) { found.delay == delay }
 
   outcome = @outcome(delay)
   Finding {
@@ -139,6 +178,19 @@ fn Models.finding(self, delay: Delay) -> Finding? {
 
 // The delays whose consequences differ, with those that most misjudge the project's end first.
 pub fn Models.findings(self, delays: [Delay]) -> List<Finding> {
+  // No delay that differs is left out, and no other is put in.
+  claim if succeeds {
+    every delay in delays {
+      @outcome(delay).differences.is_empty() or any found in result { found.delay == delay }
+    }
+  }
+
+  claim if succeeds {
+    every found in result {
+      delays.has(found.delay) and not @outcome(found.delay).differences.is_empty()
+    }
+  }
+
   cores.map(delays, delay => @finding(delay)).filter_map(finding => finding).sorted_by(finding => {
     (-(finding.converted_slip - finding.original_slip).abs(), -finding.largest.largest_gap())
   })

@@ -30,6 +30,13 @@ Options is cli.Cli {
 type Failure = bad_schedule(Text) | bad_usage(Text) | not_written(Text)
 
 fn run(options: Options) {
+  // A run only succeeds if the whole report was printed, for delays of the size that was asked for.
+  claim if succeeds {
+    any report(_, days) returned text {
+      days == options.delay and io.printed() is some(printed) and printed.starts_with(text)
+    }
+  }
+
   source = io.read(options.schedule.path()) catch e { fail Failure.bad_usage("{e}") }
   overwrites_input = io.is_same_file(options.schedule.path(), options.out.path()) catch e {
     fail Failure.not_written("{e}")

@@ -2,13 +2,19 @@
 import printf { replace_control_chars }
 import unicode
 import ./calendar { Span, date_of }
-import ./delays { Difference, Models }
+import ./delays { Delay, Difference, Models }
 import ./export { row_id }
 import ./plan { Pin, Plan }
 import ./routes
 import ./schedule { Link }
 
 pub fn report(models: Models, delay_days: Size) -> Text {
+  claim if succeeds {
+    any delays_section(of, days) returned text {
+      identical(of, models) and days == delay_days and result.ends_with(text)
+    }
+  }
+
   [
     summary(models),
     pins_section(models),
@@ -105,6 +111,23 @@ fn describe_difference(models: Models, difference: Difference) -> Text {
 }
 
 fn delays_section(models: Models, days: Size) -> Text {
+  // Each delay that moves any task differently has a row in the table.
+  claim if succeeds {
+    any section(_, _, rows) returned shown {
+      result.starts_with(shown) and every delay: Delay {
+        if delay.days == days
+            and models.can_happen(delay)
+            and models.outcome(delay).differences.size > 0 {
+          any row in rows {
+            row.size >= 2
+              and row[0] == models.schedule.tasks[delay.task].id
+              and row[1] == delay.kind.label
+          }
+        }
+      }
+    }
+  }
+
   tried = models.delays(days)
   findings = models.findings(tried)
   at_the_end = findings.count(finding => finding.original_slip != finding.converted_slip)
