@@ -1,7 +1,7 @@
 // Builds the finish-to-start plan for a schedule. Each row keeps its crew's calendar.
 import ./calendar { Calendar, Span }
 import ./pieces
-import ./plan { Pin, Plan, Row }
+import ./plan { Pin, Plan, Row, latest_finish, same_finishes }
 import ./routes { Anchor, Route }
 import ./schedule { Schedule, Task }
 
@@ -12,9 +12,22 @@ type Needs {
   anchors: Set<Anchor> = Set(),  // Where routes to other tasks leave it.
 }
 
+// Whether no route would hold the task later than its original dates.
+spec fn Needs.leave_time(self, schedule: Schedule, dates: [Span], span: Span) -> Bool {
+  (every route in @to_start { route.ends_by(schedule, dates, span.start) })
+    and every route in @to_finish { route.ends_by(schedule, dates, span.finish) }
+}
+
 fn find_needs(schedule: Schedule, dates: [Span]) -> List<Needs> {
+  proved require schedule.are_dates(dates)
+  claim result.size == dates.size
+  claim every at in 0..dates.size { result[at].leave_time(schedule, dates, dates[at]) }
+
   var needs = List<Needs>()
   for at, task in schedule.tasks {
+    invariant needs.size == at
+    invariant every done in 0..at { needs[done].leave_time(schedule, dates, dates[done]) }
+
     to_start = task.links.filter_map(link => routes.route_to_start(schedule, dates, at, link))
     to_finish = task.links.filter_map(link => routes.route_to_finish(schedule, dates, at, link))
     for route in to_start + to_finish { needs[route.predecessor].anchors.add(route.anchor) }
@@ -31,12 +44,49 @@ type Builder {
 }
   claim every _, row in @anchor_rows { row < @plan.rows.size }
 
+// Whether each anchor's row finishes when the original task reaches that anchor.
+spec fn Builder.has_anchors_of(self, schedule: Schedule, dates: [Span]) -> Bool {
+  @plan.start == schedule.start and every key, row in @anchor_rows {
+    key.0 < dates.size
+      and key.0 < schedule.tasks.size
+      and schedule.start <= @plan.dates[row].finish
+      and key.1.is_at(schedule.tasks[key.0], dates[key.0], @plan.dates[row].finish)
+  }
+}
+
+// Whether the route's waiting period, which begins at its anchor's row, ends at `time`.
+spec fn Builder.is_end_of(self, route: Route, time: Int) -> Bool {
+  row = @anchor_rows.get((route.predecessor, route.anchor)) else return false
+  from = @plan.dates[row].finish
+  if route.wait_days == 0 { return time == from }
+  route.wait_calendar.days_worked(max(@plan.start, from), time) == route.wait_days
+    and route.wait_calendar.works(time - 1)
+}
+
 // Adds any waiting periods that these routes need, and returns the rows that they end with.
 fn Builder.follow(edit self, task: Size, wanted: [Route]) -> List<Size> {
-  claim @plan.has_rows(result) and @plan.rows.size >= (old @plan).rows.size
+  claim @plan.has_rows(result) and @plan.extends(old @plan)
+  claim identical(@anchor_rows, old @anchor_rows)
+  claim every at in (old @plan).rows.size..@plan.rows.size {
+    @plan.rows[at].task == task and @plan.rows[at].role is :lag(_)
+  }
+
+  claim every end in result {
+    any route in wanted { (old self).is_end_of(route, @plan.dates[end].finish) }
+  }
 
   var ends = List<Size>()
   for route in wanted {
+    invariant @plan.has_rows(ends) and @plan.extends(old @plan)
+    invariant identical(@anchor_rows, old @anchor_rows)
+    invariant every at in (old @plan).rows.size..@plan.rows.size {
+      @plan.rows[at].task == task and @plan.rows[at].role is :lag(_)
+    }
+
+    invariant every end in ends {
+      any each_route in wanted { (old self).is_end_of(each_route, @plan.dates[end].finish) }
+    }
+
     var end = @anchor_rows.get((route.predecessor, route.anchor)) else panic("it was asked for")
     if route.wait_days > 0 {
       end = @plan.add(Row {
@@ -48,6 +98,7 @@ fn Builder.follow(edit self, task: Size, wanted: [Route]) -> List<Size> {
       })
     }
 
+    prove (old self).is_end_of(route, @plan.dates[end].finish)
     ends.push_unique(end)
   }
 
@@ -56,6 +107,12 @@ fn Builder.follow(edit self, task: Size, wanted: [Route]) -> List<Size> {
 
 // A task keeps its own earliest date. It gets a new pin only if it would otherwise start too soon.
 fn choose_pin(schedule: Schedule, dates: [Span], position: Size, ready: Int) -> Pin? {
+  spec crew = schedule.tasks[position].calendar
+  claim if schedule.are_dates(dates) and ready <= dates[position].start {
+    from = if result is some(pin) { max(ready, pin.day) } else { ready }
+    from <= dates[position].start and crew.days_worked(from, dates[position].start) == 0
+  }
+
   task = schedule.tasks[position]
   start = dates[position].start
   if task.calendar.next_working_day(max(ready, task.not_before else ready)) == start {
@@ -68,8 +125,18 @@ fn choose_pin(schedule: Schedule, dates: [Span], position: Size, ready: Int) -> 
 }
 
 fn Builder.add_task(edit self, schedule: Schedule, dates: [Span], position: Size, needs: Needs) {
+  proved require schedule.are_dates(dates) and position < dates.size
+  proved require needs.leave_time(schedule, dates, dates[position])
+  proved require @has_anchors_of(schedule, dates) and @plan.stays_within(dates)
+  claim @has_anchors_of(schedule, dates) and @plan.stays_within(dates)
+  claim @plan.extends(old @plan) and @plan.spans(position, dates[position])
+
   task = schedule.tasks[position]
+  spec span = dates[position]
+  prove task.calendar.is_placed(span, span.start, task.days) and span.start >= schedule.start
   var after = @follow(position, needs.to_start)
+  prove every end in after { @plan.dates[end].finish <= span.start }
+  prove @has_anchors_of(schedule, dates) and @plan.stays_within(dates)
   var pin = choose_pin(schedule, dates, position, @plan.ready_time(after, @plan.dates))
   blank = Row { task: position, role: :work, calendar: task.calendar }
 
@@ -80,21 +147,63 @@ fn Builder.add_task(edit self, schedule: Schedule, dates: [Span], position: Size
   }
 
   var days_done = 0
-  for piece in pieces.split(task.days, task.cost, cuts_among(needs.anchors)) {
+  parts = pieces.split(task.days, task.cost, cuts_among(needs.anchors))
+  spec first = @plan.rows.size
+  for at, piece in parts {
+    invariant @has_anchors_of(schedule, dates) and @plan.stays_within(dates)
+    invariant @plan.extends(old @plan) and @plan.has_rows(after) and @plan.rows.size == first + at
+    invariant days_done == parts[..at].sum(part => part.days)
+    invariant if at == 0 {
+      ready = latest_finish(schedule.start, after, @plan.dates)
+      from = if pin is some(held) { max(ready, held.day) } else { ready }
+      from <= span.start and task.calendar.days_worked(from, span.start) == 0
+    } else {
+      pin is none
+        and after.size == 1
+        and @plan.is_piece(after[0], position)
+        and @plan.is_piece(first, position)
+        and @plan.dates[first].start == span.start
+        and task.calendar.is_placed(
+          Span { start: span.start, finish: @plan.dates[after[0]].finish },
+          span.start,
+          days_done,
+        )
+    }
+
+    prove days_done + piece.days <= task.days
     row = @plan.add(Row { ..blank, days: piece.days, cost: piece.cost, pin: pin.take(), after })
+    prove if at == 0 {
+      @plan.dates[row].start == span.start
+    } else {
+      @plan.dates[row].start >= span.start
+    }
+
+    prove task.calendar.is_placed(
+      Span { start: span.start, finish: @plan.dates[row].finish },
+      span.start,
+      days_done + piece.days,
+    )
+    prove @plan.dates[row].start <= @plan.dates[row].finish <= span.finish
     days_done += piece.days
     if days_done < task.days { @anchor_rows[(position, :cut(days_done))] = row }
     after = [row]
   }
 
+  spec last = after[0]
+  prove @plan.dates[last].finish == span.finish
   if not needs.to_finish.is_empty() {
     after.append(@follow(position, needs.to_finish))
+    prove every end in after { @plan.dates[end].finish <= span.finish }
+    prove after[0] == last and latest_finish(schedule.start, after, @plan.dates) == span.finish
 
     // On the crew's calendar, this would slip from Friday evening to Monday morning.
     calendar = Frozen.of(Calendar.every_day())
     after = [@plan.add(Row { ..blank, role: :finish_milestone, calendar, after })]
   }
 
+  prove @plan.dates[after[0]].finish == span.finish
+  prove @plan.is_piece(first, position) and @plan.dates[first].start == span.start
+  prove @plan.is_piece(last, position) and @plan.dates[last].finish == span.finish
   @anchor_rows[(position, :finish)] = after[0]
   if task.days == 0 { @anchor_rows[(position, :start)] = after[0] }
 }
@@ -105,8 +214,14 @@ fn cuts_among(anchors: Set<Anchor>) -> List<Int> {
 
 // `dates` are the schedule's own.
 pub fn convert(schedule: Schedule, dates: [Span]) -> Plan {
+  proved require schedule.are_dates(dates)
+  claim result.start == schedule.start and result.keeps(dates)
+
   var builder = Builder { plan: Plan(schedule.start) }
   for position, needs in find_needs(schedule, dates) {
+    invariant builder.has_anchors_of(schedule, dates) and builder.plan.stays_within(dates)
+    invariant every done in 0..position { builder.plan.spans(done, dates[done]) }
+
     builder.add_task(schedule, dates, position, needs)
   }
 

@@ -116,10 +116,19 @@ pub spec fn Plan.has_rows(self, positions: [Size]) -> Bool {
   every at in positions { at < @rows.size }
 }
 
+// Whether this plan is `earlier` with some rows added.
+pub spec fn Plan.extends(self, earlier: Plan) -> Bool {
+  @start == earlier.start and earlier.rows.size <= @rows.size and every at in 0..earlier.rows.size {
+    identical(@rows[at], earlier.rows[at]) and @dates[at] == earlier.dates[at]
+  }
+}
+
 // Returns the row's position.
 pub fn Plan.add(edit self, take row: Row) -> Size {
   proved require @has_rows(row.after)
   claim result == (old @rows).size and @rows.size == result + 1
+  claim @extends(old self) and identical(@rows[result], row)
+  claim is_scheduled(@start, row, old @dates, @dates[result])
 
   @dates.push(@place(row, @dates))
   @rows.push(row)
@@ -170,6 +179,38 @@ pub fn Plan.dates_if(self, moved: Size, span: Span) -> List<Span> {
   }
 
   dates
+}
+
+// Whether a row with the dates `own` belongs to a task with the dates `task`.
+pub spec fn Role.fits(self, own: Span, task: Span) -> Bool {
+  match self {
+    :work => task.start <= own.start <= own.finish <= task.finish
+    :start_milestone => own.start == task.start and own.finish == task.start
+    :finish_milestone => own.start == task.finish and own.finish == task.finish
+    :lag(_) | :days_off => true
+  }
+}
+
+// Whether no piece or milestone lies outside its task's dates.
+pub spec fn Plan.stays_within(self, task_dates: [Span]) -> Bool {
+  every at in 0..@rows.size {
+    @rows[at].task < task_dates.size and @rows[at].role.fits(@dates[at], task_dates[@rows[at].task])
+  }
+}
+
+pub spec fn Plan.is_piece(self, at: Int, task: Int) -> Bool {
+  0 <= at < @rows.size and @rows[at].task == task and @rows[at].role is :work
+}
+
+// Whether one of the task's pieces starts with `span`, and one finishes with it.
+pub spec fn Plan.spans(self, task: Int, span: Span) -> Bool {
+  (any at in 0..@rows.size { @is_piece(at, task) and @dates[at].start == span.start })
+    and any at in 0..@rows.size { @is_piece(at, task) and @dates[at].finish == span.finish }
+}
+
+// Whether every original task starts and finishes here as it does in `task_dates`.
+pub spec fn Plan.keeps(self, task_dates: [Span]) -> Bool {
+  @stays_within(task_dates) and every task in 0..task_dates.size { @spans(task, task_dates[task]) }
 }
 
 // Where an original task is among the rows.

@@ -12,9 +12,40 @@ pub data Route {
   wait_calendar: Frozen<Calendar>,
 }
 
+// Whether a task that's done in `span` reaches the anchor at `time`.
+pub spec fn Anchor.is_at(self, task: Task, span: Span, time: Int) -> Bool {
+  match self {
+    :start => time == span.start
+    :cut(days) => task.calendar.days_worked(span.start, time) == days
+      and task.calendar.works(time - 1)
+      and span.start < time
+    :finish => time == span.finish
+  }
+}
+
+// Whether the route's waiting period is over by `limit`, with no delays.
+pub spec fn Route.ends_by(self, schedule: Schedule, dates: [Span], limit: Int) -> Bool {
+  @predecessor < dates.size and @predecessor < schedule.tasks.size and every time: Day {
+    if @anchor.is_at(schedule.tasks[@predecessor], dates[@predecessor], time) {
+      time <= limit and @wait_days <= @wait_calendar.days_worked(time, limit)
+    }
+  }
+}
+
+// Whether `dates` are the schedule's own, and the task at `position` has this link.
+pub spec fn is_link_of(schedule: Schedule, dates: [Span], position: Int, link: Link) -> Bool {
+  schedule.are_dates(dates)
+    and 0 <= position < dates.size
+    and schedule.tasks[position].links.has(link)
+}
+
 // The route that holds a task's start where the link does. There's none if that's before the
 // predecessor starts, since a finish-to-start link can't reach back in time.
 pub fn route_to_start(schedule: Schedule, dates: [Span], position: Size, link: Link) -> Route? {
+  claim if is_link_of(schedule, dates, position, link) and result is some(route) {
+    route.ends_by(schedule, dates, dates[position].start)
+  }
+
   task = schedule.tasks[position]
   if link.lag >= 0 and not task.has_finish_held_by(link) { return route_by_lag(schedule, link) }
   earliest = schedule.earliest_start(task, link, dates)
@@ -25,6 +56,10 @@ pub fn route_to_start(schedule: Schedule, dates: [Span], position: Size, link: L
 // The route that keeps a task from finishing before the link allows, for a link to its finish.
 // Holding its start isn't enough for that, since the predecessor may overrun once it has begun.
 pub fn route_to_finish(schedule: Schedule, dates: [Span], position: Size, link: Link) -> Route? {
+  claim if is_link_of(schedule, dates, position, link) and result is some(route) {
+    route.ends_by(schedule, dates, dates[position].finish)
+  }
+
   task = schedule.tasks[position]
   if not task.has_finish_held_by(link) { return none }
   if link.lag >= 0 and link.due(dates[link.predecessor]) <= dates[position].finish {
@@ -58,6 +93,8 @@ fn route_by_lag(schedule: Schedule, link: Link) -> Route {
 // A route that's measured on today's dates, to end as near to `time` as the task's crew can tell.
 // It never leaves from the finish for a link from the start, or an overrun would move it.
 fn route_by_date(schedule: Schedule, dates: [Span], task: Task, link: Link, time: Day) -> Route? {
+  claim if result is some(route) { route.ends_by(schedule, dates, time) }
+
   span = dates[link.predecessor]
   if time < span.start { return none }
 
