@@ -37,6 +37,10 @@ spec fn Week.works(self, day: Int) -> Bool { @worked.has(day.floor_mod(7)) }
 // Whether the crew works on this day. The claims on dates come down to this.
 pub spec fn Calendar.works(self, day: Int) -> Bool { @week.works(day) and not @holidays.has(day) }
 
+pub spec fn Calendar.works_every_day(self) -> Bool {
+  @holidays.is_empty() and every day in 0..7 { @week.worked.has(day) }
+}
+
 // How many days are worked from one time to another, counted a day at a time.
 pub spec fn Calendar.days_worked(self, from: Int, to: Int) -> Int {
   decreases to - from
@@ -80,7 +84,7 @@ pub fn Calendar.of(name: Str, weekdays: [Weekday], holidays: [Day] = []) -> Cale
 
 // The calendar with no days off, as for concrete that cures.
 pub fn Calendar.every_day() -> Calendar {
-  claim every day: Day { result.works(day) }
+  claim result.works_every_day()
 
   Calendar { name: "every day", week: Week { worked: [0, 1, 2, 3, 4, 5, 6] }, holidays: [] }
 }

@@ -9,6 +9,12 @@ import ./schedule { Schedule }
 pub type Target = with_calendars | without_calendars
 
 pub fn plan_for(schedule: Schedule, target: Target) -> Plan {
+  // Every task keeps its dates. This follows from the conversion itself, and not from the checks.
+  claim if succeeds {
+    result.start == schedule.start and result.keeps(schedule.dates())
+  }
+
+  // The checks also cover the outlines, by which delays are compared.
   claim if succeeds {
     keeps_dates(schedule, result) and keeps_totals(schedule, result)
   }

@@ -2,13 +2,34 @@
 // crew's days off, and those become waiting periods.
 import ./calendar { Calendar, Day, Span }
 import ./pieces
-import ./plan { Pin, Plan, Row }
+import ./plan { Pin, Plan, Row, latest_finish }
+
+part proofs/flatten
 
 pub fn flatten(source: Plan) -> Plan {
+  claim result.start == source.start
+  claim every dates: List<Span> {
+    if source.keeps(dates) { result.keeps(dates) }
+  }
+
   every_day = Frozen.of(Calendar.every_day())
   var flat = Plan(source.start), last_rows = List<Size>()
   for at, row in source.rows {
+    invariant flat.start == source.start and last_rows.size == at
+    invariant every done in 0..at {
+      last_rows[done] < flat.rows.size
+        and flat.dates[last_rows[done]].finish == source.dates[done].finish
+    }
+
+    invariant every added in 0..flat.rows.size { comes_from(flat, added, source) }
+    invariant every done in 0..at {
+      if source.rows[done].role is :work { flat.spans(source.rows[done].task, source.dates[done]) }
+    }
+
+    spec before = flat
     after = row.after.map(earlier => last_rows[earlier])
+    prove latest_finish(flat.start, after, flat.dates)
+      == latest_finish(source.start, row.after, source.dates)
     moved = Row { ..row, calendar: every_day, after }
     span = source.dates[at]
     last_rows.push(
@@ -18,6 +39,16 @@ pub fn flatten(source: Plan) -> Plan {
         add_runs(edit flat, moved, row.calendar, span)
       }
     )
+
+    prove flat.extends(before)
+    prove every added in before.rows.size..flat.rows.size { is_part_of(flat, added, row, span) }
+    prove if row.role is :work { flat.spans(row.task, span) }
+  }
+
+  prove every dates: List<Span> {
+    if source.keeps(dates) { flat.keeps(dates) }
+  } by {
+    same_spans(source, flat, dates)
   }
 
   flat
@@ -25,14 +56,65 @@ pub fn flatten(source: Plan) -> Plan {
 
 // Adds a row for each unbroken run of the crew's working days, and returns the last.
 fn add_runs(edit flat: Plan, take row: Row, crew: Calendar, span: Span) -> Size {
-  proved require flat.has_rows(row.after)
-  claim (old flat).rows.size <= result < flat.rows.size
+  proved require can_start(flat, row, span.start) and crew.is_placed(span, span.start, row.days)
+  claim flat.extends(old flat) and (old flat).rows.size <= result < flat.rows.size
+  claim flat.dates[result].finish == span.finish
+  claim every added in (old flat).rows.size..flat.rows.size {
+    is_part_of(flat, added, old row, span)
+  }
+
+  claim if (old row).role is :work { flat.spans((old row).task, span) }
 
   var next = row, time = span.start
-  for piece in pieces.split(row.days, row.cost, breaks_in(crew, span)) {
+  spec var first = 0
+  breaks = breaks_in(crew, span)
+  parts = pieces.split(row.days, row.cost, breaks)
+  for at, piece in parts {
+    invariant flat.extends(old flat) and can_start(flat, next, time)
+    invariant next.task == row.task and next.role == row.role
+    invariant crew.is_placed(
+      Span { start: span.start, finish: time },
+      span.start,
+      parts[..at].sum(part => part.days),
+    )
+    invariant every added in (old flat).rows.size..flat.rows.size {
+      is_part_of(flat, added, row, span)
+    }
+
+    invariant if at > 0 {
+      next.after.size == 1
+        and (old flat).rows.size <= next.after[0]
+        and flat.rows[next.after[0]].task == row.task
+        and flat.rows[next.after[0]].role == row.role
+        and 0 <= first < flat.rows.size
+        and flat.rows[first].task == row.task
+        and flat.rows[first].role == row.role
+        and flat.dates[first].start == span.start
+    }
+
+    invariant if at == parts.size { flat.dates[next.after[0]].finish == span.finish }
+
     run = crew.place(time, piece.days)
-    added = add_at(edit flat, Row { ..next, days: piece.days, cost: piece.cost }, run.start)
-    next = Row { ..next, pin: none, after: [added] }
+    prove parts[..at].sum(part => part.days) + piece.days <= row.days
+    prove run.finish <= span.finish
+    proof if at == 0 { prove run.start == span.start }
+    proof takes_its_days(crew, run.start, run.finish)
+    proof if at == parts.size - 1 {
+      prove parts[..at].sum(part => part.days) + piece.days == row.days
+      prove run.finish == span.finish
+      prove every day in run.start + 1..run.finish {
+        if crew.works(day) { crew.works(day - 1) }
+      } by {
+        prove crew.days_worked(span.start, day) + crew.days_worked(day, span.finish) == row.days
+      }
+
+      if row.days > 0 { is_unbroken(crew, run.start, run.finish) }
+      prove run.start + piece.days == span.finish
+    }
+
+    latest = add_at(edit flat, Row { ..next, days: piece.days, cost: piece.cost }, run.start)
+    spec first = if at == 0 { Int(latest) } else { first }
+    next = Row { ..next, pin: none, after: [latest] }
     time = run.finish
   }
 
@@ -41,6 +123,12 @@ fn add_runs(edit flat: Plan, take row: Row, crew: Calendar, span: Span) -> Size 
 
 // How many days' work is done each time the crew stops for a day off.
 fn breaks_in(crew: Calendar, span: Span) -> List<Int> {
+  claim every day in span.start + 1..span.finish {
+    if crew.works(day) and not crew.works(day - 1) {
+      any cut in result { cut == crew.days_worked(span.start, day) }
+    }
+  }
+
   var breaks = List<Int>()
   for day in span.start + 1..span.finish {
     if crew.is_working(day) and not crew.is_working(day - 1) {
@@ -53,8 +141,13 @@ fn breaks_in(crew: Calendar, span: Span) -> List<Int> {
 
 // Adds a row that has to start at `start`, where only days off keep it from starting sooner.
 fn add_at(edit flat: Plan, take row: Row, start: Day) -> Size {
-  proved require flat.has_rows(row.after)
-  claim (old flat).rows.size <= result < flat.rows.size
+  proved require can_start(flat, row, start)
+  claim flat.extends(old flat) and (old flat).rows.size <= result and result == flat.rows.size - 1
+  claim flat.rows[result].task == (old row).task and flat.rows[result].role == (old row).role
+  claim flat.dates[result].start == start and flat.dates[result].finish == start + (old row).days
+  claim every added in (old flat).rows.size..result {
+    flat.rows[added].task == (old row).task and flat.rows[added].role is :days_off
+  }
 
   ready = flat.ready_time(row.after, flat.dates)
   if row.pin is some(pin) and pin.day > ready {
@@ -66,6 +159,7 @@ fn add_at(edit flat: Plan, take row: Row, start: Day) -> Size {
   // Only the rows that run up to the days off lead to them, so that the others keep their float.
   latest = row.after.filter(earlier => flat.dates[earlier].finish == ready)
   others = row.after.filter(earlier => flat.dates[earlier].finish < ready)
+  prove latest_finish(flat.start, latest, flat.dates) == ready
   days_off = flat.add(Row {
     task: row.task,
     role: :days_off,
@@ -74,5 +168,7 @@ fn add_at(edit flat: Plan, take row: Row, start: Day) -> Size {
     after: latest,
   })
 
+  prove flat.dates[days_off].finish == start
+  prove latest_finish(flat.start, others + [days_off], flat.dates) == start
   flat.add(Row { ..row, after: others + [days_off] })
 }

@@ -19,6 +19,9 @@ pub fn split(days: Size, cost: Money, cuts: [Int]) -> List<Piece> {
     every piece in result { piece.cost >= 0 }
   }
 
+  // No cut is left inside the last piece.
+  claim every cut in cuts { cut >= days or cut <= days - result[result.size - 1].days }
+
   if days == 0 { return [Piece { days, cost }] }
   lengths = lengths_between(days, cuts)
   shares = cost.split_by_weights(lengths) else panic("every length is positive")
@@ -28,6 +31,8 @@ pub fn split(days: Size, cost: Money, cuts: [Int]) -> List<Piece> {
 fn lengths_between(days: Size, cuts: [Int]) -> List<Int> {
   require days > 0
   claim result.sum() == days and every length in result { length > 0 }
+  claim result.size > 0
+    and every cut in cuts { cut >= days or cut <= days - result[result.size - 1] }
 
   var lengths = List<Int>(), done = 0
   for cut in cuts.sorted() {

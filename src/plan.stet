@@ -26,6 +26,9 @@ pub data Row {
   after: List<Size> = [],  // The rows that have to finish first.
 }
 
+// A waiting period is never pinned.
+pub spec fn Row.may_have_pin(self) -> Bool { @pin is none or @role is not :lag(_) | :days_off }
+
 pub type Plan {
   pub readonly start: Day,
   pub readonly rows: List<Row> = [],
@@ -35,6 +38,7 @@ pub type Plan {
   claim every at in 0..@rows.size {
     every earlier in @rows[at].after { earlier < at }
   }
+  claim every row in @rows { row.may_have_pin() }
   // The dates are those that the rows' own links, pins and calendars give them.
   claim @dates.size == @rows.size
   claim every at in 0..@rows.size { is_scheduled(@start, @rows[at], @dates, @dates[at]) }
@@ -125,7 +129,7 @@ pub spec fn Plan.extends(self, earlier: Plan) -> Bool {
 
 // Returns the row's position.
 pub fn Plan.add(edit self, take row: Row) -> Size {
-  proved require @has_rows(row.after)
+  proved require @has_rows(row.after) and row.may_have_pin()
   claim result == (old @rows).size and @rows.size == result + 1
   claim @extends(old self) and identical(@rows[result], row)
   claim is_scheduled(@start, row, old @dates, @dates[result])

@@ -113,3 +113,13 @@ pub proof fn rank_rises(calendar: Calendar, from: Int, to: Int) {
     rank_steps(calendar, to - 1)
   }
 }
+
+pub proof fn every_day_counts(calendar: Calendar, from: Int, to: Int) {
+  about calendar.works_every_day(), calendar.days_worked(from, to)
+
+  decreases to - from
+
+  claim if calendar.works_every_day() and from <= to { calendar.days_worked(from, to) == to - from }
+
+  if from < to { every_day_counts(calendar, from, to - 1) }
+}

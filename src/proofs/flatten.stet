@@ -1,0 +1,54 @@
+// Why taking the calendars out of a plan leaves each row's work between the same dates.
+part of flatten
+
+// Whether the row has no days off of its own, and nothing that it follows runs past `start`.
+spec fn can_start(flat: Plan, row: Row, start: Int) -> Bool {
+  flat.has_rows(row.after)
+    and row.may_have_pin()
+    and row.calendar.works_every_day()
+    and latest_finish(flat.start, row.after, flat.dates) <= start
+}
+
+// Whether the flat row at `at` is a part of `row`, which runs over `span`, or a wait that it needs.
+spec fn is_part_of(flat: Plan, at: Int, row: Row, span: Span) -> Bool {
+  0 <= at < flat.rows.size
+    and flat.rows[at].task == row.task
+    and (flat.rows[at].role is :lag(_) | :days_off
+      or (flat.rows[at].role == row.role
+        and span.start <= flat.dates[at].start <= flat.dates[at].finish <= span.finish))
+}
+
+spec fn comes_from(flat: Plan, at: Int, source: Plan) -> Bool {
+  any from in 0..source.rows.size { is_part_of(flat, at, source.rows[from], source.dates[from]) }
+}
+
+proof fn same_spans(source: Plan, flat: Plan, dates: [Span]) {
+  require source.keeps(dates)
+  require every at in 0..flat.rows.size { comes_from(flat, at, source) }
+  require every at in 0..source.rows.size {
+    if source.rows[at].role is :work { flat.spans(source.rows[at].task, source.dates[at]) }
+  }
+
+  claim flat.keeps(dates)
+}
+
+proof fn takes_its_days(crew: Calendar, from: Int, to: Int) {
+  require from <= to
+  decreases to - from
+  claim crew.days_worked(from, to) <= to - from
+
+  if from < to { takes_its_days(crew, from, to - 1) }
+}
+
+// A run that ends on a working day, and never resumes after a day off, has no day off in it.
+proof fn is_unbroken(crew: Calendar, from: Int, to: Int) {
+  require from < to, crew.works(to - 1)
+  require every day in from + 1..to {
+    if crew.works(day) { crew.works(day - 1) }
+  }
+
+  decreases to - from
+  claim crew.days_worked(from, to) == to - from
+
+  if from < to - 1 { is_unbroken(crew, from, to - 1) }
+}
