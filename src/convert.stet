@@ -113,6 +113,17 @@ fn choose_pin(schedule: Schedule, dates: [Span], position: Size, ready: Int) -> 
     from <= dates[position].start and crew.days_worked(from, dates[position].start) == 0
   }
 
+  // A pin that stands in for a link is on the task's own date, which it wouldn't otherwise wait
+  // for.
+  claim if schedule.are_dates(dates) and ready <= dates[position].start and result is some(pin) {
+    match pin.reason {
+      :given => schedule.tasks[position].not_before == pin.day
+      :stands_in_for(_) => pin.day == dates[position].start
+        and crew.days_worked(max(ready, schedule.tasks[position].not_before else ready), pin.day)
+          > 0
+    }
+  }
+
   task = schedule.tasks[position]
   start = dates[position].start
   if task.calendar.next_working_day(max(ready, task.not_before else ready)) == start {
@@ -156,7 +167,10 @@ fn Builder.add_task(edit self, schedule: Schedule, dates: [Span], position: Size
     invariant if at == 0 {
       ready = latest_finish(schedule.start, after, @plan.dates)
       from = if pin is some(held) { max(ready, held.day) } else { ready }
-      from <= span.start and task.calendar.days_worked(from, span.start) == 0
+      from <= span.start
+        and task.calendar.days_worked(from, span.start) == 0
+        and (pin?.reason is not some(:stands_in_for(_))
+          or task.calendar.days_worked(ready, pin?.day else ready) > 0)
     } else {
       pin is none
         and after.size == 1

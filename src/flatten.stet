@@ -12,6 +12,9 @@ pub fn flatten(source: Plan) -> Plan {
     if source.keeps(dates) { result.keeps(dates) }
   }
 
+  // No pin is added or lost.
+  claim result.pin_count() == source.pin_count()
+
   every_day = Frozen.of(Calendar.every_day())
   var flat = Plan(source.start), last_rows = List<Size>()
   for at, row in source.rows {
@@ -21,6 +24,7 @@ pub fn flatten(source: Plan) -> Plan {
         and flat.dates[last_rows[done]].finish == source.dates[done].finish
     }
 
+    invariant flat.pin_count() == source.rows[..at].count(done => done.pin is not none)
     invariant every added in 0..flat.rows.size { comes_from(flat, added, source) }
     invariant every done in 0..at {
       if source.rows[done].role is :work { flat.spans(source.rows[done].task, source.dates[done]) }
@@ -59,6 +63,7 @@ fn add_runs(edit flat: Plan, take row: Row, crew: Calendar, span: Span) -> Size 
   proved require can_start(flat, row, span.start) and crew.is_placed(span, span.start, row.days)
   claim flat.extends(old flat) and (old flat).rows.size <= result < flat.rows.size
   claim flat.dates[result].finish == span.finish
+  claim flat.pin_count() == (old flat).pin_count() + Int((old row).pin is not none)
   claim every added in (old flat).rows.size..flat.rows.size {
     is_part_of(flat, added, old row, span)
   }
@@ -71,6 +76,9 @@ fn add_runs(edit flat: Plan, take row: Row, crew: Calendar, span: Span) -> Size 
   parts = pieces.split(row.days, row.cost, breaks)
   for at, piece in parts {
     invariant flat.extends(old flat) and can_start(flat, next, time)
+    invariant flat.pin_count() + Int(next.pin is not none)
+      == (old flat).pin_count() + Int(row.pin is not none)
+    invariant at == 0 or next.pin is none
     invariant next.task == row.task and next.role == row.role
     invariant crew.is_placed(
       Span { start: span.start, finish: time },
@@ -144,6 +152,7 @@ fn add_at(edit flat: Plan, take row: Row, start: Day) -> Size {
   proved require can_start(flat, row, start)
   claim flat.extends(old flat) and (old flat).rows.size <= result and result == flat.rows.size - 1
   claim flat.rows[result].task == (old row).task and flat.rows[result].role == (old row).role
+  claim flat.pin_count() == (old flat).pin_count() + Int((old row).pin is not none)
   claim flat.dates[result].start == start and flat.dates[result].finish == start + (old row).days
   claim every added in (old flat).rows.size..result {
     flat.rows[added].task == (old row).task and flat.rows[added].role is :days_off

@@ -26,8 +26,13 @@ pub data Row {
   after: List<Size> = [],  // The rows that have to finish first.
 }
 
-// A waiting period is never pinned.
-pub spec fn Row.may_have_pin(self) -> Bool { @pin is none or @role is not :lag(_) | :days_off }
+// Given when its links let it start, a row may only have a new pin if it would start sooner
+// without one. A waiting period is never pinned.
+pub spec fn Row.may_be_pinned(self, ready: Int) -> Bool {
+  pin = @pin else return true
+  @role is not :lag(_) | :days_off
+    and (pin.reason is :given or @calendar.days_worked(ready, pin.day) > 0)
+}
 
 pub type Plan {
   pub readonly start: Day,
@@ -38,7 +43,8 @@ pub type Plan {
   claim every at in 0..@rows.size {
     every earlier in @rows[at].after { earlier < at }
   }
-  claim every row in @rows { row.may_have_pin() }
+  // No row has a pin that it could do without, apart from a task's own limit.
+  claim every row in @rows { row.may_be_pinned(latest_finish(@start, row.after, @dates)) }
   // The dates are those that the rows' own links, pins and calendars give them.
   claim @dates.size == @rows.size
   claim every at in 0..@rows.size { is_scheduled(@start, @rows[at], @dates, @dates[at]) }
@@ -120,6 +126,8 @@ pub spec fn Plan.has_rows(self, positions: [Size]) -> Bool {
   every at in positions { at < @rows.size }
 }
 
+pub spec fn Plan.pin_count(self) -> Int { @rows.count(row => row.pin is not none) }
+
 // Whether this plan is `earlier` with some rows added.
 pub spec fn Plan.extends(self, earlier: Plan) -> Bool {
   @start == earlier.start and earlier.rows.size <= @rows.size and every at in 0..earlier.rows.size {
@@ -129,15 +137,23 @@ pub spec fn Plan.extends(self, earlier: Plan) -> Bool {
 
 // Returns the row's position.
 pub fn Plan.add(edit self, take row: Row) -> Size {
-  proved require @has_rows(row.after) and row.may_have_pin()
+  proved require @has_rows(row.after)
+    and row.may_be_pinned(latest_finish(@start, row.after, @dates))
   claim result == (old @rows).size and @rows.size == result + 1
   claim @extends(old self) and identical(@rows[result], row)
+  claim @pin_count() == (old self).pin_count() + Int(row.pin is not none)
   claim is_scheduled(@start, row, old @dates, @dates[result])
 
   @dates.push(@place(row, @dates))
   @rows.push(row)
   prove every at in 0..@rows.size { is_scheduled(@start, @rows[at], @dates, @dates[at]) } by {
     same_finishes(@start, @rows[at].after, old @dates, @dates)
+  }
+
+  prove every each_row in @rows {
+    each_row.may_be_pinned(latest_finish(@start, each_row.after, @dates))
+  } by {
+    same_finishes(@start, each_row.after, old @dates, @dates)
   }
 
   @rows.size - 1

@@ -15,12 +15,20 @@ pub fn report(models: Models, delay_days: Size) -> Text {
     }
   }
 
-  [
+  claim if succeeds {
+    any pins_section(of) returned text { identical(of, models) and result.contains(text) }
+  }
+
+  sections = [
     summary(models),
     pins_section(models),
     dropped_links_section(models),
     delays_section(models, delay_days),
-  ].join("\n")
+  ]
+
+  whole = sections.join("\n")
+  prove appears_at(whole, sections[1], sections[0].size + 1)
+  whole
 }
 
 fn summary(models: Models) -> Text {
@@ -63,6 +71,8 @@ fn pinned_rows(plan: Plan) -> List<PinnedRow> {
     listed.at < plan.rows.size and plan.rows[listed.at].pin?.day == listed.pin.day
   }
 
+  claim result.size == plan.pin_count()
+
   var pinned = List<PinnedRow>()
   for at, row in plan.rows {
     if row.pin is some(pin) { pinned.push(PinnedRow { at, pin }) }
@@ -72,7 +82,21 @@ fn pinned_rows(plan: Plan) -> List<PinnedRow> {
 }
 
 fn pins_section(models: Models) -> Text {
-  rows: List<List<Text>> = pinned_rows(models.plan).map(pinned => {
+  // Each pin has a row in the table, which names its task.
+  claim if succeeds {
+    any section(_, _, rows) returned shown {
+      result == shown and rows.size == models.plan.pin_count() and every row in models.plan.rows {
+        if row.pin is not none {
+          row.task < models.schedule.tasks.size and any cells in rows {
+            cells.size >= 2 and cells[1] == models.schedule.tasks[row.task].id
+          }
+        }
+      }
+    }
+  }
+
+  pins = pinned_rows(models.plan)
+  rows: List<List<Text>> = pins.map(pinned => {
     task = models.schedule.tasks[models.plan.rows[pinned.at].task]
     why = match pinned.pin.reason {
       :given => "the original has this limit too"
@@ -81,6 +105,22 @@ fn pins_section(models: Models) -> Text {
 
     ["{row_id(pinned.at)}", task.id, task.name, "{date_of(pinned.pin.day)}", why]
   })
+
+  prove rows.size == models.plan.pin_count()
+  prove every at, pinned in pins {
+    task = models.plan.rows[pinned.at].task
+    task < models.schedule.tasks.size
+      and rows[at].size >= 2
+      and rows[at][1] == models.schedule.tasks[task].id
+  }
+
+  prove every row in models.plan.rows {
+    if row.pin is not none {
+      row.task < models.schedule.tasks.size and any cells in rows {
+        cells.size >= 2 and cells[1] == models.schedule.tasks[row.task].id
+      }
+    }
+  }
 
   section("Pinned dates: {rows.size}", ["Row", "Task", "Name", "Not before", "Why"], rows)
 }

@@ -1,12 +1,13 @@
 // Why taking the calendars out of a plan leaves each row's work between the same dates.
 part of flatten
 
-// Whether the row has no days off of its own, and nothing that it follows runs past `start`.
+// Whether the row has no days off of its own, and neither a link nor a pin holds it past `start`.
 spec fn can_start(flat: Plan, row: Row, start: Int) -> Bool {
   flat.has_rows(row.after)
-    and row.may_have_pin()
+    and row.may_be_pinned(latest_finish(flat.start, row.after, flat.dates))
     and row.calendar.works_every_day()
     and latest_finish(flat.start, row.after, flat.dates) <= start
+    and (row.pin?.day else start) <= start
 }
 
 // Whether the flat row at `at` is a part of `row`, which runs over `span`, or a wait that it needs.
