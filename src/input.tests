@@ -1,4 +1,5 @@
-import ./samples { span }
+import ./calendar { Span, date_of }
+import ./samples { Crew, Few, Job, monday, schedule_of, span }
 
 const site = `{"name": "site", "week": ["mon", "tue", "wed", "thu", "fri"]}`
 
@@ -65,4 +66,62 @@ test "a loop is shown in the order of its links" {
       + `{"id": "B", "days": 1, "links": [{"from": "A"}]},`
       + `{"id": "C", "days": 1, "links": [{"from": "B"}]}`
   ) == "the links form a loop: B -> C -> A -> B"
+}
+
+fn quoted_date(day: Int) -> Text { "\"{date_of(day)}\"" }
+
+fn calendar_json(name: Str, week: [Weekday], holidays: [Int]) -> Text {
+  days = week.map(weekday => "\"{weekday.name}\"").join(", ")
+  dates = holidays.map(day => quoted_date(day)).join(", ")
+  "\{\"name\": \"{name}\", \"week\": [{days}], \"holidays\": [{dates}]}"
+}
+
+fn task_json(task: Task) -> Text {
+  links = task.links.map(link => {
+    kind = ["FS", "SS", "FF", "SF"][Int(link.kind)]
+    "\{\"from\": \"T{link.predecessor}\", \"kind\": \"{kind}\", \"lag\": {link.lag}, "
+      + "\"lag_calendar\": \"{link.lag_calendar.name}\"}"
+  })
+
+  limit = if task.not_before is some(day) { quoted_date(day) } else { "null" }
+  "\{\"id\": \"{task.id}\", \"name\": \"{task.name}\", \"days\": {task.days}, \"cost\": {task.cost}, "
+    + "\"calendar\": \"{task.calendar.name}\", \"not_before\": {limit}, "
+    + "\"links\": [{links.join(", ")}]}"
+}
+
+// The proofs start from what was read, so they wouldn't notice a link that's lost here.
+test "a schedule reads back whole, and its tasks keep their dates in any order" (
+  first: Job,
+  others: List<Job>,
+) {
+  schedule = schedule_of([copy first] + others)
+  calendars =
+    Crew.all.map(crew => calendar_json(crew.name, crew.weekdays_worked(), crew.holidays()))
+  tasks = schedule.tasks.map(task => task_json(task))
+  expect read(file_with(tasks.join(", "), calendars.join(", "))) == schedule
+
+  backward = read(file_with(tasks.reversed().join(", "), calendars.join(", ")))
+  expect dates_by_id(backward) == dates_by_id(schedule)
+}
+
+fn dates_by_id(schedule: Schedule) -> Map<Text, Span> {
+  var by_id = Map<Text, Span>()
+  for at, dates in schedule.dates() { by_id[schedule.tasks[at].id] = dates }
+  by_id
+}
+
+test "a calendar keeps all of its holidays, in whatever order they're listed" (
+  first: Weekday,
+  others: List<Weekday>,
+  offsets: List<Few>,
+) {
+  week = others + [first]
+  holidays: List<Int> = offsets.map(offset => monday + offset)
+  crew = read(
+    file_with(`{"id": "A", "days": 1}`, calendar_json("any", week, holidays))
+  ).tasks[0].calendar
+  for day in monday..monday + 14 {
+    expect crew.is_working(day)
+      == (week.has(Weekday.all[(day - monday) % 7]) and not holidays.has(day))
+  }
 }

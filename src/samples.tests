@@ -34,10 +34,16 @@ fn predecessor_of(position: Int, tie: Tie) -> Int? {
   if position == 0 { none } else { position - 1 - tie.back % position }
 }
 
+pub fn Crew.weekdays_worked(self) -> List<Weekday> {
+  Weekday.all.filter(weekday => @week[Int(weekday)] != '-')
+}
+
+pub fn Crew.holidays(self) -> List<Int> {
+  if @holiday is some(day) { [monday + day] } else { [] }
+}
+
 pub fn Crew.calendar(self) -> Frozen<Calendar> {
-  weekdays = Weekday.all.filter(weekday => @week[Int(weekday)] != '-')
-  holidays: List<Int> = if @holiday is some(day) { [monday + day] } else { [] }
-  Frozen.of(Calendar.of(@name, weekdays, holidays) else panic("every crew works"))
+  Frozen.of(Calendar.of(@name, @weekdays_worked(), @holidays()) else panic("every crew works"))
 }
 
 pub fn schedule_of(jobs: [Job]) -> Schedule {
