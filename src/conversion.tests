@@ -51,7 +51,12 @@ test "a task has at most one pin, which is its own limit or else a date that no 
       :stands_in_for(link) => {
         expect unpinned < dates[task].start and pin.day == dates[task].start
         expect dates[task].start < dates[link.predecessor].start
-        expect schedule_of(jobs).tasks[task].links.has(link)
+
+        // The link that's named would give the task its date without any of the others.
+        var alone = schedule_of(jobs)
+        expect alone.tasks[task].links.has(link)
+        alone.tasks[task].links = [link]
+        expect alone.dates()[task] == dates[task]
       }
     }
   }

@@ -69,6 +69,24 @@ test "a task that can't finish until another is under way waits for its first pi
   ]
 }
 
+test "a lead to a finish waits for the piece that ends that many days early" {
+  expect rows_for(Tie { kind: :finish_to_finish, lag: -1 }, days: 8) == [
+    "T0 work 4 pinned 7",
+    "T0 work 1 after [0]",
+    "T1 work 8 pinned 1",
+    "T1 finish_milestone 0 after [2, 0]",
+  ]
+}
+
+test "a task that outlasts its predecessor's start still has to wait for it" {
+  expect rows_for(Tie { kind: :start_to_finish }, days: 9) == [
+    "T0 start_milestone 0 pinned 7",
+    "T0 work 5 after [0]",
+    "T1 work 9",
+    "T1 finish_milestone 0 after [2, 0]",
+  ]
+}
+
 test "every task keeps the dates that the model gives it" (jobs: List<Job>) {
   plan = plan_for(jobs)
   expect plan.outlines().map(outline => outline.span(plan.dates)) == model_dates(jobs)

@@ -192,3 +192,16 @@ test "on one calendar, a late start only differs where a link can't hold a start
 
   expect models.findings(models.delays(extra + 1)).all(finding => finding.delay.kind is :overrun)
 }
+
+test "an overrun moves no task that's only linked from a start" (
+  first: Job,
+  others: List<Job>,
+  target: Target,
+  extra: Few,
+) {
+  var jobs = [copy first] + others
+  for edit job in jobs { job.ties.retain(tie => tie.kind.from is :start) }
+
+  models = models_for(jobs, target)
+  expect models.findings(models.delays(extra + 1)).all(finding => finding.delay.kind is :late_start)
+}
