@@ -58,3 +58,30 @@ test "the imported file gives every task its dates, days and cost" (
 
   expect lines.all(line => line.kind is not :wait or (line.cost == 0 and line.days > 0))
 }
+
+test "every line shows the kind, the dates and the links that importing it gives" (
+  jobs: List<Job>,
+  target: Target,
+) {
+  schedule = schedule_of(jobs)
+  plan = plan_for(schedule, target)
+  lines = csv.decode<Line>(to_csv(schedule, plan), ',')
+  dates = imported_dates(lines)
+  expect dates == plan.dates
+  for at, line in lines {
+    expect (line.kind is :milestone) == (line.days == 0)
+
+    (start, finish) = (dates[at].start, dates[at].finish)
+    shown = if line.name.ends_with(": finish") {
+      (start - 1, start - 1)
+    } else {
+      (start, max(start, finish - 1))
+    }
+
+    expect line.start == date_of(shown.0) and line.finish == date_of(shown.1)
+
+    // A tool may refuse a link that's given twice.
+    ids = line.predecessors.split(';').filter_map(word => word.to_int())
+    for next in 1..ids.size { expect ids[next - 1] < ids[next] }
+  }
+}

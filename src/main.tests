@@ -61,6 +61,13 @@ test "one task's delays can be shown in full" with scenarios {
       "  Task  Name    In the original           In the new schedule",
       "  B     Wiring  2027-03-09 to 2027-03-12  2027-03-05 to 2027-03-10",
     ]
+    both = run_command("ward.json -o new.csv --keep-calendars --explain B --explain A").stdout
+    expect both.lines().filter(line => line.ends_with(" off") and line.contains(":")) == [
+      "B, late start of 3 working days: 0 tasks off",
+      "B, overrun of 3 working days: 0 tasks off",
+      "A, late start of 3 working days: 0 tasks off",
+      "A, overrun of 3 working days: 1 task off",
+    ]
     expect run_command("ward.json -o new.csv --explain Z")
       == refusal(2, `--explain: there is no task "Z"`)
   })

@@ -1,5 +1,6 @@
 import csv
 import ./conversion { Target, plan_for }
+import ./delays { DelayKind }
 import ./export { to_csv }
 import ./samples { Few, Job, Tie, schedule_of }
 
@@ -20,6 +21,20 @@ test "a schedule that loses nothing has a short report" {
     "",
     "Delays of 1 working day: 3 tried, 0 with different consequences, 0 with a different project finish",
   ]
+}
+
+test "the summary counts the new rows, and gives the latest task's last day" {
+  models = models_for([Job { days: 6 }, Job { days: 1 }], :without_calendars)
+  expect summary(models).lines() == [
+    "Converted 2 tasks into 4 rows, with finish-to-start links alone.",
+    "Every task keeps its dates, working days and cost. The project finishes on 2027-03-08.",
+  ]
+}
+
+test "a pin's link is shown with its lag" {
+  ties = [Tie { kind: :finish_to_finish, lag: 1 }]
+  models = models_for([Job { days: 1, not_before: 3 }, Job { days: 4, ties }])
+  expect table_rows(pins_section(models))[1][4] == "FF+1 from T0 starts it before its predecessor"
 }
 
 test "a link that reaches back shows as a pin, a lost link and a delay that differs" {
@@ -152,4 +167,47 @@ test "a link is listed as lost just if it leaves no link in the new schedule" (
       expect lost <= links and is_linked == (lost < links)
     }
   }
+}
+
+test "an explanation lists every task that's off after that task's delays" (
+  first: Job,
+  others: List<Job>,
+  target: Target,
+  chosen: Few,
+) {
+  jobs = [copy first] + others
+  models = models_for(jobs, target)
+  task = chosen % jobs.size
+  parts = explain(models, task, 2).split_text("\n\n").list()
+  expect parts.size == if jobs[task].days > 0 { 2 } else { 1 }
+  for at, text in parts {
+    kind = DelayKind.all[at]
+    off = models.outcome(Delay { task, kind, days: 2 }).differences
+    expect text.lines()[0]
+      == "T{task}, {kind.label} of 2 working days: {off.size.with_noun("task")} off"
+
+    expected: List<List<Text>> = off.map(each_off => [
+      "T{each_off.task}",
+      "Task {each_off.task}",
+      describe_span(each_off.original),
+      describe_span(each_off.converted),
+    ])
+
+    expect table_rows(text) == expected
+  }
+}
+
+test "a task's id or name can't add lines to the report, or send codes to the terminal" {
+  ties = [Tie { kind: :start_to_start, lag: -1 }]
+  plain = models_for([Job { days: 1, not_before: 2 }, Job { days: 4, ties }])
+  var schedule = copy plain.schedule
+  for edit task in schedule.tasks {
+    task.id += "\n\u{1b}[2J"
+    task.name += "\n\u{1b}[2J"
+  }
+
+  odd = Models(schedule, plain.plan)
+  text = report(odd, 2) + explain(odd, 0, 2)
+  expect text.lines().size == (report(plain, 2) + explain(plain, 0, 2)).lines().size
+  expect not text.contains("\u{1b}")
 }

@@ -22,6 +22,14 @@ one_task 6 -92233720368547758.07
 "$PROGRAM" in.json --out out.csv > report
 grep -qF ',-15372286728091293.01,' out.csv
 
+# A report that can't be printed isn't a success, since nobody was told of the pins.
+if [ -e /dev/full ]; then
+  code=0
+  "$PROGRAM" in.json --out out.csv > /dev/full 2> error || code=$?
+  test "$code" = 3
+  grep -qF 'the report was lost' error
+fi
+
 one_task 2608876 0
 code=0
 "$PROGRAM" in.json --out refused.csv 2> error || code=$?
