@@ -1,7 +1,7 @@
 // Builds the finish-to-start plan for a schedule. Each row keeps its crew's calendar.
-import ./calendar { Calendar, Span }
+import ./calendar { Calendar, Day, Span }
 import ./pieces
-import ./plan { Pin, Plan, Row, latest_finish, same_finishes }
+import ./plan { Pin, Plan, Row, latest_finish }
 import ./routes { Anchor, Route }
 import ./schedule { Schedule, Task }
 
@@ -13,7 +13,7 @@ type Needs {
 }
 
 // Whether no route would hold the task later than its original dates.
-spec fn Needs.leave_time(self, schedule: Schedule, dates: [Span], span: Span) -> Bool {
+spec fn Needs.end_within(self, schedule: Schedule, dates: [Span], span: Span) -> Bool {
   (every route in @to_start { route.ends_by(schedule, dates, span.start) })
     and every route in @to_finish { route.ends_by(schedule, dates, span.finish) }
 }
@@ -21,12 +21,12 @@ spec fn Needs.leave_time(self, schedule: Schedule, dates: [Span], span: Span) ->
 fn find_needs(schedule: Schedule, dates: [Span]) -> List<Needs> {
   proved require schedule.are_dates(dates)
   claim result.size == dates.size
-  claim every at in 0..dates.size { result[at].leave_time(schedule, dates, dates[at]) }
+  claim every at in 0..dates.size { result[at].end_within(schedule, dates, dates[at]) }
 
   var needs = List<Needs>()
   for at, task in schedule.tasks {
     invariant needs.size == at
-    invariant every done in 0..at { needs[done].leave_time(schedule, dates, dates[done]) }
+    invariant every done in 0..at { needs[done].end_within(schedule, dates, dates[done]) }
 
     to_start = task.links.filter_map(link => routes.route_to_start(schedule, dates, at, link))
     to_finish = task.links.filter_map(link => routes.route_to_finish(schedule, dates, at, link))
@@ -77,16 +77,6 @@ fn Builder.follow(edit self, task: Size, wanted: [Route]) -> List<Size> {
 
   var ends = List<Size>()
   for route in wanted {
-    invariant @plan.has_rows(ends) and @plan.extends(old @plan)
-    invariant identical(@anchor_rows, old @anchor_rows)
-    invariant every at in (old @plan).rows.size..@plan.rows.size {
-      @plan.rows[at].task == task and @plan.rows[at].role is :lag(_)
-    }
-
-    invariant every end in ends {
-      any each_route in wanted { (old self).is_end_of(each_route, @plan.dates[end].finish) }
-    }
-
     var end = @anchor_rows.get((route.predecessor, route.anchor)) else panic("it was asked for")
     if route.wait_days > 0 {
       end = @plan.add(Row {
@@ -98,29 +88,33 @@ fn Builder.follow(edit self, task: Size, wanted: [Route]) -> List<Size> {
       })
     }
 
-    prove (old self).is_end_of(route, @plan.dates[end].finish)
     ends.push_unique(end)
   }
 
   ends
 }
 
+// Whether a crew that its links free at `ready` begins at `start`, and needs any new pin for that.
+spec fn begins_at(crew: Calendar, ready: Int, pin: Pin?, start: Int) -> Bool {
+  from = max(ready, pin?.day else ready)
+  is_needed = pin?.reason is not some(:stands_in_for(_)) or crew.days_worked(ready, from) > 0
+  from <= start and crew.days_worked(from, start) == 0 and is_needed
+}
+
 // A task keeps its own earliest date. It gets a new pin only if it would otherwise start too soon.
 fn choose_pin(schedule: Schedule, dates: [Span], position: Size, ready: Int) -> Pin? {
-  spec crew = schedule.tasks[position].calendar
-  claim if schedule.are_dates(dates) and ready <= dates[position].start {
-    from = if result is some(pin) { max(ready, pin.day) } else { ready }
-    from <= dates[position].start and crew.days_worked(from, dates[position].start) == 0
+  spec own = schedule.tasks[position]
+  spec is_free = schedule.are_dates(dates) and ready <= dates[position].start
+  claim if is_free {
+    begins_at(own.calendar, ready, result, dates[position].start)
   }
 
-  // A pin that stands in for a link is on the task's own date, which it wouldn't otherwise wait
-  // for.
-  claim if schedule.are_dates(dates) and ready <= dates[position].start and result is some(pin) {
+  // A new pin is on a date that the task's own limit doesn't hold either.
+  claim if is_free and result is some(pin) {
     match pin.reason {
-      :given => schedule.tasks[position].not_before == pin.day
-      :stands_in_for(_) => pin.day == dates[position].start
-        and crew.days_worked(max(ready, schedule.tasks[position].not_before else ready), pin.day)
-          > 0
+      :given => own.not_before == pin.day
+      :stands_in_for(_) =>
+        own.calendar.days_worked(max(ready, own.not_before else ready), pin.day) > 0
     }
   }
 
@@ -135,9 +129,25 @@ fn choose_pin(schedule: Schedule, dates: [Span], position: Size, ready: Int) -> 
   Pin { day: start, reason: :stands_in_for(link) }
 }
 
+// Whether the pieces from `first` to `last` do `days` of the task's work, beginning at `start`.
+spec fn Builder.has_done(
+  self,
+  position: Int,
+  task: Task,
+  first: Int,
+  last: Int,
+  start: Day,
+  days: Int,
+) -> Bool {
+  @plan.is_piece(first, position)
+    and @plan.is_piece(last, position)
+    and @plan.dates[first].start == start
+    and task.calendar.is_placed(Span { start, finish: @plan.dates[last].finish }, start, days)
+}
+
 fn Builder.add_task(edit self, schedule: Schedule, dates: [Span], position: Size, needs: Needs) {
   proved require schedule.are_dates(dates) and position < dates.size
-  proved require needs.leave_time(schedule, dates, dates[position])
+  proved require needs.end_within(schedule, dates, dates[position])
   proved require @has_anchors_of(schedule, dates) and @plan.stays_within(dates)
   claim @has_anchors_of(schedule, dates) and @plan.stays_within(dates)
   claim @plan.extends(old @plan) and @plan.spans(position, dates[position])
@@ -147,7 +157,6 @@ fn Builder.add_task(edit self, schedule: Schedule, dates: [Span], position: Size
   prove task.calendar.is_placed(span, span.start, task.days) and span.start >= schedule.start
   var after = @follow(position, needs.to_start)
   prove every end in after { @plan.dates[end].finish <= span.start }
-  prove @has_anchors_of(schedule, dates) and @plan.stays_within(dates)
   var pin = choose_pin(schedule, dates, position, @plan.ready_time(after, @plan.dates))
   blank = Row { task: position, role: :work, calendar: task.calendar }
 
@@ -165,39 +174,17 @@ fn Builder.add_task(edit self, schedule: Schedule, dates: [Span], position: Size
     invariant @plan.extends(old @plan) and @plan.has_rows(after) and @plan.rows.size == first + at
     invariant days_done == parts[..at].sum(part => part.days)
     invariant if at == 0 {
-      ready = latest_finish(schedule.start, after, @plan.dates)
-      from = if pin is some(held) { max(ready, held.day) } else { ready }
-      from <= span.start
-        and task.calendar.days_worked(from, span.start) == 0
-        and (pin?.reason is not some(:stands_in_for(_))
-          or task.calendar.days_worked(ready, pin?.day else ready) > 0)
+      begins_at(task.calendar, latest_finish(schedule.start, after, @plan.dates), pin, span.start)
     } else {
       pin is none
         and after.size == 1
-        and @plan.is_piece(after[0], position)
-        and @plan.is_piece(first, position)
-        and @plan.dates[first].start == span.start
-        and task.calendar.is_placed(
-          Span { start: span.start, finish: @plan.dates[after[0]].finish },
-          span.start,
-          days_done,
-        )
+        and @has_done(position, task, first, after[0], span.start, days_done)
     }
 
     prove days_done + piece.days <= task.days
     row = @plan.add(Row { ..blank, days: piece.days, cost: piece.cost, pin: pin.take(), after })
-    prove if at == 0 {
-      @plan.dates[row].start == span.start
-    } else {
-      @plan.dates[row].start >= span.start
-    }
-
-    prove task.calendar.is_placed(
-      Span { start: span.start, finish: @plan.dates[row].finish },
-      span.start,
-      days_done + piece.days,
-    )
-    prove @plan.dates[row].start <= @plan.dates[row].finish <= span.finish
+    prove @has_done(position, task, first, row, span.start, days_done + piece.days)
+    prove span.start <= @plan.dates[row].start <= @plan.dates[row].finish <= span.finish
     days_done += piece.days
     if days_done < task.days { @anchor_rows[(position, :cut(days_done))] = row }
     after = [row]
@@ -207,8 +194,6 @@ fn Builder.add_task(edit self, schedule: Schedule, dates: [Span], position: Size
   prove @plan.dates[last].finish == span.finish
   if not needs.to_finish.is_empty() {
     after.append(@follow(position, needs.to_finish))
-    prove every end in after { @plan.dates[end].finish <= span.finish }
-    prove after[0] == last and latest_finish(schedule.start, after, @plan.dates) == span.finish
 
     // On the crew's calendar, this would slip from Friday evening to Monday morning.
     calendar = Frozen.of(Calendar.every_day())
@@ -216,7 +201,6 @@ fn Builder.add_task(edit self, schedule: Schedule, dates: [Span], position: Size
   }
 
   prove @plan.dates[after[0]].finish == span.finish
-  prove @plan.is_piece(first, position) and @plan.dates[first].start == span.start
   prove @plan.is_piece(last, position) and @plan.dates[last].finish == span.finish
   @anchor_rows[(position, :finish)] = after[0]
   if task.days == 0 { @anchor_rows[(position, :start)] = after[0] }
@@ -233,7 +217,6 @@ pub fn convert(schedule: Schedule, dates: [Span]) -> Plan {
 
   var builder = Builder { plan: Plan(schedule.start) }
   for position, needs in find_needs(schedule, dates) {
-    invariant builder.has_anchors_of(schedule, dates) and builder.plan.stays_within(dates)
     invariant every done in 0..position { builder.plan.spans(done, dates[done]) }
 
     builder.add_task(schedule, dates, position, needs)

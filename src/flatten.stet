@@ -25,6 +25,8 @@ pub fn flatten(source: Plan) -> Plan {
     }
 
     invariant flat.pin_count() == source.rows[..at].count(done => done.pin is not none)
+
+    // Each flat row so far lies within the row that it was made from.
     invariant every added in 0..flat.rows.size { comes_from(flat, added, source) }
     invariant every done in 0..at {
       if source.rows[done].role is :work { flat.spans(source.rows[done].task, source.dates[done]) }
@@ -45,7 +47,6 @@ pub fn flatten(source: Plan) -> Plan {
     )
 
     prove flat.extends(before)
-    prove every added in before.rows.size..flat.rows.size { is_part_of(flat, added, row, span) }
     prove if row.role is :work { flat.spans(row.task, span) }
   }
 
@@ -75,49 +76,35 @@ fn add_runs(edit flat: Plan, take row: Row, crew: Calendar, span: Span) -> Size 
   breaks = breaks_in(crew, span)
   parts = pieces.split(row.days, row.cost, breaks)
   for at, piece in parts {
-    invariant flat.extends(old flat) and can_start(flat, next, time)
     invariant flat.pin_count() + Int(next.pin is not none)
       == (old flat).pin_count() + Int(row.pin is not none)
-    invariant at == 0 or next.pin is none
-    invariant next.task == row.task and next.role == row.role
     invariant crew.is_placed(
       Span { start: span.start, finish: time },
       span.start,
       parts[..at].sum(part => part.days),
     )
-    invariant every added in (old flat).rows.size..flat.rows.size {
-      is_part_of(flat, added, row, span)
-    }
 
     invariant if at > 0 {
       next.after.size == 1
         and (old flat).rows.size <= next.after[0]
-        and flat.rows[next.after[0]].task == row.task
-        and flat.rows[next.after[0]].role == row.role
-        and 0 <= first < flat.rows.size
-        and flat.rows[first].task == row.task
-        and flat.rows[first].role == row.role
+        and is_run_of(flat, next.after[0], row)
+        and is_run_of(flat, first, row)
         and flat.dates[first].start == span.start
     }
 
     invariant if at == parts.size { flat.dates[next.after[0]].finish == span.finish }
 
     run = crew.place(time, piece.days)
-    prove parts[..at].sum(part => part.days) + piece.days <= row.days
     prove run.finish <= span.finish
-    proof if at == 0 { prove run.start == span.start }
     proof takes_its_days(crew, run.start, run.finish)
+
+    // No day off is left in the last run, so it ends on the same day without the crew's calendar.
     proof if at == parts.size - 1 {
-      prove parts[..at].sum(part => part.days) + piece.days == row.days
-      prove run.finish == span.finish
       prove every day in run.start + 1..run.finish {
         if crew.works(day) { crew.works(day - 1) }
-      } by {
-        prove crew.days_worked(span.start, day) + crew.days_worked(day, span.finish) == row.days
       }
 
       if row.days > 0 { is_unbroken(crew, run.start, run.finish) }
-      prove run.start + piece.days == span.finish
     }
 
     latest = add_at(edit flat, Row { ..next, days: piece.days, cost: piece.cost }, run.start)
@@ -151,7 +138,7 @@ fn breaks_in(crew: Calendar, span: Span) -> List<Int> {
 fn add_at(edit flat: Plan, take row: Row, start: Day) -> Size {
   proved require can_start(flat, row, start)
   claim flat.extends(old flat) and (old flat).rows.size <= result and result == flat.rows.size - 1
-  claim flat.rows[result].task == (old row).task and flat.rows[result].role == (old row).role
+  claim is_run_of(flat, result, old row)
   claim flat.pin_count() == (old flat).pin_count() + Int((old row).pin is not none)
   claim flat.dates[result].start == start and flat.dates[result].finish == start + (old row).days
   claim every added in (old flat).rows.size..result {
@@ -168,7 +155,6 @@ fn add_at(edit flat: Plan, take row: Row, start: Day) -> Size {
   // Only the rows that run up to the days off lead to them, so that the others keep their float.
   latest = row.after.filter(earlier => flat.dates[earlier].finish == ready)
   others = row.after.filter(earlier => flat.dates[earlier].finish < ready)
-  prove latest_finish(flat.start, latest, flat.dates) == ready
   days_off = flat.add(Row {
     task: row.task,
     role: :days_off,
@@ -177,7 +163,5 @@ fn add_at(edit flat: Plan, take row: Row, start: Day) -> Size {
     after: latest,
   })
 
-  prove flat.dates[days_off].finish == start
-  prove latest_finish(flat.start, others + [days_off], flat.dates) == start
   flat.add(Row { ..row, after: others + [days_off] })
 }

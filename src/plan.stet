@@ -71,17 +71,6 @@ pub spec fn is_scheduled(start: Int, row: Row, dates: [Span], span: Span) -> Boo
   )
 }
 
-// Only the finishes of the rows that it follows decide where a row goes.
-pub proof fn same_finishes(start: Int, after: [Size], dates: [Span], others: [Span]) {
-  require every earlier in after {
-    earlier < dates.size
-      and earlier < others.size
-      and dates[earlier].finish == others[earlier].finish
-  }
-
-  claim latest_finish(start, after, dates) == latest_finish(start, after, others)
-}
-
 pub fn Plan.new(start: Day) -> Plan { Plan { start } }
 
 // Whether each row in `path` has to finish before the next one starts.
@@ -146,16 +135,6 @@ pub fn Plan.add(edit self, take row: Row) -> Size {
 
   @dates.push(@place(row, @dates))
   @rows.push(row)
-  prove every at in 0..@rows.size { is_scheduled(@start, @rows[at], @dates, @dates[at]) } by {
-    same_finishes(@start, @rows[at].after, old @dates, @dates)
-  }
-
-  prove every each_row in @rows {
-    each_row.may_be_pinned(latest_finish(@start, each_row.after, @dates))
-  } by {
-    same_finishes(@start, each_row.after, old @dates, @dates)
-  }
-
   @rows.size - 1
 }
 
@@ -172,29 +151,10 @@ pub fn Plan.dates_if(self, moved: Size, span: Span) -> List<Span> {
 
   var dates = copy @dates
   dates[moved] = span
-  prove every at in 0..moved { is_scheduled(@start, @rows[at], dates, dates[at]) } by {
-    same_finishes(@start, @rows[at].after, dates, @dates)
-  }
-
   for at in moved + 1..@rows.size {
-    invariant dates.size == @rows.size and dates[moved] == span
-    invariant every later in at..@rows.size { dates[later] == @dates[later] }
-    invariant every done in 0..at {
-      done == moved or is_scheduled(@start, @rows[done], dates, dates[done])
-    }
-
-    spec before = dates
     row = @rows[at]
     if row.after.any(earlier => dates[earlier].finish != @dates[earlier].finish) {
       dates[at] = @place(row, dates)
-    } else {
-      proof same_finishes(@start, row.after, dates, @dates)
-    }
-
-    prove every done in 0..=at {
-      done == moved or is_scheduled(@start, @rows[done], dates, dates[done])
-    } by {
-      same_finishes(@start, @rows[done].after, before, dates)
     }
   }
 

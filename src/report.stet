@@ -106,20 +106,11 @@ fn pins_section(models: Models) -> Text {
     ["{row_id(pinned.at)}", task.id, task.name, "{date_of(pinned.pin.day)}", why]
   })
 
-  prove rows.size == models.plan.pin_count()
   prove every at, pinned in pins {
     task = models.plan.rows[pinned.at].task
     task < models.schedule.tasks.size
       and rows[at].size >= 2
       and rows[at][1] == models.schedule.tasks[task].id
-  }
-
-  prove every row in models.plan.rows {
-    if row.pin is not none {
-      row.task < models.schedule.tasks.size and any cells in rows {
-        cells.size >= 2 and cells[1] == models.schedule.tasks[row.task].id
-      }
-    }
   }
 
   section("Pinned dates: {rows.size}", ["Row", "Task", "Name", "Not before", "Why"], rows)

@@ -1,8 +1,6 @@
 // The original schedule, with its four kinds of link, and the dates that follow from it.
 import ./calendar { Calendar, Day, Span }
 
-part proofs/schedule
-
 pub type Money = Decimal(2)
 
 pub type End = start | finish
@@ -198,10 +196,6 @@ pub fn Schedule.dates_if(self, planned: [Span], moved: Size, span: Span) -> List
     task = @tasks[at]
     if task.links.any(link => dates[link.predecessor] != planned[link.predecessor]) {
       dates[at] = @place(task, dates[..at])
-    } else {
-      proof if at < planned.size {
-        same_predecessors(self, task, planned[..at], dates[..at], planned[at])
-      }
     }
   }
 

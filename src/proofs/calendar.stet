@@ -5,41 +5,10 @@ proof fn count_below(days: [Int], limit: Int, count: Int) {
   require is_rising(days), 0 <= count <= days.size
   require count == 0 or days[count - 1] < limit, count == days.size or days[count] >= limit
   claim below(days, limit) == count
-
-  prove days == days[..count] + days[count..]
-  prove below(days[..count], limit) == count
-  prove below(days[count..], limit) == 0
-}
-
-proof fn below_steps(days: [Int], day: Int) {
-  require is_rising(days)
-  claim below(days, day + 1) == below(days, day) + Int(days.has(day))
-
-  if days.size > 0 { below_steps(days[..days.size - 1], day) }
 }
 
 proof fn week_rank_steps(week: Week, day: Int) {
   claim week.exact_rank(day + 1) == week.exact_rank(day) + Int(week.works(day))
-
-  below_steps(week.worked, day.floor_mod(7))
-  count_below(week.worked, 0, 0)
-  count_below(week.worked, 7, week.worked.size)
-  if day.floor_mod(7) == 6 {
-    prove (day + 1).floor_div(7) == day.floor_div(7) + 1 and (day + 1).floor_mod(7) == 0
-  } else {
-    prove (day + 1).floor_div(7) == day.floor_div(7)
-    prove (day + 1).floor_mod(7) == day.floor_mod(7) + 1
-  }
-}
-
-proof fn week_rank_rises(week: Week, from: Int, to: Int) {
-  decreases to - from
-  claim if from <= to { week.exact_rank(from) <= week.exact_rank(to) }
-
-  if from < to {
-    week_rank_rises(week, from, to - 1)
-    week_rank_steps(week, to - 1)
-  }
 }
 
 proof fn week_day_has_rank(week: Week, weeks: Int, at: Int) {
@@ -48,8 +17,6 @@ proof fn week_day_has_rank(week: Week, weeks: Int, at: Int) {
   claim week.exact_rank(weeks * 7 + week.worked[at]) == weeks * week.worked.size + at
 
   count_below(week.worked, week.worked[at], at)
-  prove (weeks * 7 + week.worked[at]).floor_div(7) == weeks
-  prove (weeks * 7 + week.worked[at]).floor_mod(7) == week.worked[at]
 }
 
 // If a day has `count` holidays before it by rank, it lies strictly between two of them.
@@ -63,19 +30,9 @@ proof fn day_has_rank(calendar: Calendar, rank: Int, count: Int, day: Int) {
 
   claim calendar.works(day) and calendar.exact_rank(day) == rank
 
-  if count > 0 {
-    count_below(holidays, holidays[count - 1], count - 1)
-    week_rank_rises(calendar.week, day, holidays[count - 1])
-    prove holidays[count - 1] < day
-  }
-
-  if count < holidays.size {
-    count_below(holidays, holidays[count], count)
-    week_rank_rises(calendar.week, holidays[count], day)
-    prove day < holidays[count]
-  }
-
-  count_below(holidays, day, count)
+  // A holiday's own position in the list is the number of holidays before it.
+  if count > 0 { count_below(holidays, holidays[count - 1], count - 1) }
+  if count < holidays.size { count_below(holidays, holidays[count], count) }
 }
 
 pub proof fn rank_steps(calendar: Calendar, day: Int) {
@@ -83,7 +40,6 @@ pub proof fn rank_steps(calendar: Calendar, day: Int) {
   claim calendar.exact_rank(day + 1) == calendar.exact_rank(day) + Int(calendar.works(day))
 
   week_rank_steps(calendar.week, day)
-  below_steps(calendar.holidays, day)
 }
 
 pub proof fn ranks_count_days(calendar: Calendar, from: Int, to: Int) {
@@ -95,10 +51,7 @@ pub proof fn ranks_count_days(calendar: Calendar, from: Int, to: Int) {
     calendar.days_worked(from, to) == calendar.exact_rank(to) - calendar.exact_rank(from)
   }
 
-  if from < to {
-    ranks_count_days(calendar, from, to - 1)
-    rank_steps(calendar, to - 1)
-  }
+  if from < to { ranks_count_days(calendar, from, to - 1) }
 }
 
 pub proof fn rank_rises(calendar: Calendar, from: Int, to: Int) {

@@ -10,6 +10,10 @@ spec fn can_start(flat: Plan, row: Row, start: Int) -> Bool {
     and (row.pin?.day else start) <= start
 }
 
+spec fn is_run_of(flat: Plan, at: Int, row: Row) -> Bool {
+  0 <= at < flat.rows.size and flat.rows[at].task == row.task and flat.rows[at].role == row.role
+}
+
 // Whether the flat row at `at` is a part of `row`, which runs over `span`, or a wait that it needs.
 spec fn is_part_of(flat: Plan, at: Int, row: Row, span: Span) -> Bool {
   0 <= at < flat.rows.size
