@@ -30,6 +30,12 @@ if [ -e /dev/full ]; then
   grep -qF 'the report was lost' error
 fi
 
+# Nor is one that's sent to the file that the new schedule then replaces.
+code=0
+"$PROGRAM" in.json --out both > both 2> error || code=$?
+test "$code" = 2
+grep -qF 'would overwrite the report' error
+
 one_task 2608876 0
 code=0
 "$PROGRAM" in.json --out refused.csv 2> error || code=$?
