@@ -35,4 +35,5 @@
   milestones cost nothing.
 - Rows follow the order of the file, except that predecessors are moved ahead.
 - An unknown field, a schedule with no tasks and a date after the year 9999 are refused.
-- `--out` replaces its file all at once, and can't be the original schedule.
+- `--out` replaces its file all at once, and can't be the original schedule, or the file that the
+  report is redirected to.

@@ -29,6 +29,14 @@ Options is cli.Cli {
 
 type Failure = bad_schedule(Text) | bad_usage(Text) | not_written(Text)
 
+// Whether standard output is redirected to the file `out`, which saving would replace. A system
+// that won't say where standard output goes is no reason to refuse a run.
+fn holds_report(out: Path) -> Bool {
+  report_file = (io.stat("/dev/stdout") catch _ { none }) else return false
+  out_file = io.stat(out) else return false
+  out_file.kind is :file and out_file.is_same_file(report_file)
+}
+
 fn run(options: Options) {
   // A run only succeeds if the whole report was printed, for delays of the size that was asked for.
   claim if succeeds {
@@ -45,6 +53,9 @@ fn run(options: Options) {
   if overwrites_input {
     fail Failure.bad_usage("--out would overwrite the original schedule")
   }
+
+  overwrites_report = holds_report(options.out.path()) catch e { fail Failure.not_written("{e}") }
+  if overwrites_report { fail Failure.bad_usage("--out would overwrite the report") }
 
   schedule = input.read(source) catch e { fail Failure.bad_schedule("{e}") }
   explained = options.explain.map(id => {
