@@ -9,6 +9,25 @@
   an overrun, of 3 working days unless `--delay` says otherwise.
 - **Which files do the two tools use?** The spec names none, so the command reads JSON and writes
   CSV.
+- **Is a task off if only its working days differ?** The report compares its start and its finish,
+  which is its finish milestone if it has one. Without calendars, that misses two things. Listing
+  the first would list most late starts, and `--keep-calendars` avoids both.
+  - Five days' work from a Wednesday starts a day late. It still ends on the right day, but is now
+    worked on Saturday and not on Monday.
+  - B has 2 days, `not_before` Monday 8 March, and FF+6 from a milestone on 1 March, which is then 5
+    days late. B's work ends on the 13th and not the 15th, but its finish milestone is on the 15th.
+- **When in the day does a milestone fall, in each tool?** Here one that follows a Friday finish is
+  on Monday, and can set the project's finish. An inserted finish milestone is on the Friday, and
+  only its name marks it out in the CSV. A tool that dates all milestones alike will show one kind
+  on another day. Also, an FF link from that Monday milestone to a task that ends on the Friday is
+  lost, and reported as lost.
+- **Should the original's dates be read, and checked?** They're worked out from its links by the
+  rules below. If the managers' tool has other rules, as for lags or milestones, the dates that are
+  kept aren't the ones that it shows, and nothing says so.
+- **May a link be invented to save a pin?** C finishes with B, which follows A, and C has to start
+  while A is under way. It's pinned. Splitting A could hold it, by a link that the original lacks.
+- **Will the CSV be opened in a spreadsheet?** Names are written unchanged, for importing, so a
+  spreadsheet would take one that begins with `=` as a formula.
 
 ## Rules that must always hold
 1. With no delays, every task of mine starts and finishes on the same dates as it did.
