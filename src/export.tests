@@ -17,7 +17,7 @@ test "each kind of row has its name and dates" {
     "4,Task 0 (2 of 2),task,T0,2,2.00,every day,3,,2027-03-08,2027-03-09",
     "5,Task 1,task,T1,1,0.00,every day,1;4,,2027-03-10,2027-03-10",
     "6,Task 1: wait after Task 0,wait,T1,1,0.00,every day,4,,2027-03-10,2027-03-10",
-    "7,Task 1: finish,milestone,T1,0,0.00,every day,5;6,,2027-03-10,2027-03-10",
+    "7,Task 1: finish,finish milestone,T1,0,0.00,every day,5;6,,2027-03-10,2027-03-10",
   ]
 }
 
@@ -69,7 +69,8 @@ test "every line shows the kind, the dates and the links that importing it gives
   dates = imported_dates(lines)
   expect dates == plan.dates
   for at, line in lines {
-    expect (line.kind is :milestone) == (line.days == 0)
+    expect (line.kind is :milestone | :finish_milestone) == (line.days == 0)
+    expect (line.kind is :finish_milestone) == line.name.ends_with(": finish")
 
     (start, finish) = (dates[at].start, dates[at].finish)
     shown = if line.name.ends_with(": finish") {

@@ -20,6 +20,24 @@ fn refusal(exit_code: Int, message: Str) -> CommandResult {
   CommandResult { exit_code, stderr: "simplelinks: {message}\n" }
 }
 
+const site = `{"name": "site", "week": ["mon", "tue", "wed", "thu", "fri"]}`
+
+fn write_schedule(tasks: [Str], start: Str = "2027-03-01", calendars: Str = site) {
+  listed = tasks.join(", ")
+  write_file(
+    "s.json",
+    "\{\"start\": \"{start}\", \"calendars\": [{calendars}], \"tasks\": [{listed}]}",
+  )
+}
+
+// B gets a finish milestone, which waits for a lag after M.
+fn write_held_finish() {
+  write_schedule([
+    `{"id": "M", "days": 0}`,
+    `{"id": "B", "days": 2, "not_before": "2027-03-08", "links": [{"from": "M", "kind": "FF", "lag": 6}]}`,
+  ])
+}
+
 test "the new schedule is written, with or without calendars" with scenarios {
   with_tool(() => {
     expect run_command("ward.json --out new.csv --keep-calendars").exit_code == 0
@@ -32,6 +50,16 @@ test "the new schedule is written, with or without calendars" with scenarios {
 
     expect run_command("ward.json --out new.csv").exit_code == 0
     expect read_file("new.csv") is some(text) and text.contains("Wiring: days off")
+  })
+}
+
+test "only an inserted finish milestone has a kind of its own" with scenarios {
+  with_tool(() => {
+    write_held_finish()
+    expect run_command("s.json --out new.csv").exit_code == 0
+    lines = (read_file("new.csv") else "").lines()
+    expect lines[1] == "1,M,milestone,M,0,0.00,every day,,,2027-03-01,2027-03-01"
+    expect lines[5] == "5,B: finish,finish milestone,B,0,0.00,every day,3;4,,2027-03-09,2027-03-09"
   })
 }
 

@@ -67,7 +67,7 @@ def check_links_give_dates(rows):
         if row["not_before"]:
             limits.append(date.fromisoformat(row["not_before"]))
         ends[row["id"]] = max(limits) + timedelta(int(row["days"]))
-        if row["kind"] != "milestone":
+        if row["kind"] not in ("milestone", "finish milestone"):
             assert row["start"] == str(max(limits)), row
             assert row["finish"] == str(ends[row["id"]] - timedelta(1)), row
 
