@@ -1,12 +1,20 @@
 // The whole conversion, which checks its own result before anything is written.
-import ./calendar { date_of }
+import time
+import ./calendar { Day, Span, date_of }
 import ./convert { convert }
 import ./flatten { flatten }
 import ./plan { Plan, Row }
-import ./schedule { Schedule }
+import ./schedule { End, Schedule, Task }
 
 // Whether the owner's tool can give each task a calendar.
 pub type Target = with_calendars | without_calendars
+
+// A date that the planner stated, and that isn't the one that was worked out.
+pub data Mismatch { task: Text, end: End, worked_out: time.Date, stated: time.Date }
+
+pub Mismatch is Shown {
+  fn text(self) -> Text { "{@task} {@end.verb} on {@worked_out}, not {@stated}" }
+}
 
 pub fn plan_for(schedule: Schedule, target: Target) -> Plan {
   // Every task keeps its dates. This follows from the conversion itself, and not from the checks.
@@ -19,16 +27,48 @@ pub fn plan_for(schedule: Schedule, target: Target) -> Plan {
     keeps_dates(schedule, result) and keeps_totals(schedule, result)
   }
 
+  // Those dates are the ones that the planner stated.
+  claim if succeeds { are_as_stated(schedule.tasks, schedule.dates()) }
+
   dates = schedule.dates()
 
   // Refusing a schedule that runs past the year 9999 also bounds how many rows a task can become.
   for span in dates { _ = date_of(span.last_day()) }
+
+  check_stated_dates(schedule, dates)
 
   var plan = convert(schedule, dates)
   if target is :without_calendars { plan = flatten(plan) }
   if not keeps_dates(schedule, plan) { panic("the conversion moved a task") }
   if not keeps_totals(schedule, plan) { panic("the conversion changed a task's days or cost") }
   plan
+}
+
+// A stated finish is the last day that's worked, or a milestone's one day.
+spec fn are_as_stated(tasks: [Task], dates: [Span]) -> Bool {
+  tasks.size == dates.size and every at, task in tasks {
+    first_day = dates[at].start
+    last_day = if task.days == 0 { first_day } else { dates[at].finish - 1 }
+    (task.stated_start else first_day) == first_day
+      and (task.stated_finish else last_day) == last_day
+  }
+}
+
+// Predecessors come first, so the first mismatch is a cause and not one of its effects.
+fn check_stated_dates(schedule: Schedule, dates: [Span]) {
+  proved require schedule.are_dates(dates)
+  claim succeeds == are_as_stated(schedule.tasks, dates)
+
+  for at, task in schedule.tasks {
+    check_stated(task, :start, dates[at].start, task.stated_start)
+    check_stated(task, :finish, dates[at].last_day(), task.stated_finish)
+  }
+}
+
+fn check_stated(task: Task, end: End, worked_out: Day, stated: Day?) {
+  if stated is some(day) and day != worked_out {
+    fail Mismatch { task: task.id, end, worked_out: date_of(worked_out), stated: date_of(day) }
+  }
 }
 
 fn keeps_dates(schedule: Schedule, plan: Plan) -> Bool {

@@ -1,4 +1,5 @@
 import ./calendar { DateOutOfRange }
+import ./export { to_csv }
 import ./samples { Job, model_dates, monday, schedule_of }
 
 test "every schedule passes the checks" (jobs: List<Job>, target: Target) {
@@ -60,4 +61,42 @@ test "a task has at most one pin, which is its own limit or else a date that no 
       }
     }
   }
+}
+
+// How many days a stated date is from the true one.
+type Error = Int where -2 <= it <= 2
+
+data StatedJob { job: Job, start: Error?, finish: Error? }
+
+test "each wrong stated date is named in turn, and the right ones change nothing" (
+  stated: List<StatedJob>,
+  target: Target,
+) {
+  jobs = stated.map(entry => entry.job)
+  plain = schedule_of(jobs)
+  days = model_dates(jobs).map(span => (span.start, max(span.start, span.finish - 1)))
+  var schedule = copy plain
+  for at, (first, last) in days {
+    schedule.tasks[at].stated_start = stated[at].start.map(error => first + error)
+    schedule.tasks[at].stated_finish = stated[at].finish.map(error => last + error)
+  }
+
+  for at, (first, last) in days {
+    if schedule.tasks[at].stated_start is some(day) and day != first {
+      expect refusal(schedule, target) == "T{at} starts on {date_of(first)}, not {date_of(day)}"
+      schedule.tasks[at].stated_start = first
+    }
+
+    if schedule.tasks[at].stated_finish is some(day) and day != last {
+      expect refusal(schedule, target) == "T{at} finishes on {date_of(last)}, not {date_of(day)}"
+      schedule.tasks[at].stated_finish = last
+    }
+  }
+
+  expect to_csv(schedule, plan_for(schedule, target)) == to_csv(plain, plan_for(plain, target))
+}
+
+fn refusal(schedule: Schedule, target: Target) -> Text {
+  _ = plan_for(schedule, target) catch e { return "{e}" }
+  "accepted"
 }

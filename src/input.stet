@@ -27,6 +27,8 @@ data TaskEntry is Json {
   cost: Money = 0,
   calendar: Text?,
   not_before: time.Date?,
+  start: time.Date?,
+  finish: time.Date?,
   links: List<LinkEntry> = [],
 }
 
@@ -125,6 +127,8 @@ pub fn read(source: [u8]) -> Schedule {
       calendar: calendars.named(entry.calendar, entry) else calendars.first,
       not_before: entry.not_before.map(date => Int(date.day_number())),
       links,
+      stated_start: entry.start.map(date => Int(date.day_number())),
+      stated_finish: entry.finish.map(date => Int(date.day_number())),
     })
   }
 

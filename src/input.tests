@@ -49,6 +49,16 @@ test "a value that's out of range or a misspelled field is refused" {
   expect refusal(`{"id": "A", "days": 1, "link": []}`).contains("link")
 }
 
+test "a malformed stated date is refused like any other" {
+  field = each("start", "finish")
+  task = `{"id": "A", "days": 1, "not_before": D}`.replace(
+    "D",
+    each(`"2027-02-30"`, `"1/3/27"`, `""`, "5"),
+  )
+  expect refusal(task).contains("tasks[0].not_before")
+  expect refusal(task.replace("not_before", field)) == refusal(task).replace("not_before", field)
+}
+
 test "mistakes in the calendars are named" {
   task = `{"id": "A", "days": 1}`
   expect refusal(task, "") == "there are no calendars"

@@ -3,7 +3,7 @@ import cli
 import io
 import system
 import ./calendar { DateOutOfRange }
-import ./conversion
+import ./conversion { Mismatch }
 import ./delays { Models }
 import ./export
 import ./input
@@ -87,6 +87,7 @@ fn main() -> u8 {
   run(options) catch e {
     return match e {
       DateOutOfRange(_) => report_error(1, "the schedule runs past the year 9999")
+      Mismatch(mismatch) => report_error(1, "{mismatch}")
       Failure(:bad_schedule(message)) => report_error(1, message)
       Failure(:bad_usage(message)) => report_error(2, message)
       Failure(:not_written(message)) => report_error(3, message)

@@ -3,7 +3,10 @@ import ./calendar { Calendar, Day, Span }
 
 pub type Money = Decimal(2)
 
-pub type End = start | finish
+pub table End | verb: Str {
+  start       | "starts"
+  finish      | "finishes"
+}
 
 // A link holds one end of a task until an end of its predecessor has passed.
 pub table LinkKind | code: Str | from: End | to: End {
@@ -29,6 +32,9 @@ pub data Task {
   calendar: Frozen<Calendar>,
   not_before: Day?,
   links: List<Link>,
+  // The first and last days that the planner's own tool shows. They're checked, and move nothing.
+  stated_start: Day? = none,
+  stated_finish: Day? = none,
 }
 
 // Every task comes after its predecessors.
