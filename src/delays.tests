@@ -66,8 +66,8 @@ test "a task can be the furthest off by its start alone" {
 }
 
 // Schedules every row again, a day at a time, with the delay keyed into the task's rows.
-fn model_converted(plan: Plan, delay: Delay, delayed: Span) -> List<Span> {
-  var row_dates = List<Span>(), task_dates = List<Span>()
+fn model_rows(plan: Plan, delay: Delay, delayed: Span) -> List<Span> {
+  var row_dates = List<Span>()
   last_piece = plan.rows.find_last_where(row => row.task == delay.task and row.role is :work)
   for at, row in plan.rows {
     crew = Crew.from_name(row.calendar.name) else :nonstop
@@ -82,12 +82,44 @@ fn model_converted(plan: Plan, delay: Delay, delayed: Span) -> List<Span> {
     is_overrun = delay.kind is :overrun and last_piece == at
     finish = if is_overrun { delayed.finish } else { crew.walk(start, row.days) }
     row_dates.push(Span { start, finish })
-    if is_waiting { continue }
-    if row.task == task_dates.size { task_dates.push(Span { start, finish }) }
-    task_dates[row.task].finish = finish
+  }
+
+  row_dates
+}
+
+fn model_task_dates(plan: Plan, row_dates: [Span]) -> List<Span> {
+  var task_dates = List<Span>()
+  for at, row in plan.rows {
+    if row.role is :lag(_) | :days_off { continue }
+    if row.task == task_dates.size { task_dates.push(row_dates[at]) }
+    task_dates[row.task].finish = row_dates[at].finish
   }
 
   task_dates
+}
+
+fn Crew.days_in(self, within: Span) -> List<Int> {
+  List.filled_by(within.finish - within.start, at => within.start + at).filter(day => @works(day))
+}
+
+// Each day on which the new schedule works a piece of the task.
+fn model_days_worked(plan: Plan, row_dates: [Span], task: Int) -> List<Int> {
+  var days = List<Int>()
+  for at, row in plan.rows {
+    if row.task == task and row.role is :work {
+      days.append((Crew.from_name(row.calendar.name) else :nonstop).days_in(row_dates[at]))
+    }
+  }
+
+  days
+}
+
+fn model_delayed(jobs: [Job], delay: Delay) -> Span {
+  job = jobs[delay.task]
+  var start = model_dates(jobs)[delay.task].start
+  if delay.kind is :late_start { start = job.crew.walk(start, delay.days + 1) - 1 }
+  finish = job.crew.walk(start, job.days + if delay.kind is :overrun { delay.days } else { 0 })
+  Span { start, finish }
 }
 
 // The last day on which any task is worked, or a milestone falls.
@@ -101,13 +133,10 @@ fn model_last_day(dates: [Span]) -> Int {
 }
 
 fn model_outcome(jobs: [Job], plan: Plan, delay: Delay) -> Outcome {
-  job = jobs[delay.task]
   planned = model_dates(jobs)
-  var start = planned[delay.task].start
-  if delay.kind is :late_start { start = job.crew.walk(start, delay.days + 1) - 1 }
-  finish = job.crew.walk(start, job.days + if delay.kind is :overrun { delay.days } else { 0 })
-  original = model_dates(jobs, (delay.task, Span { start, finish }))
-  converted = model_converted(plan, delay, Span { start, finish })
+  delayed = model_delayed(jobs, delay)
+  original = model_dates(jobs, (delay.task, delayed))
+  converted = model_task_dates(plan, model_rows(plan, delay, delayed))
   Outcome {
     original_slip: model_last_day(original) - model_last_day(planned),
     converted_slip: model_last_day(converted) - model_last_day(planned),
@@ -156,6 +185,32 @@ test "just the delays and tasks that differ in a slow model are found, with the 
   expected.sort_by(finding => -model_days_off(finding.largest))
   expected.sort_by(finding => -(finding.original_slip - finding.converted_slip).abs())
   expect models.findings(models.delays(days)) == expected
+}
+
+// This asks which days are worked, and not whether any is a day off, so it doesn't share that rule.
+test "a delay is unlisted just if every task has the same dates, and is worked on the same days" (
+  first: Job,
+  others: List<Job>,
+  target: Target,
+  extra: Few,
+) {
+  jobs = [copy first] + others
+  models = models_for(jobs, target)
+  tried = models.delays(extra + 1)
+  listed = models.findings(tried).map(finding => finding.delay)
+  for delay in tried {
+    delayed = model_delayed(jobs, delay)
+    original = model_dates(jobs, (delay.task, delayed))
+    row_dates = model_rows(models.plan, delay, delayed)
+    var is_safe = model_task_dates(models.plan, row_dates) == original
+    for task, job in jobs {
+      if delay.kind is :overrun and task == delay.task { continue }
+      is_safe = is_safe
+        and model_days_worked(models.plan, row_dates, task) == job.crew.days_in(original[task])
+    }
+
+    expect is_safe == not listed.has(delay)
+  }
 }
 
 test "with calendars, links to a start with no lead respond to every delay as they did" (
