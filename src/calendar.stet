@@ -153,6 +153,18 @@ pub fn Calendar.next_working_day(self, from: Day) -> Day {
   @day(@rank(from))
 }
 
+pub fn Calendar.has_days_off(self) -> Bool { @week.worked.size < 7 or not @holidays.is_empty() }
+
+// The first day in `span` that isn't worked. However long that is, it looks at no more than a week.
+pub fn Calendar.first_day_off(self, span: Span) -> Day? {
+  if @days_between(span.start, span.finish) == span.finish - span.start { return none }
+  for day in span.start..span.start + 7 {
+    if not @is_working(day) { return day }
+  }
+
+  @holidays[@holidays.partition_point(holiday => holiday < span.start)]
+}
+
 // The end of the last working day that's over by `time`.
 pub fn Calendar.last_work_end(self, time: Day) -> Day {
   claim result <= time and @works(result - 1) and @days_worked(result, time) == 0

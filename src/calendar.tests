@@ -42,3 +42,23 @@ test "counting agrees with walking a day at a time" (
     expect calendar.last_work_end(calendar.next_working_day(day + 1)) == day + 1
   }
 }
+
+test "the first day off agrees with walking a day at a time" (
+  rested: List<Weekday>,
+  holidays: List<NearbyDay>,
+  start: NearbyDay,
+) {
+  week = Weekday.all.filter(weekday => not rested.has(weekday))
+  calendar = Calendar.of("any", week, holidays.map(day => Int(day))) else return
+  var first: Day? = none
+  for finish in start..start + 40 {
+    expect calendar.first_day_off(Span { start, finish }) == first
+    if first is none and not calendar.is_working(finish) { first = finish }
+  }
+}
+
+test "a seven-day crew's first day off may be a holiday that's weeks away" {
+  calendar = Calendar.of("nonstop", Weekday.all, [-1, 30, 40]) else panic("it has days")
+  expect calendar.first_day_off(Span { start: 0, finish: 30 }) is none
+  expect calendar.first_day_off(Span { start: 0, finish: 50 }) == 30
+}

@@ -12,8 +12,12 @@ pub table DelayKind | label: Str {
 // `days` are working days of the task's own crew.
 pub data Delay { task: Size, kind: DelayKind, days: Size }
 
-// A task whose dates aren't the same in the two models.
-pub data Difference { task: Size, original: Span, converted: Span }
+// A task that overruns is only given a new finish, so the days that it's worked on aren't compared.
+fn Delay.overruns(self, task: Int) -> Bool { @kind is :overrun and @task == task }
+
+// A task that's off. Either its dates aren't the same in the two models, or else `day_off` is the
+// first day on which the new schedule works it and its crew doesn't work.
+pub data Difference { task: Size, original: Span, converted: Span, day_off: Day? = none }
 
 pub data Outcome {
   // How many calendar days the end of the project slips by.
@@ -100,10 +104,10 @@ fn Models.delayed_span(self, delay: Delay) -> Span {
 }
 
 // Gives the plan the same news as the original: the date on which the task now starts, or the date
-// on which its last piece now finishes. Returns the dates of the original tasks.
-fn Models.converted_dates(self, delay: Delay, delayed: Span) -> List<Span> {
+// on which its last piece now finishes. Returns the dates of the rows.
+fn Models.row_dates(self, delay: Delay, delayed: Span) -> List<Span> {
   outline = @outlines[delay.task]
-  row_dates = match delay.kind {
+  match delay.kind {
     :late_start => {
       row = @plan.rows[outline.entry]
       @plan.dates_if(outline.entry, row.calendar.place(delayed.start, row.days))
@@ -113,22 +117,48 @@ fn Models.converted_dates(self, delay: Delay, delayed: Span) -> List<Span> {
       @plan.dates_if(outline.last_piece, Span { start, finish: delayed.finish })
     }
   }
-
-  @outlines.map(other => other.span(row_dates))
 }
 
-fn compare(original: [Span], converted: [Span]) -> List<Difference> {
+fn Models.task_dates(self, row_dates: [Span]) -> List<Span> {
+  @outlines.map(outline => outline.span(row_dates))
+}
+
+// The first of its crew's days off on which a piece of the task is worked.
+fn Models.day_off_worked(self, task: Size, row_dates: [Span]) -> Day? {
+  outline = @outlines[task]
+  for at in outline.first_piece..outline.last_piece + 1 {
+    // A piece keeps clear of them if it hasn't moved, or if it still has its crew's calendar.
+    if row_dates[at] == @plan.dates[at] { continue }
+    row = @plan.rows[at]
+    if row.role is not :work or row.calendar.has_days_off() { continue }
+    if @schedule.tasks[task].calendar.first_day_off(row_dates[at]) is some(day) { return day }
+  }
+
+  none
+}
+
+fn Models.compare(
+  self,
+  delay: Delay,
+  original: [Span],
+  converted: [Span],
+  row_dates: [Span],
+) -> List<Difference> {
   require original.size == converted.size
 
-  // A task is listed if, and only if, its start or its finish differs.
   claim every task in 0..original.size {
-    (original[task] != converted[task]) == any listed in result { listed.task == task }
+    (original[task] != converted[task]
+        or (not delay.overruns(task) and @day_off_worked(task, row_dates) is not none))
+      == any listed in result { listed.task == task }
   }
 
   var differences = List<Difference>()
   for task in 0..original.size {
+    difference = Difference { task, original: original[task], converted: converted[task] }
     if original[task] != converted[task] {
-      differences.push(Difference { task, original: original[task], converted: converted[task] })
+      differences.push(difference)
+    } else if not delay.overruns(task) and @day_off_worked(task, row_dates) is some(day) {
+      differences.push(Difference { ..difference, day_off: day })
     }
   }
 
@@ -138,9 +168,12 @@ fn compare(original: [Span], converted: [Span]) -> List<Difference> {
 pub fn Models.outcome(self, delay: Delay) -> Outcome {
   spec moved = @delayed_span(delay)
   spec in_original = @schedule.dates_if(@dates, delay.task, moved)
-  spec in_plan = @converted_dates(delay, moved)
+  spec in_rows = @row_dates(delay, moved)
+  spec in_plan = @task_dates(in_rows)
   claim every task in 0..@schedule.tasks.size {
-    (in_original[task] != in_plan[task]) == any listed in result.differences { listed.task == task }
+    (in_original[task] != in_plan[task]
+        or (not delay.overruns(task) and @day_off_worked(task, in_rows) is not none))
+      == any listed in result.differences { listed.task == task }
   }
 
   claim is_last_day(in_original, @last_day + result.original_slip)
@@ -148,11 +181,12 @@ pub fn Models.outcome(self, delay: Delay) -> Outcome {
 
   delayed = @delayed_span(delay)
   original = @schedule.dates_if(@dates, delay.task, delayed)
-  converted = @converted_dates(delay, delayed)
+  row_dates = @row_dates(delay, delayed)
+  converted = @task_dates(row_dates)
   Outcome {
     original_slip: last_day_of(original) - @last_day,
     converted_slip: last_day_of(converted) - @last_day,
-    differences: compare(original, converted),
+    differences: @compare(delay, original, converted, row_dates),
   }
 }
 
@@ -161,6 +195,11 @@ pub fn Difference.start_gap(self) -> Int { @converted.start - @original.start }
 pub fn Difference.finish_gap(self) -> Int { @converted.finish - @original.finish }
 
 fn Difference.largest_gap(self) -> Int { max(@start_gap().abs(), @finish_gap().abs()) }
+
+// The task that's furthest off has the largest gap or, if none has a gap, the earliest day off.
+fn Difference.severity(self) -> (Int, Int) {
+  if @day_off is some(day) { (0, -day) } else { (@largest_gap(), 0) }
+}
 
 fn Models.finding(self, delay: Delay) -> Finding? {
   claim (result is none) == @outcome(delay).differences.is_empty()
@@ -172,11 +211,12 @@ fn Models.finding(self, delay: Delay) -> Finding? {
     original_slip: outcome.original_slip,
     converted_slip: outcome.converted_slip,
     tasks_differing: outcome.differences.size,
-    largest: try outcome.differences.max_by(difference => difference.largest_gap()),
+    largest: try outcome.differences.max_by(difference => difference.severity()),
   }
 }
 
 // The delays whose consequences differ, with those that most misjudge the project's end first.
+// Those that only put work on a day off have no gap, so they come last, in the order of `delays`.
 pub fn Models.findings(self, delays: [Delay]) -> List<Finding> {
   // No delay that differs is left out, and no other is put in.
   claim if succeeds {

@@ -136,19 +136,29 @@ fn model_outcome(jobs: [Job], plan: Plan, delay: Delay) -> Outcome {
   planned = model_dates(jobs)
   delayed = model_delayed(jobs, delay)
   original = model_dates(jobs, (delay.task, delayed))
-  converted = model_task_dates(plan, model_rows(plan, delay, delayed))
+  row_dates = model_rows(plan, delay, delayed)
+  converted = model_task_dates(plan, row_dates)
   Outcome {
     original_slip: model_last_day(original) - model_last_day(planned),
     converted_slip: model_last_day(converted) - model_last_day(planned),
     differences: List
       .filled_by(jobs.size, at => {
-        Difference { task: at, original: original[at], converted: converted[at] }
+        is_exempt = delay.kind is :overrun and delay.task == at
+        day_off: Int? = if is_exempt or original[at] != converted[at] {
+          none
+        } else {
+          model_days_worked(plan, row_dates, at).filter(day => not jobs[at].crew.works(day)).min()
+        }
+
+        Difference { task: at, original: original[at], converted: converted[at], day_off }
       })
-      .filter(difference => difference.original != difference.converted),
+      .filter(
+        difference => difference.original != difference.converted or difference.day_off is not none
+      ),
   }
 }
 
-fn model_days_off(difference: Difference) -> Int {
+fn model_gap(difference: Difference) -> Int {
   (was, now) = (difference.original, difference.converted)
   max((now.start - was.start).abs(), (now.finish - was.finish).abs())
 }
@@ -170,7 +180,11 @@ test "just the delays and tasks that differ in a slow model are found, with the 
       outcome = model_outcome(jobs, models.plan, delay)
       expect models.outcome(delay) == outcome
 
-      largest = outcome.differences.max_by(difference => model_days_off(difference)) else continue
+      moved = outcome.differences.filter(difference => model_gap(difference) > 0)
+      furthest = moved.max_by(difference => model_gap(difference)) else outcome.differences.min_by(
+        difference => difference.day_off else panic("it has no gap")
+      )
+      largest = furthest else continue
       expected.push(Finding {
         delay,
         original_slip: outcome.original_slip,
@@ -182,7 +196,7 @@ test "just the delays and tasks that differ in a slow model are found, with the 
   }
 
   // The sorts are stable, so the second one leaves its ties in the order of the first.
-  expected.sort_by(finding => -model_days_off(finding.largest))
+  expected.sort_by(finding => -model_gap(finding.largest))
   expected.sort_by(finding => -(finding.original_slip - finding.converted_slip).abs())
   expect models.findings(models.delays(days)) == expected
 }

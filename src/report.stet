@@ -131,18 +131,20 @@ fn dropped_links_section(models: Models) -> Text {
 
 // Such as "B starts 2 days earlier".
 fn describe_difference(models: Models, difference: Difference) -> Text {
+  id = models.schedule.tasks[difference.task].id
+  if difference.day_off is some(day) { return "{id} works on {date_of(day)}, a day off" }
+
   (verb, gap) = if difference.start_gap().abs() > difference.finish_gap().abs() {
     ("starts", difference.start_gap())
   } else {
     ("finishes", difference.finish_gap())
   }
 
-  id = models.schedule.tasks[difference.task].id
   "{id} {verb} {gap.abs().with_noun("day")} {if gap < 0 { "earlier" } else { "later" }}"
 }
 
 fn delays_section(models: Models, days: Size) -> Text {
-  // Each delay that moves any task differently has a row in the table.
+  // Each delay after which any task is off has a row in the table.
   claim if succeeds {
     any section(_, _, rows) returned shown {
       result.starts_with(shown) and every delay: Delay {
@@ -187,11 +189,12 @@ pub fn explain(models: Models, task: Size, days: Size) -> Text {
     .map(delay => {
       rows: List<List<Text>> = models.outcome(delay).differences.map(difference => {
         other = models.schedule.tasks[difference.task]
+        day_off = if difference.day_off is some(day) { ", works on {date_of(day)}" } else { "" }
         [
           other.id,
           other.name,
           describe_span(difference.original),
-          describe_span(difference.converted),
+          describe_span(difference.converted) + day_off,
         ]
       })
 

@@ -123,6 +123,11 @@ test "every delay that differs has its own line, and is counted in the heading" 
     expect converted_slip.to_int() == finding.converted_slip
     expect tasks_off.to_int() == finding.tasks_differing
 
+    if finding.largest.day_off is some(day) {
+      expect furthest == "T{finding.largest.task} works on {date_of(day)}, a day off"
+      continue
+    }
+
     // As in "T1 starts 2 days earlier", which has to be true, and of the end that moved most.
     [id, verb, count, _, direction] = furthest.words().list() else panic("5 words")
     moved = (count.to_int() else panic("a number")) * if direction == "later" { 1 } else { -1 }
@@ -190,7 +195,8 @@ test "an explanation lists every task that's off after that task's delays" (
       "T{each_off.task}",
       "Task {each_off.task}",
       describe_span(each_off.original),
-      describe_span(each_off.converted),
+      describe_span(each_off.converted)
+        + (each_off.day_off.map(day => ", works on {date_of(day)}") else ""),
     ])
 
     expect table_rows(text) == expected
