@@ -31,5 +31,7 @@ None.
   milestones cost nothing.
 - Rows follow the order of the file, except that predecessors are moved ahead.
 - An unknown field, a schedule with no tasks and a date after the year 9999 are refused.
+- A delay may run past that year. The report then gives a day off's year in five digits, but
+  `--explain` refuses to list such dates.
 - `--out` replaces its file all at once, and can't be the original schedule, or the file that the
   report is redirected to.

@@ -213,3 +213,13 @@ pub fn date_of(day: Day) -> time.Date {
   number = time.DayNumber.of(day) else fail DateOutOfRange {}
   time.Date.from_day_number(number)
 }
+
+// Dates repeat every 400 years.
+const days_in_400_years = 146_097
+
+// Writes a date even if it's past the year 9999, where a delay can take it.
+pub fn date_text(day: Day) -> Text {
+  date = time.Date.from_day_number(day.floor_mod(days_in_400_years))
+  year = date.year + 400 * day.floor_div(days_in_400_years)
+  "{year.zero_pad(4)}-{date.month.zero_pad(2)}-{date.day.zero_pad(2)}"
+}

@@ -62,3 +62,9 @@ test "a seven-day crew's first day off may be a holiday that's weeks away" {
   expect calendar.first_day_off(Span { start: 0, finish: 30 }) is none
   expect calendar.first_day_off(Span { start: 0, finish: 50 }) == 30
 }
+
+test "a date's text is the usual one, up to the year 9999" (day: time.DayNumber) {
+  expect date_text(day) == "{date_of(day)}"
+}
+
+expect date_text(day_of("9999-12-31") + 60) == "10000-02-29"

@@ -200,6 +200,13 @@ test "the earliest day off is named, even a holiday, and on a tie the first task
   })
 }
 
+test "a day off that a delay takes past the year 9999 doesn't stop the conversion" with scenarios {
+  with_tool(() => {
+    write_schedule([`{"id": "A", "days": 5}`], start: "9999-12-22")
+    expect delay_lines("--delay 6")[2].ends_with("A works on 10000-01-01, a day off")
+  })
+}
+
 test "stated dates that match change neither output" with scenarios {
   with_tool(() => {
     command = "s.json --out new.csv --delay 1 --keep-calendars"

@@ -1,7 +1,7 @@
 // Tells the planner what the conversion did, and what it couldn't keep.
 import printf { replace_control_chars }
 import unicode
-import ./calendar { Span, date_of }
+import ./calendar { Span, date_of, date_text }
 import ./delays { Delay, Difference, Models }
 import ./export { row_id }
 import ./plan { Pin, Plan }
@@ -132,7 +132,7 @@ fn dropped_links_section(models: Models) -> Text {
 // Such as "B starts 2 days earlier".
 fn describe_difference(models: Models, difference: Difference) -> Text {
   id = models.schedule.tasks[difference.task].id
-  if difference.day_off is some(day) { return "{id} works on {date_of(day)}, a day off" }
+  if difference.day_off is some(day) { return "{id} works on {date_text(day)}, a day off" }
 
   (verb, gap) = if difference.start_gap().abs() > difference.finish_gap().abs() {
     ("starts", difference.start_gap())
