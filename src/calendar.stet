@@ -41,6 +41,10 @@ pub spec fn Calendar.works_every_day(self) -> Bool {
   @holidays.is_empty() and every day in 0..7 { @week.worked.has(day) }
 }
 
+pub spec fn Calendar.works_throughout(self, span: Span) -> Bool {
+  every day in span.start..span.finish { @works(day) }
+}
+
 // How many days are worked from one time to another, counted a day at a time.
 pub spec fn Calendar.days_worked(self, from: Int, to: Int) -> Int {
   decreases to - from

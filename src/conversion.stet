@@ -22,6 +22,11 @@ pub fn plan_for(schedule: Schedule, target: Target) -> Plan {
     result.start == schedule.start and result.keeps(schedule.dates())
   }
 
+  // With no delays, no piece is worked on a day off.
+  claim if succeeds {
+    result.has_calendars_of(schedule.tasks) or result.avoids_days_off(schedule.tasks)
+  }
+
   // The checks also cover the outlines, by which delays are compared.
   claim if succeeds {
     keeps_dates(schedule, result) and keeps_totals(schedule, result)

@@ -151,6 +151,7 @@ fn Builder.add_task(edit self, schedule: Schedule, dates: [Span], position: Size
   proved require @has_anchors_of(schedule, dates) and @plan.stays_within(dates)
   claim @has_anchors_of(schedule, dates) and @plan.stays_within(dates)
   claim @plan.extends(old @plan) and @plan.spans(position, dates[position])
+  claim if (old @plan).has_calendars_of(schedule.tasks) { @plan.has_calendars_of(schedule.tasks) }
 
   task = schedule.tasks[position]
   spec span = dates[position]
@@ -214,6 +215,7 @@ fn cuts_among(anchors: Set<Anchor>) -> List<Int> {
 pub fn convert(schedule: Schedule, dates: [Span]) -> Plan {
   proved require schedule.are_dates(dates)
   claim result.start == schedule.start and result.keeps(dates)
+  claim result.has_calendars_of(schedule.tasks)
 
   var builder = Builder { plan: Plan(schedule.start) }
   for position, needs in find_needs(schedule, dates) {

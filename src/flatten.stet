@@ -3,6 +3,7 @@
 import ./calendar { Calendar, Day, Span }
 import ./pieces
 import ./plan { Pin, Plan, Row, latest_finish }
+import ./schedule { Task }
 
 part proofs/flatten
 
@@ -10,6 +11,10 @@ pub fn flatten(source: Plan) -> Plan {
   claim result.start == source.start
   claim every dates: List<Span> {
     if source.keeps(dates) { result.keeps(dates) }
+  }
+
+  claim every tasks: List<Task> {
+    if source.has_calendars_of(tasks) { result.avoids_days_off(tasks) }
   }
 
   // No pin is added or lost.
@@ -66,7 +71,7 @@ fn add_runs(edit flat: Plan, take row: Row, crew: Calendar, span: Span) -> Size 
   claim flat.dates[result].finish == span.finish
   claim flat.pin_count() == (old flat).pin_count() + Int((old row).pin is not none)
   claim every added in (old flat).rows.size..flat.rows.size {
-    is_part_of(flat, added, old row, span)
+    is_part_of(flat, added, old row, crew, span)
   }
 
   claim if (old row).role is :work { flat.spans((old row).task, span) }
@@ -98,14 +103,13 @@ fn add_runs(edit flat: Plan, take row: Row, crew: Calendar, span: Span) -> Size 
     prove run.finish <= span.finish
     proof takes_its_days(crew, run.start, run.finish)
 
-    // No day off is left in the last run, so it ends on the same day without the crew's calendar.
-    proof if at == parts.size - 1 {
-      prove every day in run.start + 1..run.finish {
-        if crew.works(day) { crew.works(day - 1) }
-      }
-
-      if row.days > 0 { is_unbroken(crew, run.start, run.finish) }
+    // No day off is left in the run, so it ends on the same day without the crew's calendar.
+    prove every day in run.start + 1..run.finish {
+      if crew.works(day) { crew.works(day - 1) }
     }
+
+    proof if row.days > 0 { is_unbroken(crew, run.start, run.finish) }
+    prove crew.works_throughout(run)
 
     latest = add_at(edit flat, Row { ..next, days: piece.days, cost: piece.cost }, run.start)
     spec first = if at == 0 { Int(latest) } else { first }

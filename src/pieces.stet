@@ -19,8 +19,10 @@ pub fn split(days: Size, cost: Money, cuts: [Int]) -> List<Piece> {
     every piece in result { piece.cost >= 0 }
   }
 
-  // No cut is left inside the last piece.
-  claim every cut in cuts { cut >= days or cut <= days - result[result.size - 1].days }
+  // No cut is left inside a piece.
+  claim every at, piece in result {
+    not has_cut_inside(cuts, result[..at].sum(earlier => earlier.days), piece.days)
+  }
 
   if days == 0 { return [Piece { days, cost }] }
   lengths = lengths_between(days, cuts)
@@ -28,20 +30,31 @@ pub fn split(days: Size, cost: Money, cuts: [Int]) -> List<Piece> {
   List.filled_by(lengths.size, at => Piece { days: lengths[at], cost: shares[at] })
 }
 
+pub spec fn has_cut_inside(cuts: [Int], from: Int, days: Int) -> Bool {
+  any cut in cuts { from < cut < from + days }
+}
+
 fn lengths_between(days: Size, cuts: [Int]) -> List<Int> {
   require days > 0
   claim result.sum() == days and every length in result { length > 0 }
   claim result.size > 0
-    and every cut in cuts { cut >= days or cut <= days - result[result.size - 1] }
+  claim every at, length in result { not has_cut_inside(cuts, result[..at].sum(), length) }
 
   var lengths = List<Int>(), done = 0
-  for cut in cuts.sorted() {
+  in_order = cuts.sorted()
+  for next, cut in in_order {
+    invariant done == lengths.sum()
+    invariant every passed in in_order[..next] { passed <= done or passed >= days }
+    invariant every at, length in lengths { not has_cut_inside(cuts, lengths[..at].sum(), length) }
+
     if done < cut < days {
+      prove not has_cut_inside(cuts, done, cut - done)
       lengths.push(cut - done)
       done = cut
     }
   }
 
+  prove not has_cut_inside(cuts, done, days - done)
   lengths.push(days - done)
   lengths
 }

@@ -1,6 +1,6 @@
 // The new schedule, as the owner's tool sees it: rows that each wait for others to finish.
 import ./calendar { Calendar, Day, Span }
-import ./schedule { Link, Money }
+import ./schedule { Link, Money, Task }
 
 // What a row does for the original task that it belongs to.
 pub type Role =
@@ -191,6 +191,25 @@ pub spec fn Plan.spans(self, task: Int, span: Span) -> Bool {
 // Whether every original task starts and finishes here as it does in `task_dates`.
 pub spec fn Plan.keeps(self, task_dates: [Span]) -> Bool {
   @stays_within(task_dates) and every task in 0..task_dates.size { @spans(task, task_dates[task]) }
+}
+
+pub spec fn Plan.has_calendars_of(self, tasks: [Task]) -> Bool {
+  every row in @rows {
+    if row.role is :work {
+      row.task < tasks.size and identical(row.calendar, tasks[row.task].calendar)
+    }
+  }
+}
+
+// Whether every day counts for each piece, and its dates take in none of its crew's days off.
+pub spec fn Plan.avoids_days_off(self, tasks: [Task]) -> Bool {
+  every at, row in @rows {
+    if row.role is :work {
+      row.task < tasks.size
+        and row.calendar.works_every_day()
+        and tasks[row.task].calendar.works_throughout(@dates[at])
+    }
+  }
 }
 
 // Where an original task is among the rows.

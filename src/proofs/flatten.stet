@@ -15,16 +15,21 @@ spec fn is_run_of(flat: Plan, at: Int, row: Row) -> Bool {
 }
 
 // Whether the flat row at `at` is a part of `row`, which runs over `span`, or a wait that it needs.
-spec fn is_part_of(flat: Plan, at: Int, row: Row, span: Span) -> Bool {
+// A part lies on days that `crew` works.
+spec fn is_part_of(flat: Plan, at: Int, row: Row, crew: Calendar, span: Span) -> Bool {
   0 <= at < flat.rows.size
     and flat.rows[at].task == row.task
     and (flat.rows[at].role is :lag(_) | :days_off
       or (flat.rows[at].role == row.role
+        and flat.rows[at].calendar.works_every_day()
+        and crew.works_throughout(flat.dates[at])
         and span.start <= flat.dates[at].start <= flat.dates[at].finish <= span.finish))
 }
 
 spec fn comes_from(flat: Plan, at: Int, source: Plan) -> Bool {
-  any from in 0..source.rows.size { is_part_of(flat, at, source.rows[from], source.dates[from]) }
+  any from in 0..source.rows.size {
+    is_part_of(flat, at, source.rows[from], source.rows[from].calendar, source.dates[from])
+  }
 }
 
 proof fn same_spans(source: Plan, flat: Plan, dates: [Span]) {
@@ -53,7 +58,7 @@ proof fn is_unbroken(crew: Calendar, from: Int, to: Int) {
   }
 
   decreases to - from
-  claim crew.days_worked(from, to) == to - from
+  claim crew.days_worked(from, to) == to - from and every day in from..to { crew.works(day) }
 
   if from < to - 1 { is_unbroken(crew, from, to - 1) }
 }
