@@ -157,16 +157,33 @@ pub fn Calendar.next_working_day(self, from: Day) -> Day {
   @day(@rank(from))
 }
 
-pub fn Calendar.has_days_off(self) -> Bool { @week.worked.size < 7 or not @holidays.is_empty() }
+pub fn Calendar.has_days_off(self) -> Bool {
+  claim result == not @works_every_day()
+
+  @week.worked.size < 7 or not @holidays.is_empty()
+}
 
 // The first day in `span` that isn't worked. However long that is, it looks at no more than a week.
 pub fn Calendar.first_day_off(self, span: Span) -> Day? {
-  if @days_between(span.start, span.finish) == span.finish - span.start { return none }
-  for day in span.start..span.start + 7 {
-    if not @is_working(day) { return day }
+  claim (result is none) == @works_throughout(span)
+  claim if result is some(day) {
+    span.start <= day < span.finish
+      and not @works(day)
+      and @works_throughout(Span { ..span, finish: day })
   }
 
-  @holidays[@holidays.partition_point(holiday => holiday < span.start)]
+  holiday = @holidays.get(@holidays.partition_point(day => day < span.start))
+  end = min(span.finish, holiday else span.finish)
+  for day in span.start..min(end, span.start + 7) {
+    if not @week.worked.has(day.floor_mod(7)) { return day }
+  }
+
+  // Any later day falls on one of the weekdays that were tried.
+  prove every day in span.start..end { @week.works(day) } by {
+    prove @week.works(span.start + (day - span.start).floor_mod(7))
+  }
+
+  if end < span.finish { end } else { none }
 }
 
 // The end of the last working day that's over by `time`.

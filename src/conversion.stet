@@ -23,9 +23,7 @@ pub fn plan_for(schedule: Schedule, target: Target) -> Plan {
   }
 
   // With no delays, no piece is worked on a day off.
-  claim if succeeds {
-    result.has_calendars_of(schedule.tasks) or result.avoids_days_off(schedule.tasks)
-  }
+  claim if succeeds { result.suits_crews(schedule.tasks) }
 
   // The checks also cover the outlines, by which delays are compared.
   claim if succeeds {

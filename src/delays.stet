@@ -44,6 +44,7 @@ pub type Models {
   outlines: List<Outline>,
 }
   claim @schedule.are_dates(@dates) and is_last_day(@dates, @last_day)
+  claim @plan.suits_crews(@schedule.tasks) and @plan.is_covered_by(@outlines)
 
 // The last day on which any task is worked, or a milestone falls.
 spec fn is_last_day(dates: [Span], day: Int) -> Bool {
@@ -52,6 +53,8 @@ spec fn is_last_day(dates: [Span], day: Int) -> Bool {
 }
 
 pub fn Models.new(take schedule: Schedule, take plan: Plan) -> Models {
+  proved require plan.suits_crews(schedule.tasks)
+
   dates = schedule.dates()
   Models { last_day: last_day_of(dates), outlines: plan.outlines(), schedule, dates, plan }
 }
@@ -123,18 +126,41 @@ fn Models.task_dates(self, row_dates: [Span]) -> List<Span> {
   @outlines.map(outline => outline.span(row_dates))
 }
 
+spec fn Models.works_a_day_off(self, task: Size, row_dates: [Span]) -> Bool {
+  task < @schedule.tasks.size and any day: Day {
+    @plan.works_on(row_dates, task, day) and not @schedule.tasks[task].calendar.works(day)
+  }
+}
+
 // The first of its crew's days off on which a piece of the task is worked.
 fn Models.day_off_worked(self, task: Size, row_dates: [Span]) -> Day? {
+  claim (result is not none) == @works_a_day_off(task, row_dates)
+  claim if result is some(day) {
+    @plan.works_on(row_dates, task, day) and not @schedule.tasks[task].calendar.works(day)
+  }
+
   outline = @outlines[task]
   for at in outline.first_piece..outline.last_piece + 1 {
     // A piece keeps clear of them if it hasn't moved, or if it still has its crew's calendar.
     if row_dates[at] == @plan.dates[at] { continue }
     row = @plan.rows[at]
-    if row.role is not :work or row.calendar.has_days_off() { continue }
+    if row.task != task or row.role is not :work or row.calendar.has_days_off() { continue }
     if @schedule.tasks[task].calendar.first_day_off(row_dates[at]) is some(day) { return day }
   }
 
   none
+}
+
+spec fn Models.is_off(
+  self,
+  task: Size,
+  delay: Delay,
+  original: Span,
+  converted: Span,
+  row_dates: [Span],
+) -> Bool {
+  original != converted
+    or (@works_a_day_off(task, row_dates) and (delay.kind is :late_start or delay.task != task))
 }
 
 fn Models.compare(
@@ -146,9 +172,9 @@ fn Models.compare(
 ) -> List<Difference> {
   require original.size == converted.size
 
+  // A task is listed if, and only if, it's off.
   claim every task in 0..original.size {
-    (original[task] != converted[task]
-        or (not delay.overruns(task) and @day_off_worked(task, row_dates) is not none))
+    @is_off(task, delay, original[task], converted[task], row_dates)
       == any listed in result { listed.task == task }
   }
 
@@ -171,8 +197,7 @@ pub fn Models.outcome(self, delay: Delay) -> Outcome {
   spec in_rows = @row_dates(delay, moved)
   spec in_plan = @task_dates(in_rows)
   claim every task in 0..@schedule.tasks.size {
-    (in_original[task] != in_plan[task]
-        or (not delay.overruns(task) and @day_off_worked(task, in_rows) is not none))
+    @is_off(task, delay, in_original[task], in_plan[task], in_rows)
       == any listed in result.differences { listed.task == task }
   }
 

@@ -193,6 +193,16 @@ pub spec fn Plan.keeps(self, task_dates: [Span]) -> Bool {
   @stays_within(task_dates) and every task in 0..task_dates.size { @spans(task, task_dates[task]) }
 }
 
+// Whether a piece of the task is worked on `day`, if the rows have these dates.
+pub spec fn Plan.works_on(self, dates: [Span], task: Int, day: Int) -> Bool {
+  any at in 0..dates.size {
+    @is_piece(at, task)
+      and dates[at].start <= day < dates[at].finish
+      and @rows[at].calendar.works(day)
+  }
+}
+
+// Whether each piece has its crew's calendar.
 pub spec fn Plan.has_calendars_of(self, tasks: [Task]) -> Bool {
   every row in @rows {
     if row.role is :work {
@@ -212,6 +222,11 @@ pub spec fn Plan.avoids_days_off(self, tasks: [Task]) -> Bool {
   }
 }
 
+// Whether the pieces keep to their crews' working days, in one of those two ways.
+pub spec fn Plan.suits_crews(self, tasks: [Task]) -> Bool {
+  @has_calendars_of(tasks) or @avoids_days_off(tasks)
+}
+
 // Where an original task is among the rows.
 pub data Outline {
   entry: Size,  // Its start milestone, or else its first piece.
@@ -220,10 +235,28 @@ pub data Outline {
   exit: Size,  // Its finish milestone, or else its last piece.
 }
 
+spec fn Outline.covers(self, at: Int) -> Bool { @first_piece <= at <= @last_piece }
+
+// Whether no piece lies outside its task's outline.
+pub spec fn Plan.is_covered_by(self, outlines: [Outline]) -> Bool {
+  every at, row in @rows {
+    if row.role is :work { row.task < outlines.size and outlines[row.task].covers(at) }
+  }
+}
+
 // An Outline for each original task.
 pub fn Plan.outlines(self) -> List<Outline> {
+  claim @is_covered_by(result)
+
   var outlines = List<Outline>(), start_milestone: Size? = none
   for at, row in @rows {
+    invariant every outline in outlines { outline.first_piece <= outline.last_piece < at }
+    invariant every done, piece in @rows[..at] {
+      if piece.role is :work {
+        piece.task < outlines.size and outlines[piece.task].covers(done)
+      }
+    }
+
     match row.role {
       :start_milestone => start_milestone = at
       :work => if row.task == outlines.size {
