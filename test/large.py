@@ -39,6 +39,8 @@ def random_task(number):
 
 def convert(*options):
     """Returns the rows, once their pins have been compared with the report's."""
+    with open("in.json", "w") as file:
+        json.dump({"start": str(START), "calendars": CALENDARS, "tasks": tasks}, file)
     command = [os.environ["PROGRAM"], "in.json", "--out", "out.csv", *options]
     report = subprocess.run(command, check=True, capture_output=True, text=True).stdout
     with open("out.csv", newline="") as file:
@@ -74,9 +76,13 @@ def check_links_give_dates(rows):
 
 tasks = [random_task(number) for number in range(3000)]
 rng.shuffle(tasks)
-with open("in.json", "w") as file:
-    json.dump({"start": str(START), "calendars": CALENDARS, "tasks": tasks}, file)
 
 flat = convert()
 check_links_give_dates(flat)
-assert check_totals_and_get_dates(flat) == check_totals_and_get_dates(convert("--keep-calendars"))
+dates = check_totals_and_get_dates(flat)
+assert dates == check_totals_and_get_dates(convert("--keep-calendars"))
+
+# The dates that a task may state are the ones that the file shows for it.
+for task in tasks:
+    task["start"], task["finish"] = dates[task["id"]]
+assert convert() == flat
