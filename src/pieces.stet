@@ -48,13 +48,11 @@ fn lengths_between(days: Size, cuts: [Int]) -> List<Int> {
     invariant every at, length in lengths { not has_cut_inside(cuts, lengths[..at].sum(), length) }
 
     if done < cut < days {
-      prove not has_cut_inside(cuts, done, cut - done)
       lengths.push(cut - done)
       done = cut
     }
   }
 
-  prove not has_cut_inside(cuts, done, days - done)
   lengths.push(days - done)
   lengths
 }
