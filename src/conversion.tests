@@ -1,9 +1,9 @@
 import ./calendar { DateOutOfRange }
 import ./export { to_csv }
-import ./samples { Job, model_dates, monday, schedule_of }
+import ./samples { Job, Status, Tie, model_dates, monday, schedule_of }
 
-test "every schedule passes the checks" (jobs: List<Job>, target: Target) {
-  expect plan_for(schedule_of(jobs), target).outlines().size == jobs.size
+test "every schedule passes the checks" (jobs: List<Job>, status: Status?, target: Target) {
+  expect plan_for(schedule_of(jobs, status), target).outlines().size == jobs.size
 }
 
 test "the checks notice a task that moved, shrank or changed its cost" {
@@ -24,10 +24,11 @@ test "a schedule that runs past the year 9999 is refused" {
 
 test "a task has at most one pin, which is its own limit or else a date that no link holds" (
   jobs: List<Job>,
+  status: Status?,
   target: Target,
 ) {
-  plan = plan_for(schedule_of(jobs), target)
-  dates = model_dates(jobs)
+  plan = plan_for(schedule_of(jobs, status), target)
+  dates = model_dates(jobs, status)
   for task, job in jobs {
     pinned = plan.rows.filter(row => row.task == task and row.pin is not none)
     limit = job.not_before.map(day => monday + day)
@@ -54,13 +55,27 @@ test "a task has at most one pin, which is its own limit or else a date that no 
         expect dates[task].start < dates[link.predecessor].start
 
         // The link that's named would give the task its date without any of the others.
-        var alone = schedule_of(jobs)
+        var alone = schedule_of(jobs, status)
         expect alone.tasks[task].links.has(link)
         alone.tasks[task].links = [link]
         expect alone.dates()[task] == dates[task]
       }
+      :status_date => {
+        expect unpinned < dates[task].start and pin.day == dates[task].start
+        expect status is some(day) and pin.day == job.crew.walk(monday + day, 1) - 1
+      }
     }
   }
+}
+
+test "the status date is only a pin's reason if nothing else gives the same day" {
+  ties = [Tie { kind: :start_to_start, lag: -1 }]
+  jobs = [Job { days: 1, not_before: 3 }, Job { days: 1, ties }]
+  reasons = plan_for(schedule_of(jobs, 2), each(Target.all)).rows.map(row => row.pin?.reason)
+  expect reasons is [some(:given), some(:stands_in_for(_))]
+
+  later = plan_for(schedule_of(jobs, 3), each(Target.all)).rows.map(row => row.pin?.reason)
+  expect later is [some(:given), some(:status_date)]
 }
 
 // How many days a stated date is from the true one.

@@ -97,7 +97,7 @@ fn Builder.follow(edit self, task: Size, wanted: [Route]) -> List<Size> {
 // Whether a crew that its links free at `ready` begins at `start`, and needs any new pin for that.
 spec fn begins_at(crew: Calendar, ready: Int, pin: Pin?, start: Int) -> Bool {
   from = max(ready, pin?.day else ready)
-  is_needed = pin?.reason is not some(:stands_in_for(_)) or crew.days_worked(ready, from) > 0
+  is_needed = (pin?.reason else :given) is :given or crew.days_worked(ready, from) > 0
   from <= start and crew.days_worked(from, start) == 0 and is_needed
 }
 
@@ -113,7 +113,7 @@ fn choose_pin(schedule: Schedule, dates: [Span], position: Size, ready: Int) -> 
   claim if is_free and result is some(pin) {
     match pin.reason {
       :given => own.not_before == pin.day
-      :stands_in_for(_) =>
+      :stands_in_for(_) | :status_date =>
         own.calendar.days_worked(max(ready, own.not_before else ready), pin.day) > 0
     }
   }
@@ -124,9 +124,13 @@ fn choose_pin(schedule: Schedule, dates: [Span], position: Size, ready: Int) -> 
     return task.not_before.map(day => Pin { day, reason: :given })
   }
 
-  link = task.links.max_by(link => schedule.earliest_start(task, link, dates))
-    else panic("only a link can hold a task later")
-  Pin { day: start, reason: :stands_in_for(link) }
+  latest = task.links.max_by(link => schedule.earliest_start(task, link, dates))
+  if latest is some(link)
+      and task.calendar.next_working_day(schedule.earliest_start(task, link, dates)) == start {
+    return Pin { day: start, reason: :stands_in_for(link) }
+  }
+
+  Pin { day: start, reason: :status_date }
 }
 
 // Whether the pieces from `first` to `last` do `days` of the task's work, beginning at `start`.

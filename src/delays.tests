@@ -135,7 +135,7 @@ fn model_last_day(dates: [Span]) -> Int {
 fn model_outcome(jobs: [Job], plan: Plan, delay: Delay) -> Outcome {
   planned = model_dates(jobs)
   delayed = model_delayed(jobs, delay)
-  original = model_dates(jobs, (delay.task, delayed))
+  original = model_dates(jobs, moved: (delay.task, delayed))
   row_dates = model_rows(plan, delay, delayed)
   converted = model_task_dates(plan, row_dates)
   Outcome {
@@ -214,7 +214,7 @@ test "a delay is unlisted just if every task has the same dates, and is worked o
   listed = models.findings(tried).map(finding => finding.delay)
   for delay in tried {
     delayed = model_delayed(jobs, delay)
-    original = model_dates(jobs, (delay.task, delayed))
+    original = model_dates(jobs, moved: (delay.task, delayed))
     row_dates = model_rows(models.plan, delay, delayed)
     var is_safe = model_task_dates(models.plan, row_dates) == original
     for task, job in jobs {

@@ -2,7 +2,7 @@
 import graph
 import json { Json }
 import time
-import ./calendar { Calendar, Weekday }
+import ./calendar { Calendar, Day, Weekday }
 import ./schedule { Link, LinkKind, Money, Schedule, Task }
 
 // Anything longer couldn't fit between the years 0 and 9999.
@@ -14,6 +14,7 @@ type Name = Text where not it.is_blank(), "can't be blank"
 
 data ScheduleFile is Json {
   start: time.Date,
+  status_date: time.Date?,
   calendars: List<CalendarEntry>,
   tasks: List<TaskEntry>,
 }
@@ -37,6 +38,7 @@ data LinkEntry is Json { from: Text, kind: Text = "FS", lag: Lag = 0, lag_calend
 pub type Problem =
   | no_tasks
   | no_calendars
+  | early_status_date
   | repeated_task(Text)
   | repeated_calendar(Text)
   | no_working_days(Text)
@@ -50,6 +52,7 @@ pub Problem is Shown {
     match self {
       :no_tasks => "there are no tasks"
       :no_calendars => "there are no calendars"
+      :early_status_date => "the status date is before the project's start"
       :repeated_task(id) => "two tasks have the id \"{id}\""
       :repeated_calendar(name) => "there is already a calendar called \"{name}\""
       :no_working_days(name) => "the calendar \"{name}\" has no working days"
@@ -102,10 +105,15 @@ fn working_order(entries: [TaskEntry]) -> List<u32> {
   }
 }
 
+fn day_of(date: time.Date?) -> Day? { date.map(given => Int(given.day_number())) }
+
 pub fn read(source: [u8]) -> Schedule {
   // Some Windows programs begin a file with a byte-order mark.
   file = json.decode_strict<ScheduleFile>(source.strip_prefix("\u{feff}") else source)
   if file.tasks.is_empty() { fail Problem.no_tasks }
+  start: Day = file.start.day_number()
+  status_date = day_of(file.status_date)
+  if (status_date else start) < start { fail Problem.early_status_date }
   calendars = Calendars(file.calendars)
   var tasks = List<Task>(), positions = Map<Text, Size>()
   for listed_at in working_order(file.tasks) {
@@ -125,12 +133,12 @@ pub fn read(source: [u8]) -> Schedule {
       days: entry.days,
       cost: entry.cost,
       calendar: calendars.named(entry.calendar, entry) else calendars.first,
-      not_before: entry.not_before.map(date => Int(date.day_number())),
+      not_before: day_of(entry.not_before),
       links,
-      stated_start: entry.start.map(date => Int(date.day_number())),
-      stated_finish: entry.finish.map(date => Int(date.day_number())),
+      stated_start: day_of(entry.start),
+      stated_finish: day_of(entry.finish),
     })
   }
 
-  Schedule { start: file.start.day_number(), tasks }
+  Schedule { start, status_date, tasks }
 }

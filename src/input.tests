@@ -7,10 +7,14 @@ fn file_with(tasks: Str, calendars: Str = site) -> Text {
   `{"start": "2027-03-01", "calendars": [` + calendars + `], "tasks": [` + tasks + `]}`
 }
 
-fn refusal(tasks: Str, calendars: Str = site) -> Text {
-  _ = read(file_with(tasks, calendars)) catch e { return "{e}" }
+fn with_status(file: Str, date: Str) -> Text { "\{\"status_date\": \"{date}\", {file[1..]}" }
+
+fn refusal_of(file: Str) -> Text {
+  _ = read(file) catch e { return "{e}" }
   "accepted"
 }
+
+fn refusal(tasks: Str, calendars: Str = site) -> Text { refusal_of(file_with(tasks, calendars)) }
 
 test "tasks may be listed in any order, and a lag counts on the predecessor's calendar" {
   schedule = read(
@@ -57,6 +61,13 @@ test "a malformed stated date is refused like any other" {
   )
   expect refusal(task).contains("tasks[0].not_before")
   expect refusal(task.replace("not_before", field)) == refusal(task).replace("not_before", field)
+}
+
+test "the status date can't be before the project's start" {
+  file = file_with(`{"id": "A", "days": 1}`)
+  expect refusal_of(with_status(file, "2027-02-28"))
+    == "the status date is before the project's start"
+  expect read(with_status(file, "2027-03-01")).status_date == monday
 }
 
 test "mistakes in the calendars are named" {

@@ -22,11 +22,17 @@ fn refusal(exit_code: Int, message: Str) -> CommandResult {
 
 const site = `{"name": "site", "week": ["mon", "tue", "wed", "thu", "fri"]}`
 
-fn write_schedule(tasks: [Str], start: Str = "2027-03-01", calendars: Str = site) {
+fn write_schedule(
+  tasks: [Str],
+  start: Str = "2027-03-01",
+  calendars: Str = site,
+  status_date: Str? = none,
+) {
   listed = tasks.join(", ")
+  status = status_date.map(date => "\"status_date\": \"{date}\", ") else ""
   write_file(
     "s.json",
-    "\{\"start\": \"{start}\", \"calendars\": [{calendars}], \"tasks\": [{listed}]}",
+    "\{\"start\": \"{start}\", {status}\"calendars\": [{calendars}], \"tasks\": [{listed}]}",
   )
 }
 
@@ -246,6 +252,30 @@ test "a stated date that doesn't match is refused, and a cause is named before i
     expect run_command("s.json --out new.csv")
       == refusal(1, "A finishes on 2027-03-05, not 2027-03-06")
     expect read_file("new.csv") is none
+  })
+}
+
+test "a task that only the status date holds is pinned on its first day" with scenarios {
+  with_tool(() => {
+    write_schedule(
+      [
+        `{"id": "A", "days": 2, "not_before": "2027-03-02"}`,
+        `{"id": "B", "days": 1, "links": [{"from": "A"}]}`,
+      ],
+      status_date: "2027-03-06",
+    )
+    expect run_command("s.json --out new.csv --delay 1").stdout.lines() == [
+      "Converted 2 tasks into 2 rows, with finish-to-start links alone.",
+      "Every task keeps its dates, working days and cost. The project finishes on 2027-03-10.",
+      "",
+      "Pinned dates: 1",
+      "  Row  Task  Name  Not before  Why",
+      "  1    A     A     2027-03-08  the status date holds it",
+      "",
+      "Links with no finish-to-start form: 0",
+      "",
+      "Delays of 1 working day: 4 tried, 0 with different consequences, 0 with a different project finish",
+    ]
   })
 }
 

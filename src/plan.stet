@@ -13,8 +13,10 @@ pub type Role =
 // A date that a row can't start before.
 pub data Pin { day: Day, reason: PinReason }
 
-// The original task had that limit too, or else it gets its date from a link that can't hold it.
-pub type PinReason = given | stands_in_for(Link)
+pub type PinReason =
+  | given                // The original task had that limit too.
+  | stands_in_for(Link)  // The task gets its date from a link that can't hold it.
+  | status_date          // Nothing else keeps the task from starting sooner.
 
 pub data Row {
   task: Size,  // Its position in the original schedule.

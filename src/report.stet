@@ -101,6 +101,7 @@ fn pins_section(models: Models) -> Text {
     why = match pinned.pin.reason {
       :given => "the original has this limit too"
       :stands_in_for(link) => "{describe_link(models, link)} starts it before its predecessor"
+      :status_date => "the status date holds it"
     }
 
     ["{row_id(pinned.at)}", task.id, task.name, "{date_of(pinned.pin.day)}", why]

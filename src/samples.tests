@@ -18,6 +18,9 @@ pub table Crew | week: Str | holiday: Int? {
 pub type Few = Int where 0 <= it <= 9
 pub type Lag = Int where -7 <= it <= 9
 
+// How many days after the project's start the status date is.
+pub type Status = Int where 0 <= it <= 16
+
 // `back` is how many tasks to skip on the way back to the predecessor, and wraps around.
 pub data Tie { back: Few = 0, kind: LinkKind, lag: Lag = 0, lag_crew: Crew? = none }
 
@@ -46,7 +49,7 @@ pub fn Crew.calendar(self) -> Frozen<Calendar> {
   Frozen.of(Calendar.of(@name, @weekdays_worked(), @holidays()) else panic("every crew works"))
 }
 
-pub fn schedule_of(jobs: [Job]) -> Schedule {
+pub fn schedule_of(jobs: [Job], status: Status? = none) -> Schedule {
   var tasks = List<Task>()
   for position, job in jobs {
     links = job.ties.filter_map(tie => {
@@ -66,7 +69,7 @@ pub fn schedule_of(jobs: [Job]) -> Schedule {
     })
   }
 
-  Schedule { start: monday, tasks }
+  Schedule { start: monday, status_date: status.map(day => monday + day), tasks }
 }
 
 pub fn span(start: Int, finish: Int) -> Span {
@@ -101,7 +104,7 @@ fn allows(tie: Tie, earlier: Job, earlier_span: Span, job: Job, tried: Span) -> 
 }
 
 // Tries each start in turn, until every link allows it. `moved` sets one job's dates.
-pub fn model_dates(jobs: [Job], moved: (Int, Span)? = none) -> List<Span> {
+pub fn model_dates(jobs: [Job], status: Status? = none, moved: (Int, Span)? = none) -> List<Span> {
   var dates = List<Span>()
   for position, job in jobs {
     if moved is some((moved_job, moved_to)) and moved_job == position {
@@ -109,7 +112,7 @@ pub fn model_dates(jobs: [Job], moved: (Int, Span)? = none) -> List<Span> {
       continue
     }
 
-    var start = monday + (job.not_before else 0)
+    var start = monday + max(job.not_before else 0, status else 0)
     loop {
       tried = Span { start, finish: job.crew.walk(start, job.days) }
       is_allowed = job.crew.works(start) and job.ties.all(tie => {

@@ -37,8 +37,11 @@ pub data Task {
   stated_finish: Day? = none,
 }
 
-// Every task comes after its predecessors.
-pub data Schedule { start: Day, tasks: List<Task> }
+// Every task comes after its predecessors. Progress is as of the morning of the status date.
+pub data Schedule { start: Day, status_date: Day? = none, tasks: List<Task> }
+
+// The first day for work that's still to do.
+pub fn Schedule.first_open_day(self) -> Day { max(@start, @status_date else @start) }
 
 // Whether the link's lag has run out by `time`, given its predecessor's dates.
 pub spec fn Link.is_over(self, predecessor: Span, time: Int) -> Bool {
@@ -77,6 +80,7 @@ pub spec fn Schedule.link_allows(self, task: Task, link: Link, earlier: Span, sp
 pub spec fn Schedule.allows(self, task: Task, before: [Span], span: Span) -> Bool {
   task.calendar.is_placed(span, span.start, task.days)
     and span.start >= @start
+    and span.start >= (@status_date else @start)
     and span.start >= (task.not_before else @start)
     and every link in task.links {
       link.predecessor < before.size and @link_allows(task, link, before[link.predecessor], span)
@@ -155,13 +159,13 @@ pub fn Schedule.earliest_start(self, task: Task, link: Link, dates: [Span]) -> D
 fn Schedule.place(self, task: Task, dates: [Span]) -> Span {
   claim if dates.size <= @tasks.size { @is_earliest(task, dates, result) }
 
-  var ready = max(@start, task.not_before else @start)
+  var ready = max(@first_open_day(), task.not_before else @start)
   for at, link in task.links {
     invariant every done in task.links[..at] { done.predecessor < dates.size }
     invariant every span: Span {
       if dates.size <= @tasks.size and task.calendar.is_placed(span, span.start, task.days) {
         (span.start >= ready)
-          == (span.start >= @start
+          == (span.start >= @first_open_day()
             and span.start >= (task.not_before else @start)
             and every done in task.links[..at] {
               @link_allows(task, done, dates[done.predecessor], span)

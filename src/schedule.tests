@@ -1,4 +1,4 @@
-import ./samples { Crew, Job, Tie, model_dates, schedule_of, span }
+import ./samples { Crew, Job, Status, Tie, model_dates, schedule_of, span }
 
 // The dates of a two-day task that's tied to one that's worked from Monday to Friday of week two.
 fn dates_after(tie: Tie, crew: Crew = :weekdays) -> Span {
@@ -30,6 +30,6 @@ test "a lead doesn't reach back before the project's start" {
   expect dates_after(Tie { kind: :start_to_start, lag: -7 }) == span(0, 2)
 }
 
-test "dates agree with trying each day in turn" (jobs: List<Job>) {
-  expect schedule_of(jobs).dates() == model_dates(jobs)
+test "dates agree with trying each day in turn" (jobs: List<Job>, status: Status?) {
+  expect schedule_of(jobs, status).dates() == model_dates(jobs, status)
 }
