@@ -1,5 +1,6 @@
 import ./calendar { DateOutOfRange }
 import ./export { to_csv }
+import ./plan { Pin }
 import ./samples { Job, Status, Tie, model_dates, monday, schedule_of }
 
 test "every schedule passes the checks" (jobs: List<Job>, status: Status?, target: Target) {
@@ -22,7 +23,7 @@ test "a schedule that runs past the year 9999 is refused" {
   expect plan_for(schedule, each(Target.all)) fails DateOutOfRange {}
 }
 
-test "a task has at most one pin, which is its own limit or else a date that no link holds" (
+test "a task has at most one pin, which is its actual start, its own limit or else a date that no link holds" (
   jobs: List<Job>,
   status: Status?,
   target: Target,
@@ -31,6 +32,11 @@ test "a task has at most one pin, which is its own limit or else a date that no 
   dates = model_dates(jobs, status)
   for task, job in jobs {
     pinned = plan.rows.filter(row => row.task == task and row.pin is not none)
+    if job.progress(status) is :finished(day) {
+      expect pinned.map(row => row.pin) == [Pin { day, reason: :started }]
+      continue
+    }
+
     limit = job.not_before.map(day => monday + day)
     [row] = pinned else {
       expect pinned.is_empty() and limit is none
@@ -60,6 +66,7 @@ test "a task has at most one pin, which is its own limit or else a date that no 
         alone.tasks[task].links = [link]
         expect alone.dates()[task] == dates[task]
       }
+      :started => panic("it hasn't started")
       :status_date => {
         expect unpinned < dates[task].start and pin.day == dates[task].start
         expect status is some(day) and pin.day == job.crew.walk(monday + day, 1) - 1
@@ -85,11 +92,12 @@ data StatedJob { job: Job, start: Error?, finish: Error? }
 
 test "each wrong stated date is named in turn, and the right ones change nothing" (
   stated: List<StatedJob>,
+  status: Status?,
   target: Target,
 ) {
   jobs = stated.map(entry => entry.job)
-  plain = schedule_of(jobs)
-  days = model_dates(jobs).map(span => (span.start, max(span.start, span.finish - 1)))
+  plain = schedule_of(jobs, status)
+  days = model_dates(jobs, status).map(span => (span.start, max(span.start, span.finish - 1)))
   var schedule = copy plain
   for at, (first, last) in days {
     schedule.tasks[at].stated_start = stated[at].start.map(error => first + error)

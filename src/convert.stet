@@ -28,8 +28,10 @@ fn find_needs(schedule: Schedule, dates: [Span]) -> List<Needs> {
     invariant needs.size == at
     invariant every done in 0..at { needs[done].end_within(schedule, dates, dates[done]) }
 
-    to_start = task.links.filter_map(link => routes.route_to_start(schedule, dates, at, link))
-    to_finish = task.links.filter_map(link => routes.route_to_finish(schedule, dates, at, link))
+    to_start =
+      task.open_links().filter_map(link => routes.route_to_start(schedule, dates, at, link))
+    to_finish =
+      task.open_links().filter_map(link => routes.route_to_finish(schedule, dates, at, link))
     for route in to_start + to_finish { needs[route.predecessor].anchors.add(route.anchor) }
     needs.push(Needs { to_start, to_finish })
   }
@@ -97,7 +99,7 @@ fn Builder.follow(edit self, task: Size, wanted: [Route]) -> List<Size> {
 // Whether a crew that its links free at `ready` begins at `start`, and needs any new pin for that.
 spec fn begins_at(crew: Calendar, ready: Int, pin: Pin?, start: Int) -> Bool {
   from = max(ready, pin?.day else ready)
-  is_needed = (pin?.reason else :given) is :given or crew.days_worked(ready, from) > 0
+  is_needed = (pin?.reason else :given) is :given | :started or crew.days_worked(ready, from) > 0
   from <= start and crew.days_worked(from, start) == 0 and is_needed
 }
 
@@ -113,6 +115,7 @@ fn choose_pin(schedule: Schedule, dates: [Span], position: Size, ready: Int) -> 
   claim if is_free and result is some(pin) {
     match pin.reason {
       :given => own.not_before == pin.day
+      :started => false
       :stands_in_for(_) | :status_date =>
         own.calendar.days_worked(max(ready, own.not_before else ready), pin.day) > 0
     }
@@ -162,8 +165,14 @@ fn Builder.add_task(edit self, schedule: Schedule, dates: [Span], position: Size
   prove task.calendar.is_placed(span, span.start, task.days) and span.start >= schedule.start
   var after = @follow(position, needs.to_start)
   prove every end in after { @plan.dates[end].finish <= span.start }
-  var pin = choose_pin(schedule, dates, position, @plan.ready_time(after, @plan.dates))
-  blank = Row { task: position, role: :work, calendar: task.calendar }
+  var pin: Pin? = if task.actual_start() is some(day) {
+    Pin { day, reason: :started }
+  } else {
+    choose_pin(schedule, dates, position, @plan.ready_time(after, @plan.dates))
+  }
+
+  is_done = task.progress is :finished(_)
+  blank = Row { task: position, role: :work, calendar: task.calendar, is_done }
 
   if task.days > 0 and needs.anchors.has(:start) {
     milestone = @plan.add(Row { ..blank, role: :start_milestone, pin: pin.take(), after })

@@ -1,7 +1,7 @@
-import ./samples { Job, Tie, model_dates, schedule_of, sketch }
+import ./samples { Job, Status, Tie, model_dates, schedule_of, sketch }
 
-fn plan_for(jobs: [Job]) -> Plan {
-  schedule = schedule_of(jobs)
+fn plan_for(jobs: [Job], status: Status? = none) -> Plan {
+  schedule = schedule_of(jobs, status)
   convert(schedule, schedule.dates())
 }
 
@@ -87,16 +87,17 @@ test "a task that outlasts its predecessor's start still has to wait for it" {
   ]
 }
 
-test "every task keeps the dates that the model gives it" (jobs: List<Job>) {
-  plan = plan_for(jobs)
-  expect plan.outlines().map(outline => outline.span(plan.dates)) == model_dates(jobs)
+test "every task keeps the dates that the model gives it" (jobs: List<Job>, status: Status?) {
+  plan = plan_for(jobs, status)
+  expect plan.outlines().map(outline => outline.span(plan.dates)) == model_dates(jobs, status)
 }
 
 test "a new pin is only for a task that starts before a predecessor, and would move without it" (
   jobs: List<Job>,
+  status: Status?,
 ) {
-  plan = plan_for(jobs)
-  dates = model_dates(jobs)
+  plan = plan_for(jobs, status)
+  dates = model_dates(jobs, status)
   for at, row in plan.rows {
     if row.pin?.reason is not some(:stands_in_for(_)) { continue }
     expect plan.place(Row { ..row, pin: none }, plan.dates).start < plan.dates[at].start

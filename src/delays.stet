@@ -65,10 +65,14 @@ fn last_day_of(dates: [Span]) -> Day {
   dates.map(span => span.last_day()).max() else panic("a schedule has tasks")
 }
 
-// Any task can start late, but a milestone has no work to overrun.
+// A task can start late until it has started, and overrun until it's finished. A milestone has no
+// work to overrun.
 pub spec fn Models.can_happen(self, delay: Delay) -> Bool {
-  delay.task < @schedule.tasks.size
-    and (delay.kind is :late_start or @schedule.tasks[delay.task].days > 0)
+  task = @schedule.tasks.get(delay.task) else return false
+  match delay.kind {
+    :late_start => task.progress is :not_started
+    :overrun => task.progress is not :finished(_) and task.days > 0
+  }
 }
 
 pub fn Models.delays(self, days: Size) -> List<Delay> {
@@ -79,6 +83,7 @@ pub fn Models.delays(self, days: Size) -> List<Delay> {
 
   var delays = List<Delay>()
   for task in 0..@schedule.tasks.size {
+    if @schedule.tasks[task].progress is :finished(_) { continue }
     delays.push(Delay { task, kind: :late_start, days })
     if @schedule.tasks[task].days > 0 { delays.push(Delay { task, kind: :overrun, days }) }
   }

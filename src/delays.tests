@@ -1,9 +1,9 @@
 import ./conversion { Target, plan_for }
 import ./routes
-import ./samples { Crew, Few, Job, Tie, model_dates, monday, schedule_of, span }
+import ./samples { Crew, Few, Job, Status, Tie, model_dates, monday, schedule_of, span }
 
-fn models_for(jobs: [Job], target: Target = :with_calendars) -> Models {
-  schedule = schedule_of(jobs)
+fn models_for(jobs: [Job], target: Target = :with_calendars, status: Status? = none) -> Models {
+  schedule = schedule_of(jobs, status)
   Models(schedule, plan_for(schedule, target))
 }
 
@@ -98,10 +98,6 @@ fn model_task_dates(plan: Plan, row_dates: [Span]) -> List<Span> {
   task_dates
 }
 
-fn Crew.days_in(self, within: Span) -> List<Int> {
-  List.filled_by(within.finish - within.start, at => within.start + at).filter(day => @works(day))
-}
-
 // Each day on which the new schedule works a piece of the task.
 fn model_days_worked(plan: Plan, row_dates: [Span], task: Int) -> List<Int> {
   var days = List<Int>()
@@ -114,9 +110,9 @@ fn model_days_worked(plan: Plan, row_dates: [Span], task: Int) -> List<Int> {
   days
 }
 
-fn model_delayed(jobs: [Job], delay: Delay) -> Span {
+fn model_delayed(jobs: [Job], status: Status?, delay: Delay) -> Span {
   job = jobs[delay.task]
-  var start = model_dates(jobs)[delay.task].start
+  var start = model_dates(jobs, status)[delay.task].start
   if delay.kind is :late_start { start = job.crew.walk(start, delay.days + 1) - 1 }
   finish = job.crew.walk(start, job.days + if delay.kind is :overrun { delay.days } else { 0 })
   Span { start, finish }
@@ -132,10 +128,10 @@ fn model_last_day(dates: [Span]) -> Int {
   last_day
 }
 
-fn model_outcome(jobs: [Job], plan: Plan, delay: Delay) -> Outcome {
-  planned = model_dates(jobs)
-  delayed = model_delayed(jobs, delay)
-  original = model_dates(jobs, moved: (delay.task, delayed))
+fn model_outcome(jobs: [Job], status: Status?, plan: Plan, delay: Delay) -> Outcome {
+  planned = model_dates(jobs, status)
+  delayed = model_delayed(jobs, status, delay)
+  original = model_dates(jobs, status, (delay.task, delayed))
   row_dates = model_rows(plan, delay, delayed)
   converted = model_task_dates(plan, row_dates)
   Outcome {
@@ -166,18 +162,20 @@ fn model_gap(difference: Difference) -> Int {
 test "just the delays and tasks that differ in a slow model are found, with the worst first" (
   first: Job,
   others: List<Job>,
+  status: Status?,
   target: Target,
   extra: Few,
 ) {
   jobs = [copy first] + others
-  models = models_for(jobs, target)
+  models = models_for(jobs, target, status)
   days = extra + 1
   var expected = List<Finding>()
   for task, job in jobs {
     for kind in DelayKind.all {
       if kind is :overrun and job.days == 0 { continue }
+      if job.progress(status) is :finished(_) { continue }
       delay = Delay { task, kind, days }
-      outcome = model_outcome(jobs, models.plan, delay)
+      outcome = model_outcome(jobs, status, models.plan, delay)
       expect models.outcome(delay) == outcome
 
       moved = outcome.differences.filter(difference => model_gap(difference) > 0)
@@ -205,16 +203,17 @@ test "just the delays and tasks that differ in a slow model are found, with the 
 test "a delay is unlisted just if every task has the same dates, and is worked on the same days" (
   first: Job,
   others: List<Job>,
+  status: Status?,
   target: Target,
   extra: Few,
 ) {
   jobs = [copy first] + others
-  models = models_for(jobs, target)
+  models = models_for(jobs, target, status)
   tried = models.delays(extra + 1)
   listed = models.findings(tried).map(finding => finding.delay)
   for delay in tried {
-    delayed = model_delayed(jobs, delay)
-    original = model_dates(jobs, moved: (delay.task, delayed))
+    delayed = model_delayed(jobs, status, delay)
+    original = model_dates(jobs, status, (delay.task, delayed))
     row_dates = model_rows(models.plan, delay, delayed)
     var is_safe = model_task_dates(models.plan, row_dates) == original
     for task, job in jobs {
@@ -230,6 +229,7 @@ test "a delay is unlisted just if every task has the same dates, and is worked o
 test "with calendars, links to a start with no lead respond to every delay as they did" (
   first: Job,
   others: List<Job>,
+  status: Status?,
   extra: Few,
 ) {
   var jobs = [copy first] + others
@@ -237,7 +237,7 @@ test "with calendars, links to a start with no lead respond to every delay as th
     job.ties.retain(tie => tie.kind.to is :start and tie.lag >= 0)
   }
 
-  models = models_for(jobs)
+  models = models_for(jobs, status: status)
   expect models.findings(models.delays(extra + 1)) == []
 }
 
@@ -265,12 +265,13 @@ test "on one calendar, a late start only differs where a link can't hold a start
 test "an overrun moves no task that's only linked from a start" (
   first: Job,
   others: List<Job>,
+  status: Status?,
   target: Target,
   extra: Few,
 ) {
   var jobs = [copy first] + others
   for edit job in jobs { job.ties.retain(tie => tie.kind.from is :start) }
 
-  models = models_for(jobs, target)
+  models = models_for(jobs, target, status)
   expect models.findings(models.delays(extra + 1)).all(finding => finding.delay.kind is :late_start)
 }

@@ -5,7 +5,7 @@ import ./calendar { Span, date_of }
 import ./plan { Plan, Row }
 import ./schedule { Money, Schedule }
 
-type Kind = task | milestone | finish_milestone | wait
+type Kind = task | done | milestone | finish_milestone | wait
 
 Kind is csv.Csv { finish_milestone as "finish milestone" }
 
@@ -30,7 +30,7 @@ pub fn row_id(position: Size) -> Int { position + 1 }
 
 fn kind_of(row: Row) -> Kind {
   match row.role {
-    :work => if row.days > 0 { :task } else { :milestone }
+    :work => if row.is_done { :done } else if row.days > 0 { :task } else { :milestone }
     :start_milestone => :milestone
     :finish_milestone => :finish_milestone
     :lag(_) | :days_off => :wait

@@ -1,8 +1,8 @@
 import ./conversion { Target, plan_for }
-import ./samples { Crew, Job, Tie, model_dates, monday, schedule_of }
+import ./samples { Crew, Job, Status, Tie, model_dates, monday, schedule_of }
 
-fn csv_for(jobs: [Job], target: Target) -> Text {
-  schedule = schedule_of(jobs)
+fn csv_for(jobs: [Job], target: Target, status: Status? = none) -> Text {
+  schedule = schedule_of(jobs, status)
   to_csv(schedule, plan_for(schedule, target))
 }
 
@@ -42,11 +42,12 @@ fn imported_dates(lines: [Line]) -> List<Span> {
 
 test "the imported file gives every task its dates, days and cost" (
   jobs: List<Job>,
+  status: Status?,
   target: Target,
 ) {
-  lines = csv.decode<Line>(csv_for(jobs, target), ',')
+  lines = csv.decode<Line>(csv_for(jobs, target, status), ',')
   dates = imported_dates(lines)
-  for position, expected in model_dates(jobs) {
+  for position, expected in model_dates(jobs, status) {
     own = lines.filter(line => line.original == "T{position}" and line.kind is not :wait)
     expect own.map(line => dates[line.id - 1].start).min() == expected.start
     expect own.map(line => dates[line.id - 1].finish).max() == expected.finish
@@ -61,15 +62,20 @@ test "the imported file gives every task its dates, days and cost" (
 
 test "every line shows the kind, the dates and the links that importing it gives" (
   jobs: List<Job>,
+  status: Status?,
   target: Target,
 ) {
-  schedule = schedule_of(jobs)
+  schedule = schedule_of(jobs, status)
   plan = plan_for(schedule, target)
   lines = csv.decode<Line>(to_csv(schedule, plan), ',')
   dates = imported_dates(lines)
   expect dates == plan.dates
   for at, line in lines {
-    expect (line.kind is :milestone | :finish_milestone) == (line.days == 0)
+    is_inserted = line.name.contains(":")
+    is_past = status is some(day) and dates[at].start < monday + day
+    expect (line.kind is :done) == (is_past and not is_inserted)
+    expect (line.kind is :milestone | :finish_milestone)
+      == (line.days == 0 and line.kind is not :done)
     expect (line.kind is :finish_milestone) == line.name.ends_with(": finish")
 
     (start, finish) = (dates[at].start, dates[at].finish)

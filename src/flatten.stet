@@ -165,6 +165,7 @@ fn add_at(edit flat: Plan, take row: Row, start: Day) -> Size {
     calendar: row.calendar,
     days: start - ready,
     after: latest,
+    is_done: row.is_done,
   })
 
   flat.add(Row { ..row, after: others + [days_off] })

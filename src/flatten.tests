@@ -1,8 +1,8 @@
 import ./convert { convert }
-import ./samples { Job, Tie, model_dates, schedule_of, sketch }
+import ./samples { Job, Status, Tie, model_dates, schedule_of, sketch }
 
-fn flat_plan_for(jobs: [Job]) -> Plan {
-  schedule = schedule_of(jobs)
+fn flat_plan_for(jobs: [Job], status: Status? = none) -> Plan {
+  schedule = schedule_of(jobs, status)
   flatten(convert(schedule, schedule.dates()))
 }
 
@@ -33,9 +33,12 @@ test "an earliest date on a day off moves to the first working day" {
   expect sketch(flat_plan_for([Job { days: 1, not_before: 5 }])) == ["T0 work 1 pinned 7"]
 }
 
-test "every task keeps its dates, and is worked on just its crew's days" (jobs: List<Job>) {
-  plan = flat_plan_for(jobs)
-  dates = model_dates(jobs)
+test "every task keeps its dates, and is worked on just its crew's days" (
+  jobs: List<Job>,
+  status: Status?,
+) {
+  plan = flat_plan_for(jobs, status)
+  dates = model_dates(jobs, status)
   expect plan.outlines().map(outline => outline.span(plan.dates)) == dates
   expect plan.rows.all(row => row.calendar == Frozen.of(Calendar.every_day()))
 

@@ -3,7 +3,7 @@ import graph
 import json { Json }
 import time
 import ./calendar { Calendar, Day, Weekday }
-import ./schedule { Link, LinkKind, Money, Schedule, Task }
+import ./schedule { Link, LinkKind, Money, Progress, Schedule, Task }
 
 // Anything longer couldn't fit between the years 0 and 9999.
 pub const max_days = 3_652_425
@@ -30,6 +30,8 @@ data TaskEntry is Json {
   not_before: time.Date?,
   start: time.Date?,
   finish: time.Date?,
+  actual_start: time.Date?,
+  actual_finish: time.Date?,
   links: List<LinkEntry> = [],
 }
 
@@ -46,6 +48,17 @@ pub type Problem =
   | unknown_predecessor(task: Text, predecessor: Text)
   | unknown_kind(task: Text, kind: Text)
   | circular(ids: List<Text>)
+  | bad_progress(task: Text, ProgressMistake)
+
+pub table ProgressMistake  | message: Str {
+  no_status_date           | "it has progress, but the schedule has no status_date"
+  wrong_fields             | "progress is an actual_start with an actual_finish"
+  finish_before_start      | "its actual_finish is before its actual_start"
+  milestone_with_two_dates | "a milestone's actual_start and actual_finish are the same day"
+  before_project           | "an actual date is before the project's start"
+  on_day_off               | "an actual date is on its crew's day off"
+  too_late                 | "an actual date isn't before the status date"
+}
 
 pub Problem is Shown {
   fn text(self) -> Text {
@@ -60,6 +73,7 @@ pub Problem is Shown {
       :unknown_predecessor(task, id) => "task {task}: there is no task \"{id}\" to link from"
       :unknown_kind(task, kind) => "task {task}: a link is FS, SS, FF or SF, and not \"{kind}\""
       :circular(ids) => "the links form a loop: {ids.join(" -> ")}"
+      :bad_progress(task, mistake) => "task {task}: {mistake.message}"
     }
   }
 }
@@ -107,6 +121,34 @@ fn working_order(entries: [TaskEntry]) -> List<u32> {
 
 fn day_of(date: time.Date?) -> Day? { date.map(given => Int(given.day_number())) }
 
+// The task's progress, and the working days that its dates are to take in.
+fn progress_of(
+  entry: TaskEntry,
+  crew: Calendar,
+  project_start: Day,
+  status_date: Day?,
+) -> (Progress, Size) {
+  (actual_start, actual_finish) = (day_of(entry.actual_start), day_of(entry.actual_finish))
+  if actual_start is none and actual_finish is none { return (:not_started, entry.days) }
+
+  status = status_date else fail ProgressMistake.no_status_date
+  start = actual_start else fail ProgressMistake.wrong_fields
+  last_day = actual_finish else fail ProgressMistake.wrong_fields
+  for day in [start, last_day] {
+    if day < project_start { fail ProgressMistake.before_project }
+    if day >= status { fail ProgressMistake.too_late }
+    if not crew.is_working(day) { fail ProgressMistake.on_day_off }
+  }
+
+  if last_day < start { fail ProgressMistake.finish_before_start }
+  if entry.days > 0 {
+    return (:finished(start), crew.days_between(start, last_day + 1))
+  }
+
+  if last_day != start { fail ProgressMistake.milestone_with_two_dates }
+  (:finished(start), 0)
+}
+
 pub fn read(source: [u8]) -> Schedule {
   // Some Windows programs begin a file with a byte-order mark.
   file = json.decode_strict<ScheduleFile>(source.strip_prefix("\u{feff}") else source)
@@ -126,15 +168,21 @@ pub fn read(source: [u8]) -> Schedule {
       Link { predecessor, kind, lag: link.lag, lag_calendar }
     })
 
+    crew = calendars.named(entry.calendar, entry) else calendars.first
+    (progress, days) = progress_of(entry, crew, start, status_date) catch mistake {
+      fail Problem.bad_progress(entry.id, mistake)
+    }
+
     positions[entry.id] = tasks.size
     tasks.push(Task {
       id: entry.id,
       name: entry.name else entry.id,
-      days: entry.days,
+      days,
       cost: entry.cost,
-      calendar: calendars.named(entry.calendar, entry) else calendars.first,
-      not_before: day_of(entry.not_before),
+      calendar: crew,
+      not_before: if progress is :not_started { day_of(entry.not_before) } else { none },
       links,
+      progress,
       stated_start: day_of(entry.start),
       stated_finish: day_of(entry.finish),
     })

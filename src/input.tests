@@ -70,6 +70,38 @@ test "the status date can't be before the project's start" {
   expect read(with_status(file, "2027-03-01")).status_date == monday
 }
 
+// A schedule whose status date is Wednesday 2027-03-10, and whose one task has these fields.
+fn file_with_progress(fields: Str) -> Text {
+  with_status(file_with("\{\"id\": \"A\", {fields}}"), "2027-03-10")
+}
+
+fn finished_file(days: Int, first: Str, last: Str) -> Text {
+  file_with_progress(
+    "\"days\": {days}, \"actual_start\": \"{first}\", \"actual_finish\": \"{last}\""
+  )
+}
+
+test "a finished task has its actual dates, whatever its days" {
+  expect read(finished_file(each(1, 9), "2027-03-04", "2027-03-09")).dates() == [span(3, 9)]
+  expect read(finished_file(3, "2027-03-01", "2027-03-01")).dates() == [span(0, 1)]
+  expect read(finished_file(0, "2027-03-09", "2027-03-09")).dates() == [span(8, 8)]
+}
+
+test "actual dates that can't be true are refused" {
+  expect refusal_of(finished_file(1, "2027-03-03", "2027-03-02"))
+    == "task A: its actual_finish is before its actual_start"
+  expect refusal_of(finished_file(0, "2027-03-02", "2027-03-03"))
+    == "task A: a milestone's actual_start and actual_finish are the same day"
+  expect refusal_of(finished_file(1, "2027-02-26", "2027-03-02"))
+    == "task A: an actual date is before the project's start"
+  expect refusal_of(finished_file(1, "2027-03-08", "2027-03-10"))
+    == "task A: an actual date isn't before the status date"
+
+  (first, last) = each(("2027-03-06", "2027-03-08"), ("2027-03-05", "2027-03-07"))
+  expect refusal_of(finished_file(1, first, last))
+    == "task A: an actual date is on its crew's day off"
+}
+
 test "mistakes in the calendars are named" {
   task = `{"id": "A", "days": 1}`
   expect refusal(task, "") == "there are no calendars"

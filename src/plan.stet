@@ -17,6 +17,7 @@ pub type PinReason =
   | given                // The original task had that limit too.
   | stands_in_for(Link)  // The task gets its date from a link that can't hold it.
   | status_date          // Nothing else keeps the task from starting sooner.
+  | started              // The task really started on that day.
 
 pub data Row {
   task: Size,  // Its position in the original schedule.
@@ -26,14 +27,17 @@ pub data Row {
   cost: Money = 0,
   pin: Pin? = none,
   after: List<Size> = [],  // The rows that have to finish first.
+  is_done: Bool = false,   // Work that's done, or a start milestone or days off that lead to it.
 }
 
 // Given when its links let it start, a row may only have a new pin if it would start sooner
-// without one. A waiting period is never pinned.
+// without one, or it's on an actual start. A waiting period is never pinned.
 pub spec fn Row.may_be_pinned(self, ready: Int) -> Bool {
   pin = @pin else return true
   @role is not :lag(_) | :days_off
-    and (pin.reason is :given or @calendar.days_worked(ready, pin.day) > 0)
+    and (pin.reason is :given
+      or (pin.reason is :started and @is_done)
+      or @calendar.days_worked(ready, pin.day) > 0)
 }
 
 pub type Plan {
@@ -45,7 +49,7 @@ pub type Plan {
   claim every at in 0..@rows.size {
     every earlier in @rows[at].after { earlier < at }
   }
-  // No row has a pin that it could do without, apart from a task's own limit.
+  // No row has a pin that it could do without, apart from a task's own limit or actual start.
   claim every row in @rows { row.may_be_pinned(latest_finish(@start, row.after, @dates)) }
   // The dates are those that the rows' own links, pins and calendars give them.
   claim @dates.size == @rows.size

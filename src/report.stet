@@ -102,6 +102,7 @@ fn pins_section(models: Models) -> Text {
       :given => "the original has this limit too"
       :stands_in_for(link) => "{describe_link(models, link)} starts it before its predecessor"
       :status_date => "the status date holds it"
+      :started => "it started on this day"
     }
 
     ["{row_id(pinned.at)}", task.id, task.name, "{date_of(pinned.pin.day)}", why]
@@ -120,7 +121,7 @@ fn pins_section(models: Models) -> Text {
 fn dropped_links_section(models: Models) -> Text {
   var rows = List<List<Text>>()
   for at, task in models.schedule.tasks {
-    for link in task.links {
+    for link in task.open_links() {
       if routes.is_dropped(models.schedule, models.dates, at, link) {
         rows.push([task.id, task.name, describe_link(models, link)])
       }
@@ -185,6 +186,7 @@ fn delays_section(models: Models, days: Size) -> Text {
 // Lists every task that's off after each delay of one task.
 pub fn explain(models: Models, task: Size, days: Size) -> Text {
   id = replace_control_chars(models.schedule.tasks[task].id)
+  if models.schedule.tasks[task].progress is :finished(_) { return "{id} is finished.\n" }
   models.delays(days)
     .filter(delay => delay.task == task)
     .map(delay => {

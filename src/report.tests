@@ -2,10 +2,10 @@ import csv
 import ./conversion { Target, plan_for }
 import ./delays { DelayKind }
 import ./export { to_csv }
-import ./samples { Few, Job, Tie, schedule_of }
+import ./samples { Few, Job, Status, Tie, schedule_of }
 
-fn models_for(jobs: [Job], target: Target = :with_calendars) -> Models {
-  schedule = schedule_of(jobs)
+fn models_for(jobs: [Job], target: Target = :with_calendars, status: Status? = none) -> Models {
+  schedule = schedule_of(jobs, status)
   Models(schedule, plan_for(schedule, target))
 }
 
@@ -60,9 +60,10 @@ test "a link that reaches back shows as a pin, a lost link and a delay that diff
 test "the report lists just the dates that are pinned in the file" (
   first: Job,
   others: List<Job>,
+  status: Status?,
   target: Target,
 ) {
-  models = models_for([copy first] + others, target)
+  models = models_for([copy first] + others, target, status)
   lines = csv.rows(to_csv(models.schedule, models.plan), ',')
   in_file = lines[1..].filter(cells => cells[8] != "").map(cells => "{cells[0]} {cells[8]}")
   in_report = pins_section(models).lines().filter_map(line => {
@@ -97,17 +98,19 @@ fn table_rows(text: Str) -> List<List<Text>> {
 test "every delay that differs has its own line, and is counted in the heading" (
   first: Job,
   others: List<Job>,
+  status: Status?,
   target: Target,
   extra: Few,
 ) {
   jobs = [copy first] + others
-  models = models_for(jobs, target)
+  models = models_for(jobs, target, status)
   days = extra + 2
   findings = models.findings(models.delays(days))
   text = delays_section(models, days)
   expect report(models, days).ends_with(text)
 
-  tried = jobs.size + jobs.count(job => job.days > 0)
+  open = jobs.filter(job => job.progress(status) is not :finished(_))
+  tried = open.size + open.count(job => job.days > 0)
   same_finish = findings.count(finding => finding.original_slip == finding.converted_slip)
   expect text.lines()[0]
     == "Delays of {days} working days: {tried} tried, {findings.size} with different consequences, "
@@ -156,9 +159,10 @@ test "a link to a finish is only lost if it can hold neither end, whatever its l
 test "a link is listed as lost just if it leaves no link in the new schedule" (
   first: Job,
   others: List<Job>,
+  status: Status?,
   target: Target,
 ) {
-  models = models_for([copy first] + others, target)
+  models = models_for([copy first] + others, target, status)
   rows = models.plan.rows
   text = dropped_links_section(models)
   listed = table_rows(text)
@@ -169,7 +173,11 @@ test "a link is listed as lost just if it leaves no link in the new schedule" (
       lost = listed.count(cells => cells[0] == "T{at}" and cells[2].ends_with(" from T{earlier}"))
       is_linked =
         rows.any(row => row.task == at and row.after.any(end => rows[end].task == earlier))
-      expect lost <= links and is_linked == (lost < links)
+      if task.progress is :finished(_) {
+        expect lost == 0 and not is_linked
+      } else {
+        expect lost <= links and is_linked == (lost < links)
+      }
     }
   }
 }
@@ -177,12 +185,18 @@ test "a link is listed as lost just if it leaves no link in the new schedule" (
 test "an explanation lists every task that's off after that task's delays" (
   first: Job,
   others: List<Job>,
+  status: Status?,
   target: Target,
   chosen: Few,
 ) {
   jobs = [copy first] + others
-  models = models_for(jobs, target)
+  models = models_for(jobs, target, status)
   task = chosen % jobs.size
+  if jobs[task].progress(status) is :finished(_) {
+    expect explain(models, task, 2) == "T{task} is finished.\n"
+    return
+  }
+
   parts = explain(models, task, 2).split_text("\n\n").list()
   expect parts.size == if jobs[task].days > 0 { 2 } else { 1 }
   for at, text in parts {

@@ -32,11 +32,12 @@ pub spec fn Route.ends_by(self, schedule: Schedule, dates: [Span], limit: Int) -
   }
 }
 
-// Whether `dates` are the schedule's own, and the task at `position` has this link.
+// Whether `dates` are the schedule's own, and the task at `position` has this link to obey.
 pub spec fn is_link_of(schedule: Schedule, dates: [Span], position: Int, link: Link) -> Bool {
   schedule.are_dates(dates)
     and 0 <= position < dates.size
     and schedule.tasks[position].links.has(link)
+    and schedule.tasks[position].progress is not :finished(_)
 }
 
 // The route that holds a task's start where the link does. There's none if that's before the

@@ -1,7 +1,7 @@
 // Small schedules for tests, and a slow model of their dates that shares no code with the program.
 import ./calendar { Calendar, Span, Weekday }
 import ./plan { Plan }
-import ./schedule { Link, LinkKind, Money, Schedule, Task }
+import ./schedule { Link, LinkKind, Money, Progress, Schedule, Task }
 
 // Monday, 2027-03-01. The samples count their days from here.
 pub const monday = 20_878
@@ -24,12 +24,26 @@ pub type Status = Int where 0 <= it <= 16
 // `back` is how many tasks to skip on the way back to the predecessor, and wraps around.
 pub data Tie { back: Few = 0, kind: LinkKind, lag: Lag = 0, lag_crew: Crew? = none }
 
+// `began` is how many of its crew's days the job let pass before it started, and wraps around.
+pub type Stage = not_started | finished(began: Few)
+
 pub data Job {
   days: Few,
   crew: Crew = :weekdays,
   cents: i32 = 0,
   not_before: Few? = none,
   ties: List<Tie> = [],
+  stage: Stage = :not_started,
+}
+
+// A job hasn't started if there's no status date, or no room before it for the job's stage.
+pub fn Job.progress(self, status: Status?) -> Progress {
+  past = @crew.days_in(span(0, status else 0))
+  match @stage {
+    :finished(began) if past.size >= max(@days, 1) =>
+      :finished(past[began % (past.size - max(@days, 1) + 1)])
+    else => :not_started
+  }
 }
 
 // The first job has nothing before it, so its ties are ignored.
@@ -58,14 +72,20 @@ pub fn schedule_of(jobs: [Job], status: Status? = none) -> Schedule {
       Link { predecessor, kind: tie.kind, lag: tie.lag, lag_calendar: lag_crew.calendar() }
     })
 
+    progress = job.progress(status)
     tasks.push(Task {
       id: "T{position}",
       name: "Task {position}",
       days: job.days,
       cost: Money.units(Int(job.cents)),
       calendar: job.crew.calendar(),
-      not_before: job.not_before.map(day => monday + day),
+      not_before: if progress is :not_started {
+        job.not_before.map(day => monday + day)
+      } else {
+        none
+      },
       links,
+      progress,
     })
   }
 
@@ -78,6 +98,10 @@ pub fn span(start: Int, finish: Int) -> Span {
 
 pub fn Crew.works(self, day: Int) -> Bool {
   @week[(day - monday).floor_mod(7)] != '-' and @holiday != day - monday
+}
+
+pub fn Crew.days_in(self, within: Span) -> List<Int> {
+  List.filled_by(within.finish - within.start, at => within.start + at).filter(day => @works(day))
 }
 
 pub fn Crew.walk(self, from: Int, days: Int) -> Int {
@@ -109,6 +133,11 @@ pub fn model_dates(jobs: [Job], status: Status? = none, moved: (Int, Span)? = no
   for position, job in jobs {
     if moved is some((moved_job, moved_to)) and moved_job == position {
       dates.push(moved_to)
+      continue
+    }
+
+    if job.progress(status) is :finished(began) {
+      dates.push(Span { start: began, finish: job.crew.walk(began, job.days) })
       continue
     }
 

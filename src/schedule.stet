@@ -23,6 +23,9 @@ pub data Link {
   lag_calendar: Frozen<Calendar>,
 }
 
+// How far a task has got by the status date. `start` is the day on which it really started.
+pub type Progress = not_started | finished(start: Day)
+
 // A task is worked without a break, on its calendar's working days. With no days, it's a milestone.
 pub data Task {
   id: Text,
@@ -32,9 +35,22 @@ pub data Task {
   calendar: Frozen<Calendar>,
   not_before: Day?,
   links: List<Link>,
+  progress: Progress = :not_started,
   // The first and last days that the planner's own tool shows. They're checked, and move nothing.
   stated_start: Day? = none,
   stated_finish: Day? = none,
+}
+
+pub fn Task.actual_start(self) -> Day? {
+  match @progress {
+    :not_started => none
+    :finished(start) => start
+  }
+}
+
+// The links that still hold the task, which a finished one has none of.
+pub fn Task.open_links(self) -> [Link] {
+  if @progress is :finished(_) { [] } else { @links }
 }
 
 // Every task comes after its predecessors. Progress is as of the morning of the status date.
@@ -87,8 +103,10 @@ pub spec fn Schedule.allows(self, task: Task, before: [Span], span: Span) -> Boo
     }
 }
 
+// A finished task has its own dates, whatever its links say.
 pub spec fn Schedule.is_earliest(self, task: Task, before: [Span], span: Span) -> Bool {
   opaque
+  if task.progress is :finished(start) { return task.calendar.is_placed(span, start, task.days) }
   @allows(task, before, span) and every other: Span {
     if @allows(task, before, other) { span.start <= other.start }
   }
@@ -158,6 +176,8 @@ pub fn Schedule.earliest_start(self, task: Task, link: Link, dates: [Span]) -> D
 // `dates` has those of the tasks before this one.
 fn Schedule.place(self, task: Task, dates: [Span]) -> Span {
   claim if dates.size <= @tasks.size { @is_earliest(task, dates, result) }
+
+  if task.progress is :finished(start) { return task.calendar.place(start, task.days) }
 
   var ready = max(@first_open_day(), task.not_before else @start)
   for at, link in task.links {
