@@ -19,7 +19,7 @@ pub Mismatch is Shown {
 pub fn plan_for(schedule: Schedule, target: Target) -> Plan {
   // Every task keeps its dates. This follows from the conversion itself, and not from the checks.
   claim if succeeds {
-    result.start == schedule.start and result.keeps(schedule.dates())
+    result.start == schedule.start and result.keeps(schedule.wholes(schedule.dates()))
   }
 
   // With no delays, no piece is worked on a day off.
@@ -50,7 +50,7 @@ pub fn plan_for(schedule: Schedule, target: Target) -> Plan {
 // A stated finish is the last day that's worked, or a milestone's one day.
 spec fn are_as_stated(tasks: [Task], dates: [Span]) -> Bool {
   tasks.size == dates.size and every at, task in tasks {
-    first_day = dates[at].start
+    first_day = if task.progress is :under_way(start, _) { start } else { dates[at].start }
     last_day = if task.days == 0 { first_day } else { dates[at].finish - 1 }
     (task.stated_start else first_day) == first_day
       and (task.stated_finish else last_day) == last_day
@@ -63,7 +63,7 @@ fn check_stated_dates(schedule: Schedule, dates: [Span]) {
   claim succeeds == are_as_stated(schedule.tasks, dates)
 
   for at, task in schedule.tasks {
-    check_stated(task, :start, dates[at].start, task.stated_start)
+    check_stated(task, :start, task.whole(dates[at]).start, task.stated_start)
     check_stated(task, :finish, dates[at].last_day(), task.stated_finish)
   }
 }
@@ -82,7 +82,7 @@ fn keeps_dates(schedule: Schedule, plan: Plan) -> Bool {
 fn keeps_totals(schedule: Schedule, plan: Plan) -> Bool {
   claim if result {
     every task in 0..schedule.tasks.size {
-      days_worked(plan.rows, task) == schedule.tasks[task].days
+      days_worked(plan.rows, task) == schedule.tasks[task].total_days()
         and cents_charged(plan.rows, task) == schedule.tasks[task].cost.units
     }
   }
@@ -98,7 +98,7 @@ fn keeps_totals(schedule: Schedule, plan: Plan) -> Bool {
     cents[row.task] += row.cost.units
   }
 
-  days == schedule.tasks.map(task => Int(task.days))
+  days == schedule.tasks.map(task => task.total_days())
     and cents == schedule.tasks.map(task => task.cost.units)
 }
 

@@ -23,7 +23,7 @@ test "a schedule that runs past the year 9999 is refused" {
   expect plan_for(schedule, each(Target.all)) fails DateOutOfRange {}
 }
 
-test "a task has at most one pin, which is its actual start, its own limit or else a date that no link holds" (
+test "besides its actual start, a task has at most one pin: its own limit or a date that no link holds" (
   jobs: List<Job>,
   status: Status?,
   target: Target,
@@ -31,20 +31,29 @@ test "a task has at most one pin, which is its actual start, its own limit or el
   plan = plan_for(schedule_of(jobs, status), target)
   dates = model_dates(jobs, status)
   for task, job in jobs {
-    pinned = plan.rows.filter(row => row.task == task and row.pin is not none)
-    if job.progress(status) is :finished(day) {
-      expect pinned.map(row => row.pin) == [Pin { day, reason: :started }]
-      continue
+    progress = job.progress(status)
+    done = plan.rows.filter(row => row.task == task and row.is_done)
+    if progress is :under_way(day, _) | :finished(day) {
+      expect done[0].pin == Pin { day, reason: :started } and done[1..].all(row => row.pin is none)
+    } else {
+      expect done.is_empty()
     }
 
-    limit = job.not_before.map(day => monday + day)
+    to_do = plan.rows.filter(row => row.task == task and not row.is_done)
+    pinned = to_do.filter(row => row.pin is not none)
+    limit: Int? = if progress is :not_started {
+      job.not_before.map(day => monday + day)
+    } else {
+      none
+    }
+
     [row] = pinned else {
       expect pinned.is_empty() and limit is none
       continue
     }
 
     pin = row.pin else panic("it's pinned")
-    first = plan.rows.first_where(own => own.task == task and own.role is :work | :start_milestone)
+    first = to_do.first_where(own => own.role is :work | :start_milestone)
     expect first == row
 
     // The first working day on which the links and the task's own limit would let it start.
@@ -58,7 +67,8 @@ test "a task has at most one pin, which is its actual start, its own limit or el
       }
       :stands_in_for(link) => {
         expect unpinned < dates[task].start and pin.day == dates[task].start
-        expect dates[task].start < dates[link.predecessor].start
+        expect dates[task].start
+          < jobs[link.predecessor].whole(status, dates[link.predecessor]).start
 
         // The link that's named would give the task its date without any of the others.
         var alone = schedule_of(jobs, status)
@@ -66,7 +76,7 @@ test "a task has at most one pin, which is its actual start, its own limit or el
         alone.tasks[task].links = [link]
         expect alone.dates()[task] == dates[task]
       }
-      :started => panic("it hasn't started")
+      :started => panic("it's still to do")
       :status_date => {
         expect unpinned < dates[task].start and pin.day == dates[task].start
         expect status is some(day) and pin.day == job.crew.walk(monday + day, 1) - 1
@@ -97,7 +107,9 @@ test "each wrong stated date is named in turn, and the right ones change nothing
 ) {
   jobs = stated.map(entry => entry.job)
   plain = schedule_of(jobs, status)
-  days = model_dates(jobs, status).map(span => (span.start, max(span.start, span.finish - 1)))
+  dates = model_dates(jobs, status)
+  wholes = List.filled_by(jobs.size, at => jobs[at].whole(status, dates[at]))
+  days = wholes.map(span => (span.start, max(span.start, span.finish - 1)))
   var schedule = copy plain
   for at, (first, last) in days {
     schedule.tasks[at].stated_start = stated[at].start.map(error => first + error)

@@ -136,88 +136,58 @@ fn choose_pin(schedule: Schedule, dates: [Span], position: Size, ready: Int) -> 
   Pin { day: start, reason: :status_date }
 }
 
-// Whether the pieces from `first` to `last` do `days` of the task's work, beginning at `start`.
-spec fn Builder.has_done(
-  self,
-  position: Int,
-  task: Task,
-  first: Int,
-  last: Int,
-  start: Day,
-  days: Int,
-) -> Bool {
-  @plan.is_piece(first, position)
-    and @plan.is_piece(last, position)
-    and @plan.dates[first].start == start
-    and task.calendar.is_placed(Span { start, finish: @plan.dates[last].finish }, start, days)
+// Makes `row` wait for the task's links, as the first of its rows that's still to do.
+fn Builder.hold(edit self, schedule: Schedule, dates: [Span], needs: Needs, take row: Row) -> Row {
+  after = row.after + @follow(row.task, needs.to_start)
+  pin = choose_pin(schedule, dates, row.task, @plan.ready_time(after, @plan.dates))
+  Row { ..row, after, pin, is_done: false }
 }
 
 fn Builder.add_task(edit self, schedule: Schedule, dates: [Span], position: Size, needs: Needs) {
   proved require schedule.are_dates(dates) and position < dates.size
   proved require needs.end_within(schedule, dates, dates[position])
-  proved require @has_anchors_of(schedule, dates) and @plan.stays_within(dates)
-  claim @has_anchors_of(schedule, dates) and @plan.stays_within(dates)
-  claim @plan.extends(old @plan) and @plan.spans(position, dates[position])
+  proved require @has_anchors_of(schedule, dates) and @plan.stays_within(schedule.wholes(dates))
+  claim @has_anchors_of(schedule, dates) and @plan.stays_within(schedule.wholes(dates))
+  claim @plan.extends(old @plan) and @plan.spans(position, schedule.wholes(dates)[position])
   claim if (old @plan).has_calendars_of(schedule.tasks) { @plan.has_calendars_of(schedule.tasks) }
 
   task = schedule.tasks[position]
-  spec span = dates[position]
-  prove task.calendar.is_placed(span, span.start, task.days) and span.start >= schedule.start
-  var after = @follow(position, needs.to_start)
-  prove every end in after { @plan.dates[end].finish <= span.start }
-  var pin: Pin? = if task.actual_start() is some(day) {
-    Pin { day, reason: :started }
+  blank = Row { task: position, role: :work, calendar: task.calendar }
+  var next = if task.actual_start() is some(day) {
+    Row { ..blank, pin: Pin { day, reason: :started }, is_done: true }
   } else {
-    choose_pin(schedule, dates, position, @plan.ready_time(after, @plan.dates))
+    @hold(schedule, dates, needs, blank)
   }
 
-  is_done = task.progress is :finished(_)
-  blank = Row { task: position, role: :work, calendar: task.calendar, is_done }
-
   if task.days > 0 and needs.anchors.has(:start) {
-    milestone = @plan.add(Row { ..blank, role: :start_milestone, pin: pin.take(), after })
+    milestone = @plan.add(Row { ..next, role: :start_milestone })
     @anchor_rows[(position, :start)] = milestone
-    after = [milestone]
+    next = Row { ..next, pin: none, after: [milestone] }
   }
 
   var days_done = 0
-  parts = pieces.split(task.days, task.cost, cuts_among(needs.anchors))
-  spec first = @plan.rows.size
-  for at, piece in parts {
-    invariant @has_anchors_of(schedule, dates) and @plan.stays_within(dates)
-    invariant @plan.extends(old @plan) and @plan.has_rows(after) and @plan.rows.size == first + at
-    invariant days_done == parts[..at].sum(part => part.days)
-    invariant if at == 0 {
-      begins_at(task.calendar, latest_finish(schedule.start, after, @plan.dates), pin, span.start)
-    } else {
-      pin is none
-        and after.size == 1
-        and @has_done(position, task, first, after[0], span.start, days_done)
-    }
+  cuts = cuts_among(needs.anchors) + [Int(task.days_before_rest())]
+  for piece in pieces.split(task.total_days(), task.cost, cuts) {
+    is_resuming = task.progress is :under_way(_, days) and days_done == days
+    if is_resuming { next = @hold(schedule, dates, needs, next) }
 
-    prove days_done + piece.days <= task.days
-    row = @plan.add(Row { ..blank, days: piece.days, cost: piece.cost, pin: pin.take(), after })
-    prove @has_done(position, task, first, row, span.start, days_done + piece.days)
-    prove span.start <= @plan.dates[row].start <= @plan.dates[row].finish <= span.finish
+    row = @plan.add(Row { ..next, days: piece.days, cost: piece.cost })
     days_done += piece.days
-    if days_done < task.days { @anchor_rows[(position, :cut(days_done))] = row }
-    after = [row]
+    if days_done < task.total_days() { @anchor_rows[(position, :cut(days_done))] = row }
+    next = Row { ..next, pin: none, after: [row] }
   }
 
-  spec last = after[0]
-  prove @plan.dates[last].finish == span.finish
+  var exit = next.after[0]
   if not needs.to_finish.is_empty() {
-    after.append(@follow(position, needs.to_finish))
+    after = [exit] + @follow(position, needs.to_finish)
 
     // On the crew's calendar, this would slip from Friday evening to Monday morning.
     calendar = Frozen.of(Calendar.every_day())
-    after = [@plan.add(Row { ..blank, role: :finish_milestone, calendar, after })]
+    exit = @plan.add(Row { ..blank, role: :finish_milestone, calendar, after })
   }
 
-  prove @plan.dates[after[0]].finish == span.finish
-  prove @plan.is_piece(last, position) and @plan.dates[last].finish == span.finish
-  @anchor_rows[(position, :finish)] = after[0]
-  if task.days == 0 { @anchor_rows[(position, :start)] = after[0] }
+  @anchor_rows[(position, :finish)] = exit
+  if task.days == 0 { @anchor_rows[(position, :start)] = exit }
 }
 
 fn cuts_among(anchors: Set<Anchor>) -> List<Int> {
@@ -227,12 +197,12 @@ fn cuts_among(anchors: Set<Anchor>) -> List<Int> {
 // `dates` are the schedule's own.
 pub fn convert(schedule: Schedule, dates: [Span]) -> Plan {
   proved require schedule.are_dates(dates)
-  claim result.start == schedule.start and result.keeps(dates)
+  claim result.start == schedule.start and result.keeps(schedule.wholes(dates))
   claim result.has_calendars_of(schedule.tasks)
 
   var builder = Builder { plan: Plan(schedule.start) }
   for position, needs in find_needs(schedule, dates) {
-    invariant every done in 0..position { builder.plan.spans(done, dates[done]) }
+    invariant every done in 0..position { builder.plan.spans(done, schedule.wholes(dates)[done]) }
 
     builder.add_task(schedule, dates, position, needs)
   }

@@ -87,6 +87,55 @@ test "a task that outlasts its predecessor's start still has to wait for it" {
   ]
 }
 
+// T1 was worked on the Wednesday, Thursday and Friday before the status date. Its last four days
+// wait for T0, which takes that Monday and Tuesday. The rows for those, and a task that's tied to
+// T1.
+fn rows_after_break(tie: Tie) -> List<Text> {
+  under_way = Job { days: 4, stage: :under_way(2), ties: [Tie { kind: :finish_to_start }] }
+  jobs = [Job { days: 2 }, under_way, Job { days: 2, ties: [tie] }]
+  copy sketch(plan_for(jobs, 7))[1..]
+}
+
+test "a lag from the start of a task under way only splits what's done" {
+  expect rows_after_break(Tie { kind: :start_to_start, lag: 3 })
+    == ["T1 work 3 done pinned 2", "T1 work 4 after [1, 0]", "T2 work 2 after [1]"]
+  expect rows_after_break(Tie { kind: :start_to_start, lag: 4 }) == [
+    "T1 start_milestone 0 done pinned 2",
+    "T1 work 3 done after [1]",
+    "T1 work 4 after [2, 0]",
+    "T2 lag(1) 4 after [1]",
+    "T2 work 2 after [4]",
+  ]
+}
+
+test "a lead reaches back into a task's rest, its break or what's done" {
+  expect rows_after_break(Tie { kind: :finish_to_start, lag: -3 }) == [
+    "T1 work 3 done pinned 2",
+    "T1 work 1 after [1, 0]",
+    "T1 work 3 after [2]",
+    "T2 work 2 after [2]",
+  ]
+  expect rows_after_break(Tie { kind: :finish_to_start, lag: -5 }) == [
+    "T1 work 3 done pinned 2",
+    "T1 work 4 after [1, 0]",
+    "T2 lag(1) 1 after [1]",
+    "T2 work 2 after [3]",
+  ]
+  expect rows_after_break(Tie { kind: :finish_to_start, lag: -7 }) == [
+    "T1 work 2 done pinned 2",
+    "T1 work 1 done after [1]",
+    "T1 work 4 after [2, 0]",
+    "T2 work 2 after [1] pinned 7",
+  ]
+}
+
+test "a task that resumes before its predecessor starts has its rest pinned too" {
+  ties = [Tie { kind: :start_to_start, lag: -1 }]
+  jobs = [Job { days: 1, not_before: 4 }, Job { days: 2, stage: :under_way(0), ties }]
+  expect sketch(plan_for(jobs, 1))
+    == ["T0 work 1 pinned 4", "T1 work 1 done pinned 0", "T1 work 2 after [1] pinned 3"]
+}
+
 test "every task keeps the dates that the model gives it" (jobs: List<Job>, status: Status?) {
   plan = plan_for(jobs, status)
   expect plan.outlines().map(outline => outline.span(plan.dates)) == model_dates(jobs, status)

@@ -16,7 +16,8 @@ pub data Delay { task: Size, kind: DelayKind, days: Size }
 fn Delay.overruns(self, task: Int) -> Bool { @kind is :overrun and @task == task }
 
 // A task that's off. Either its dates aren't the same in the two models, or else `day_off` is the
-// first day on which the new schedule works it and its crew doesn't work.
+// first day on which the new schedule works it and its crew doesn't work. A task under way is
+// compared from the day that it resumes.
 pub data Difference { task: Size, original: Span, converted: Span, day_off: Day? = none }
 
 pub data Outcome {
@@ -83,8 +84,9 @@ pub fn Models.delays(self, days: Size) -> List<Delay> {
 
   var delays = List<Delay>()
   for task in 0..@schedule.tasks.size {
-    if @schedule.tasks[task].progress is :finished(_) { continue }
-    delays.push(Delay { task, kind: :late_start, days })
+    progress = @schedule.tasks[task].progress
+    if progress is :finished(_) { continue }
+    if progress is :not_started { delays.push(Delay { task, kind: :late_start, days }) }
     if @schedule.tasks[task].days > 0 { delays.push(Delay { task, kind: :overrun, days }) }
   }
 

@@ -87,12 +87,19 @@ fn model_rows(plan: Plan, delay: Delay, delayed: Span) -> List<Span> {
   row_dates
 }
 
+// A task under way counts from the day that it resumes.
 fn model_task_dates(plan: Plan, row_dates: [Span]) -> List<Span> {
-  var task_dates = List<Span>()
+  var task_dates = List<Span>(), was_done = false
   for at, row in plan.rows {
     if row.role is :lag(_) | :days_off { continue }
-    if row.task == task_dates.size { task_dates.push(row_dates[at]) }
+    if row.task == task_dates.size {
+      task_dates.push(row_dates[at])
+    } else if was_done and not row.is_done {
+      task_dates[row.task].start = row_dates[at].start
+    }
+
     task_dates[row.task].finish = row_dates[at].finish
+    was_done = row.is_done
   }
 
   task_dates
@@ -174,6 +181,7 @@ test "just the delays and tasks that differ in a slow model are found, with the 
     for kind in DelayKind.all {
       if kind is :overrun and job.days == 0 { continue }
       if job.progress(status) is :finished(_) { continue }
+      if kind is :late_start and job.progress(status) is not :not_started { continue }
       delay = Delay { task, kind, days }
       outcome = model_outcome(jobs, status, models.plan, delay)
       expect models.outcome(delay) == outcome
@@ -219,7 +227,8 @@ test "a delay is unlisted just if every task has the same dates, and is worked o
     for task, job in jobs {
       if delay.kind is :overrun and task == delay.task { continue }
       is_safe = is_safe
-        and model_days_worked(models.plan, row_dates, task) == job.crew.days_in(original[task])
+        and model_days_worked(models.plan, row_dates, task)
+          == job.days_behind(status) + job.crew.days_in(original[task])
     }
 
     expect is_safe == not listed.has(delay)

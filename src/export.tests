@@ -47,14 +47,16 @@ test "the imported file gives every task its dates, days and cost" (
 ) {
   lines = csv.decode<Line>(csv_for(jobs, target, status), ',')
   dates = imported_dates(lines)
-  for position, expected in model_dates(jobs, status) {
+  for position, planned in model_dates(jobs, status) {
+    job = jobs[position]
+    expected = job.whole(status, planned)
     own = lines.filter(line => line.original == "T{position}" and line.kind is not :wait)
     expect own.map(line => dates[line.id - 1].start).min() == expected.start
     expect own.map(line => dates[line.id - 1].finish).max() == expected.finish
     expect own.map(line => line.start).min() == date_of(expected.start)
     expect own.map(line => line.finish).max() == date_of(max(expected.start, expected.finish - 1))
-    expect own.sum(line => line.days) == jobs[position].days
-    expect own.sum(line => line.cost.units) == jobs[position].cents
+    expect own.sum(line => line.days) == job.days_behind(status).size + job.days
+    expect own.sum(line => line.cost.units) == job.cents
   }
 
   expect lines.all(line => line.kind is not :wait or (line.cost == 0 and line.days > 0))

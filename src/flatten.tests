@@ -49,6 +49,7 @@ test "every task keeps its dates, and is worked on just its crew's days" (
   }
 
   for task, job in jobs {
+    for day in job.days_behind(status) { expected.push((task, day)) }
     for day in dates[task].start..dates[task].finish {
       if job.crew.works(day) { expected.push((task, day)) }
     }

@@ -32,6 +32,7 @@ data TaskEntry is Json {
   finish: time.Date?,
   actual_start: time.Date?,
   actual_finish: time.Date?,
+  remaining: Int?,
   links: List<LinkEntry> = [],
 }
 
@@ -52,7 +53,9 @@ pub type Problem =
 
 pub table ProgressMistake  | message: Str {
   no_status_date           | "it has progress, but the schedule has no status_date"
-  wrong_fields             | "progress is an actual_start with an actual_finish"
+  wrong_fields             | "progress is an actual_start with either an actual_finish or remaining"
+  bad_remaining            | "remaining is from 1 to 3,652,425 working days"
+  milestone_under_way      | "a milestone can't be under way"
   finish_before_start      | "its actual_finish is before its actual_start"
   milestone_with_two_dates | "a milestone's actual_start and actual_finish are the same day"
   before_project           | "an actual date is before the project's start"
@@ -129,15 +132,24 @@ fn progress_of(
   status_date: Day?,
 ) -> (Progress, Size) {
   (actual_start, actual_finish) = (day_of(entry.actual_start), day_of(entry.actual_finish))
-  if actual_start is none and actual_finish is none { return (:not_started, entry.days) }
+  if actual_start is none and actual_finish is none and entry.remaining is none {
+    return (:not_started, entry.days)
+  }
 
   status = status_date else fail ProgressMistake.no_status_date
   start = actual_start else fail ProgressMistake.wrong_fields
-  last_day = actual_finish else fail ProgressMistake.wrong_fields
+  if (actual_finish is none) == (entry.remaining is none) { fail ProgressMistake.wrong_fields }
+  last_day = actual_finish else start
   for day in [start, last_day] {
     if day < project_start { fail ProgressMistake.before_project }
     if day >= status { fail ProgressMistake.too_late }
     if not crew.is_working(day) { fail ProgressMistake.on_day_off }
+  }
+
+  if entry.remaining is some(remaining) {
+    if entry.days == 0 { fail ProgressMistake.milestone_under_way }
+    if remaining < 1 or remaining > max_days { fail ProgressMistake.bad_remaining }
+    return (:under_way(start, crew.days_between(start, status)), remaining)
   }
 
   if last_day < start { fail ProgressMistake.finish_before_start }

@@ -87,6 +87,40 @@ test "a finished task has its actual dates, whatever its days" {
   expect read(finished_file(0, "2027-03-09", "2027-03-09")).dates() == [span(8, 8)]
 }
 
+fn under_way_file(days: Int, first: Str, remaining: Int) -> Text {
+  file_with_progress("\"days\": {days}, \"actual_start\": \"{first}\", \"remaining\": {remaining}")
+}
+
+test "a task under way has the days that are done and those that remain" {
+  schedule = read(under_way_file(each(1, 99), "2027-03-05", 4))
+  expect schedule.tasks[0].total_days() == 7 and schedule.dates() == [span(9, 15)]
+}
+
+test "a milestone can't be under way, and nor can a task with no days left" {
+  expect refusal_of(under_way_file(0, "2027-03-05", 1)) == "task A: a milestone can't be under way"
+  expect refusal_of(under_way_file(3, "2027-03-05", each(-1, 0, max_days + 1)))
+    == "task A: remaining is from 1 to {max_days.with_commas()} working days"
+}
+
+test "progress needs a status date, and one of the two pairs of fields" {
+  start = each("", `, "actual_start": "2027-03-02"`)
+  finish = each("", `, "actual_finish": "2027-03-03"`)
+  remaining = each("", `, "remaining": 2`)
+  given = [start, finish, remaining].map(field => field != "")
+  file = file_with("\{\"id\": \"A\", \"days\": 2{start}{finish}{remaining}}")
+  expect refusal_of(file)
+    == if given.has(true) {
+      "task A: it has progress, but the schedule has no status_date"
+    } else {
+      "accepted"
+    }
+
+  expect refusal_of(with_status(file, "2027-03-10")) == match given {
+    [false, false, false] | [true, true, false] | [true, false, true] => "accepted"
+    else => "task A: progress is an actual_start with either an actual_finish or remaining"
+  }
+}
+
 test "actual dates that can't be true are refused" {
   expect refusal_of(finished_file(1, "2027-03-03", "2027-03-02"))
     == "task A: its actual_finish is before its actual_start"

@@ -235,18 +235,20 @@ pub spec fn Plan.suits_crews(self, tasks: [Task]) -> Bool {
 
 // Where an original task is among the rows.
 pub data Outline {
-  entry: Size,  // Its start milestone, or else its first piece.
-  first_piece: Size,
+  entry: Size,        // Its start milestone, or else its first piece.
+  first_piece: Size,  // For a task under way, the first of its rest.
   last_piece: Size,
   exit: Size,  // Its finish milestone, or else its last piece.
 }
 
 spec fn Outline.covers(self, at: Int) -> Bool { @first_piece <= at <= @last_piece }
 
-// Whether no piece lies outside its task's outline.
+// Whether no piece that's still to do lies outside its task's outline.
 pub spec fn Plan.is_covered_by(self, outlines: [Outline]) -> Bool {
   every at, row in @rows {
-    if row.role is :work { row.task < outlines.size and outlines[row.task].covers(at) }
+    if row.role is :work and not row.is_done {
+      row.task < outlines.size and outlines[row.task].covers(at)
+    }
   }
 }
 
@@ -258,7 +260,7 @@ pub fn Plan.outlines(self) -> List<Outline> {
   for at, row in @rows {
     invariant every outline in outlines { outline.first_piece <= outline.last_piece < at }
     invariant every done, piece in @rows[..at] {
-      if piece.role is :work {
+      if piece.role is :work and not piece.is_done {
         piece.task < outlines.size and outlines[piece.task].covers(done)
       }
     }
@@ -269,6 +271,8 @@ pub fn Plan.outlines(self) -> List<Outline> {
         entry = start_milestone.take() else at
         outlines.push(Outline { entry, first_piece: at, last_piece: at, exit: at })
       } else {
+        is_resuming = @rows[outlines[row.task].first_piece].is_done and not row.is_done
+        if is_resuming { outlines[row.task].first_piece = at }
         outlines[row.task].last_piece = at
         outlines[row.task].exit = at
       }

@@ -133,11 +133,12 @@ fn dropped_links_section(models: Models) -> Text {
 
 // Such as "B starts 2 days earlier".
 fn describe_difference(models: Models, difference: Difference) -> Text {
-  id = models.schedule.tasks[difference.task].id
+  task = models.schedule.tasks[difference.task]
+  id = task.id
   if difference.day_off is some(day) { return "{id} works on {date_text(day)}, a day off" }
 
   (verb, gap) = if difference.start_gap().abs() > difference.finish_gap().abs() {
-    ("starts", difference.start_gap())
+    (if task.progress is :under_way(_, _) { "resumes" } else { "starts" }, difference.start_gap())
   } else {
     ("finishes", difference.finish_gap())
   }

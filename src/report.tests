@@ -110,7 +110,7 @@ test "every delay that differs has its own line, and is counted in the heading" 
   expect report(models, days).ends_with(text)
 
   open = jobs.filter(job => job.progress(status) is not :finished(_))
-  tried = open.size + open.count(job => job.days > 0)
+  tried = open.count(job => job.progress(status) is :not_started) + open.count(job => job.days > 0)
   same_finish = findings.count(finding => finding.original_slip == finding.converted_slip)
   expect text.lines()[0]
     == "Delays of {days} working days: {tried} tried, {findings.size} with different consequences, "
@@ -136,7 +136,9 @@ test "every delay that differs has its own line, and is counted in the heading" 
     moved = (count.to_int() else panic("a number")) * if direction == "later" { 1 } else { -1 }
     (was, now) = (finding.largest.original, finding.largest.converted)
     expect id == "T{finding.largest.task}"
-    expect moved == if verb == "starts" { now.start - was.start } else { now.finish - was.finish }
+    is_under_way = jobs[finding.largest.task].progress(status) is :under_way(_, _)
+    expect verb == "finishes" or verb == if is_under_way { "resumes" } else { "starts" }
+    expect moved == if verb != "finishes" { now.start - was.start } else { now.finish - was.finish }
     expect moved.abs() == max((now.start - was.start).abs(), (now.finish - was.finish).abs())
   }
 }
@@ -198,9 +200,12 @@ test "an explanation lists every task that's off after that task's delays" (
   }
 
   parts = explain(models, task, 2).split_text("\n\n").list()
-  expect parts.size == if jobs[task].days > 0 { 2 } else { 1 }
+  var kinds = List<DelayKind>()
+  if jobs[task].progress(status) is :not_started { kinds.push(:late_start) }
+  if jobs[task].days > 0 { kinds.push(:overrun) }
+  expect parts.size == kinds.size
   for at, text in parts {
-    kind = DelayKind.all[at]
+    kind = kinds[at]
     off = models.outcome(Delay { task, kind, days: 2 }).differences
     expect text.lines()[0]
       == "T{task}, {kind.label} of 2 working days: {off.size.with_noun("task")} off"

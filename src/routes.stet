@@ -12,15 +12,22 @@ pub data Route {
   wait_calendar: Frozen<Calendar>,
 }
 
-// Whether a task that's done in `span` reaches the anchor at `time`.
+// Whether a task with the dates `span` reaches the anchor at `time`.
 pub spec fn Anchor.is_at(self, task: Task, span: Span, time: Int) -> Bool {
   match self {
-    :start => time == span.start
-    :cut(days) => task.calendar.days_worked(span.start, time) == days
-      and task.calendar.works(time - 1)
-      and span.start < time
+    :start => time == task.whole(span).start
+    :cut(days) => if days > task.days_before_rest() {
+      ends_work(task.calendar, span.start, days - task.days_before_rest(), time)
+    } else {
+      ends_work(task.calendar, task.whole(span).start, days, time)
+    }
     :finish => time == span.finish
   }
+}
+
+// Whether `days` of work that begin at `from` end at `time`.
+spec fn ends_work(crew: Calendar, from: Int, days: Int, time: Int) -> Bool {
+  crew.days_worked(from, time) == days and crew.works(time - 1) and from < time
 }
 
 // Whether the route's waiting period is over by `limit`, with no delays.
@@ -63,7 +70,7 @@ pub fn route_to_finish(schedule: Schedule, dates: [Span], position: Size, link: 
 
   task = schedule.tasks[position]
   if not task.has_finish_held_by(link) { return none }
-  if link.lag >= 0 and link.due(dates[link.predecessor]) <= dates[position].finish {
+  if link.lag >= 0 and link.due(schedule.source(link, dates)) <= dates[position].finish {
     return route_by_lag(schedule, link)
   }
 
@@ -86,8 +93,15 @@ fn route_by_lag(schedule: Schedule, link: Link) -> Route {
     wait_calendar: link.lag_calendar,
   }
 
+  // The rest of a task under way can move without its start, so only what's done measures a lag.
+  last_cut = if earlier.progress is :under_way(_, days_done) {
+    Int(days_done)
+  } else {
+    earlier.days - 1
+  }
+
   is_part_of_work =
-    route.anchor is :start and 0 < link.lag < earlier.days and link.lag_calendar == earlier.calendar
+    route.anchor is :start and 0 < link.lag <= last_cut and link.lag_calendar == earlier.calendar
   if is_part_of_work { Route { ..route, anchor: :cut(link.lag), wait_days: 0 } } else { route }
 }
 
@@ -96,17 +110,13 @@ fn route_by_lag(schedule: Schedule, link: Link) -> Route {
 fn route_by_date(schedule: Schedule, dates: [Span], task: Task, link: Link, time: Day) -> Route? {
   claim if result is some(route) { route.ends_by(schedule, dates, time) }
 
-  span = dates[link.predecessor]
-  if time < span.start { return none }
+  start = schedule.source(link, dates).start
+  if time < start { return none }
 
-  calendar = schedule.tasks[link.predecessor].calendar
-  days_done = calendar.days_between(span.start, time)
-  (anchor, anchor_time) = if link.kind.from is :start or days_done == 0 {
-    (Anchor.start, span.start)
-  } else if time >= span.finish {
-    (Anchor.finish, span.finish)
+  (anchor, anchor_time) = if link.kind.from is :start {
+    (Anchor.start, start)
   } else {
-    (Anchor.cut(days_done), calendar.advance(span.start, days_done))
+    last_anchor_by(schedule.tasks[link.predecessor], dates[link.predecessor], time)
   }
 
   Route {
@@ -115,4 +125,20 @@ fn route_by_date(schedule: Schedule, dates: [Span], task: Task, link: Link, time
     wait_days: task.calendar.days_between(anchor_time, time),
     wait_calendar: task.calendar,
   }
+}
+
+// The last point in a task that it has reached by `time`, and when it got there.
+fn last_anchor_by(task: Task, span: Span, time: Day) -> (Anchor, Day) {
+  if time >= span.finish { return (:finish, span.finish) }
+
+  days = task.calendar.days_between(span.start, time)
+  if days > 0 {
+    return (:cut(task.days_before_rest() + days), task.calendar.advance(span.start, days))
+  }
+
+  // No work is done in the break before a task resumes.
+  start = task.whole(span).start
+  days_done = min(task.calendar.days_between(start, time), task.days_before_rest())
+  if days_done == 0 { return (:start, start) }
+  (:cut(days_done), task.calendar.advance(start, days_done))
 }

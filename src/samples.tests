@@ -25,7 +25,8 @@ pub type Status = Int where 0 <= it <= 16
 pub data Tie { back: Few = 0, kind: LinkKind, lag: Lag = 0, lag_crew: Crew? = none }
 
 // `began` is how many of its crew's days the job let pass before it started, and wraps around.
-pub type Stage = not_started | finished(began: Few)
+// The `days` of a job under way are those that remain.
+pub type Stage = not_started | under_way(began: Few) | finished(began: Few)
 
 pub data Job {
   days: Few,
@@ -40,6 +41,8 @@ pub data Job {
 pub fn Job.progress(self, status: Status?) -> Progress {
   past = @crew.days_in(span(0, status else 0))
   match @stage {
+    :under_way(began) if past.size > 0 and @days > 0 =>
+      :under_way(past[began % past.size], past.size - began % past.size)
     :finished(began) if past.size >= max(@days, 1) =>
       :finished(past[began % (past.size - max(@days, 1) + 1)])
     else => :not_started
@@ -61,6 +64,17 @@ pub fn Crew.holidays(self) -> List<Int> {
 
 pub fn Crew.calendar(self) -> Frozen<Calendar> {
   Frozen.of(Calendar.of(@name, @weekdays_worked(), @holidays()) else panic("every crew works"))
+}
+
+// The days on which a job under way was worked before the status date.
+pub fn Job.days_behind(self, status: Status?) -> List<Int> {
+  :under_way(start, _) = @progress(status) else return []
+  @crew.days_in(span(start - monday, status else 0))
+}
+
+// The whole job's start and finish, given the dates that the model has for it.
+pub fn Job.whole(self, status: Status?, dates: Span) -> Span {
+  Span { ..dates, start: @days_behind(status).first() else dates.start }
 }
 
 pub fn schedule_of(jobs: [Job], status: Status? = none) -> Schedule {
@@ -127,7 +141,8 @@ fn allows(tie: Tie, earlier: Job, earlier_span: Span, job: Job, tried: Span) -> 
   true
 }
 
-// Tries each start in turn, until every link allows it. `moved` sets one job's dates.
+// Tries each start in turn, until every link allows it. `moved` sets one job's dates. A job under
+// way has the dates of its rest.
 pub fn model_dates(jobs: [Job], status: Status? = none, moved: (Int, Span)? = none) -> List<Span> {
   var dates = List<Span>()
   for position, job in jobs {
@@ -141,12 +156,14 @@ pub fn model_dates(jobs: [Job], status: Status? = none, moved: (Int, Span)? = no
       continue
     }
 
-    var start = monday + max(job.not_before else 0, status else 0)
+    limit: Int = if job.progress(status) is :not_started { job.not_before else 0 } else { 0 }
+    sources = List.filled_by(position, at => jobs[at].whole(status, dates[at]))
+    var start = monday + max(limit, status else 0)
     loop {
       tried = Span { start, finish: job.crew.walk(start, job.days) }
       is_allowed = job.crew.works(start) and job.ties.all(tie => {
         earlier = predecessor_of(position, tie) else return true
-        allows(tie, jobs[earlier], dates[earlier], job, tried)
+        allows(tie, jobs[earlier], sources[earlier], job, tried)
       })
 
       if is_allowed {
@@ -165,6 +182,7 @@ pub fn model_dates(jobs: [Job], status: Status? = none, moved: (Int, Span)? = no
 pub fn sketch(plan: Plan) -> List<Text> {
   plan.rows.map(row => {
     var line = "T{row.task} {row.role} {row.days}"
+    if row.is_done { line += " done" }
     if not row.after.is_empty() { line += " after {row.after}" }
     if row.pin is some(pin) { line += " pinned {pin.day - monday}" }
     line

@@ -24,9 +24,10 @@ pub data Link {
 }
 
 // How far a task has got by the status date. `start` is the day on which it really started.
-pub type Progress = not_started | finished(start: Day)
+pub type Progress = not_started | under_way(start: Day, days_done: Size) | finished(start: Day)
 
 // A task is worked without a break, on its calendar's working days. With no days, it's a milestone.
+// If it's under way, its `days` and its dates are those of its rest, which may follow a break.
 pub data Task {
   id: Text,
   name: Text,
@@ -44,8 +45,20 @@ pub data Task {
 pub fn Task.actual_start(self) -> Day? {
   match @progress {
     :not_started => none
-    :finished(start) => start
+    :under_way(start, _) | :finished(start) => start
   }
+}
+
+// The days that a task under way has behind it. Any other task's are all in `days`.
+pub fn Task.days_before_rest(self) -> Size {
+  if @progress is :under_way(_, days_done) { days_done } else { 0 }
+}
+
+pub fn Task.total_days(self) -> Int { @days_before_rest() + @days }
+
+// When the whole task starts and finishes, given its dates.
+pub fn Task.whole(self, dates: Span) -> Span {
+  if @progress is :under_way(start, _) { Span { ..dates, start } } else { dates }
 }
 
 // The links that still hold the task, which a finished one has none of.
@@ -84,7 +97,15 @@ pub spec fn Schedule.may_finish(self, task: Task, link: Link, earlier: Span, fin
   }
 }
 
-pub spec fn Schedule.link_allows(self, task: Task, link: Link, earlier: Span, span: Span) -> Bool {
+pub spec fn Schedule.link_allows(self, task: Task, link: Link, dates: Span, span: Span) -> Bool {
+  // A link from the start of a task under way counts from the day that it really started.
+  predecessor = @tasks.get(link.predecessor) else return false
+  earlier = if predecessor.progress is :under_way(start, _) {
+    Span { start, finish: dates.finish }
+  } else {
+    dates
+  }
+
   if task.days > 0 and link.kind is :finish_to_finish | :start_to_finish {
     @may_finish(task, link, earlier, span.finish)
   } else {
@@ -125,6 +146,11 @@ pub spec fn Schedule.are_dates_if(self, dates: [Span], moved: Int, span: Span) -
   }
 }
 
+// When each whole task starts and finishes.
+pub spec fn Schedule.wholes(self, dates: [Span]) -> [Span] {
+  range_list(0, min(@tasks.size, dates.size)).map(at => @tasks[at].whole(dates[at]))
+}
+
 pub fn End.of(self, span: Span) -> Day {
   match self {
     :start => span.start
@@ -139,6 +165,11 @@ pub fn Link.due(self, predecessor: Span) -> Day {
   @lag_calendar.advance(@kind.from.of(predecessor), @lag)
 }
 
+// When a link's predecessor starts and finishes.
+pub fn Schedule.source(self, link: Link, dates: [Span]) -> Span {
+  @tasks[link.predecessor].whole(dates[link.predecessor])
+}
+
 // A milestone has only one end, so every link to it holds its start.
 pub fn Task.has_finish_held_by(self, link: Link) -> Bool { link.kind.to is :finish and @days > 0 }
 
@@ -148,11 +179,11 @@ pub fn Schedule.earliest_finish(self, task: Task, link: Link, dates: [Span]) -> 
   claim link.predecessor < dates.size
   claim if link.predecessor < @tasks.size {
     every finish: Day {
-      @may_finish(task, link, dates[link.predecessor], finish) == (finish >= result)
+      @may_finish(task, link, @source(link, dates), finish) == (finish >= result)
     }
   }
 
-  due = link.due(dates[link.predecessor])
+  due = link.due(@source(link, dates))
   if link.lag > 0 { return due }
   max(task.calendar.last_work_end(due), @tasks[link.predecessor].calendar.last_work_end(due))
 }
@@ -168,7 +199,7 @@ pub fn Schedule.earliest_start(self, task: Task, link: Link, dates: [Span]) -> D
     }
   }
 
-  if not task.has_finish_held_by(link) { return link.due(dates[link.predecessor]) }
+  if not task.has_finish_held_by(link) { return link.due(@source(link, dates)) }
   last_day = @earliest_finish(task, link, dates) - 1
   task.calendar.day(task.calendar.rank(last_day) - (task.days - 1))
 }
