@@ -107,13 +107,17 @@ test "one task's delays can be shown in full" with scenarios {
   })
 }
 
-// The report on s.json, from the heading of its delays on.
-fn delay_lines(options: Str) -> List<Text> {
+fn report_lines(options: Str) -> List<Text> {
   result = run_command("s.json --out new.csv {options}")
   expect result.exit_code == 0
-  lines = result.stdout.lines()
+  result.stdout.lines().map(line => Text(line))
+}
+
+// The report on s.json, from the heading of its delays on.
+fn delay_lines(options: Str) -> List<Text> {
+  lines = report_lines(options)
   heading = lines.find_where(line => line.starts_with("Delays of")) else panic("no such section")
-  lines[heading..].map(line => Text(line))
+  copy lines[heading..]
 }
 
 test "a delay that keeps a task's dates but has it work on a Saturday is listed" with scenarios {
@@ -264,9 +268,10 @@ test "a task that only the status date holds is pinned on its first day" with sc
       ],
       status_date: "2027-03-06",
     )
-    expect run_command("s.json --out new.csv --delay 1").stdout.lines() == [
+    expect report_lines("--delay 1") == [
       "Converted 2 tasks into 2 rows, with finish-to-start links alone.",
       "Every task keeps its dates, working days and cost. The project finishes on 2027-03-10.",
+      "Progress by 2027-03-06: 0 finished, 0 under way, 2 not started.",
       "",
       "Pinned dates: 1",
       "  Row  Task  Name  Not before  Why",
@@ -274,8 +279,177 @@ test "a task that only the status date holds is pinned on its first day" with sc
       "",
       "Links with no finish-to-start form: 0",
       "",
+      "Links out of sequence: 0",
+      "",
       "Delays of 1 working day: 4 tried, 0 with different consequences, 0 with a different project finish",
     ]
+  })
+}
+
+test "done work is pinned where it started, and gets no delays" with scenarios {
+  with_tool(() => {
+    write_schedule(
+      [
+        `{"id": "A", "days": 3, "actual_start": "2027-03-01", "actual_finish": "2027-03-04", "cost": 900}`,
+        `{"id": "B", "days": 5, "actual_start": "2027-03-05", "remaining": 4, "cost": 700, "start": "2027-03-05", "finish": "2027-03-15", "links": [{"from": "A"}]}`,
+        `{"id": "C", "days": 2, "links": [{"from": "B"}]}`,
+        `{"id": "D", "days": 2, "links": [{"from": "A"}]}`,
+      ],
+      status_date: "2027-03-10",
+    )
+    expect report_lines("--delay 2 --keep-calendars") == [
+      "Converted 4 tasks into 5 rows, with finish-to-start links alone.",
+      "Every task keeps its dates, working days and cost. The project finishes on 2027-03-17.",
+      "Progress by 2027-03-10: 1 finished, 1 under way, 2 not started.",
+      "",
+      "Pinned dates: 3",
+      "  Row  Task  Name  Not before  Why",
+      "  1    A     A     2027-03-01  it started on this day",
+      "  2    B     B     2027-03-05  it started on this day",
+      "  5    D     D     2027-03-10  the status date holds it",
+      "",
+      "Links with no finish-to-start form: 0",
+      "",
+      "Links out of sequence: 0",
+      "",
+      "Delays of 2 working days: 5 tried, 0 with different consequences, 0 with a different project finish",
+    ]
+    expect (read_file("new.csv") else "").lines()[1..] == [
+      "1,A,done,A,4,900.00,site,,2027-03-01,2027-03-01,2027-03-04",
+      "2,B (1 of 2),done,B,3,300.00,site,,2027-03-05,2027-03-05,2027-03-09",
+      "3,B (2 of 2),task,B,4,400.00,site,1;2,,2027-03-10,2027-03-15",
+      "4,C,task,C,2,0.00,site,3,,2027-03-16,2027-03-17",
+      "5,D,task,D,2,0.00,site,1,2027-03-10,2027-03-10,2027-03-11",
+    ]
+
+    expect report_lines("--delay 2 --explain A") == [
+      "Converted 4 tasks into 9 rows, with finish-to-start links alone.",
+      "Every task keeps its dates, working days and cost. The project finishes on 2027-03-17.",
+      "Progress by 2027-03-10: 1 finished, 1 under way, 2 not started.",
+      "",
+      "Pinned dates: 3",
+      "  Row  Task  Name  Not before  Why",
+      "  1    A     A     2027-03-01  it started on this day",
+      "  2    B     B     2027-03-05  it started on this day",
+      "  9    D     D     2027-03-10  the status date holds it",
+      "",
+      "Links with no finish-to-start form: 0",
+      "",
+      "Links out of sequence: 0",
+      "",
+      "Delays of 2 working days: 5 tried, 1 with different consequences, 0 with a different project finish",
+      "  Task  Delay       Original slip  New slip  Tasks off  Furthest off",
+      "  D     late start  0              0         1          D finishes 2 days earlier",
+      "  A slip is how many calendar days later the project finishes.",
+      "",
+      "A is finished.",
+    ]
+  })
+}
+
+test "links that the work didn't wait for are out of sequence" with scenarios {
+  with_tool(() => {
+    write_schedule(
+      [
+        `{"id": "GO", "days": 0, "actual_start": "2027-03-01", "actual_finish": "2027-03-01"}`,
+        `{"id": "SLAB", "days": 4, "actual_start": "2027-03-02", "actual_finish": "2027-03-05", "links": [{"from": "GO"}]}`,
+        `{"id": "FRAME", "days": 3, "links": [{"from": "SLAB", "lag": 7, "lag_calendar": "every day"}]}`,
+        `{"id": "DUCT", "days": 4, "actual_start": "2027-03-08", "remaining": 2, "not_before": "2027-03-22", "links": [{"from": "FRAME"}]}`,
+        `{"id": "SIGN", "days": 1, "actual_start": "2027-03-09", "actual_finish": "2027-03-09", "links": [{"from": "DUCT", "kind": "FF"}]}`,
+        `{"id": "CHECK", "days": 0, "links": [{"from": "SIGN"}]}`,
+      ],
+      status_date: "2027-03-10",
+    )
+    expect report_lines("--delay 2 --keep-calendars") == [
+      "Converted 6 tasks into 8 rows, with finish-to-start links alone.",
+      "Every task keeps its dates, working days and cost. The project finishes on 2027-03-19.",
+      "Progress by 2027-03-10: 3 finished, 1 under way, 2 not started.",
+      "",
+      "Pinned dates: 4",
+      "  Row  Task  Name  Not before  Why",
+      "  1    GO    GO    2027-03-01  it started on this day",
+      "  2    SLAB  SLAB  2027-03-02  it started on this day",
+      "  5    DUCT  DUCT  2027-03-08  it started on this day",
+      "  7    SIGN  SIGN  2027-03-09  it started on this day",
+      "",
+      "Links with no finish-to-start form: 0",
+      "",
+      "Links out of sequence: 2",
+      "  Task  Name  Link",
+      "  DUCT  DUCT  FS from FRAME",
+      "  SIGN  SIGN  FF from DUCT",
+      "",
+      "Delays of 2 working days: 4 tried, 0 with different consequences, 0 with a different project finish",
+    ]
+  })
+}
+
+test "a task under way only overruns, and is compared from the day that it resumes" with scenarios {
+  with_tool(() => {
+    write_schedule(
+      [
+        `{"id": "A", "days": 8, "actual_start": "2027-03-01", "remaining": 4}`,
+        `{"id": "B", "days": 6, "actual_start": "2027-03-03", "remaining": 3, "links": [{"from": "A", "kind": "SS", "lag": 2}, {"from": "A", "kind": "FF", "lag": 1}]}`,
+      ],
+      status_date: "2027-03-08",
+    )
+    expect report_lines("--delay 2 --keep-calendars --explain A") == [
+      "Converted 2 tasks into 8 rows, with finish-to-start links alone.",
+      "Every task keeps its dates, working days and cost. The project finishes on 2027-03-12.",
+      "Progress by 2027-03-08: 0 finished, 2 under way, 0 not started.",
+      "",
+      "Pinned dates: 2",
+      "  Row  Task  Name  Not before  Why",
+      "  1    A     A     2027-03-01  it started on this day",
+      "  5    B     B     2027-03-03  it started on this day",
+      "",
+      "Links with no finish-to-start form: 0",
+      "",
+      "Links out of sequence: 0",
+      "",
+      "Delays of 2 working days: 2 tried, 1 with different consequences, 0 with a different project finish",
+      "  Task  Delay    Original slip  New slip  Tasks off  Furthest off",
+      "  A     overrun  +4             +4        1          B resumes 2 days earlier",
+      "  A slip is how many calendar days later the project finishes.",
+      "",
+      "A, overrun of 2 working days: 1 task off",
+      "  Task  Name  In the original           In the new schedule",
+      "  B     B     2027-03-12 to 2027-03-16  2027-03-10 to 2027-03-16",
+    ]
+  })
+}
+
+test "stated dates are checked against the dates with progress" with scenarios {
+  with_tool(() => {
+    write_schedule(
+      [
+        `{"id": "A", "days": 5}`,
+        `{"id": "B", "days": 6, "actual_start": "2027-03-08", "remaining": 3, "start": "2027-03-08", "finish": "2027-03-19", "links": [{"from": "A"}]}`,
+        `{"id": "C", "days": 2, "start": "2027-03-23", "links": [{"from": "B", "kind": "SS", "lag": 4}]}`,
+      ],
+      status_date: "2027-03-10",
+    )
+    expect run_command("s.json --out new.csv")
+      == refusal(1, "C starts on 2027-03-12, not 2027-03-23")
+  })
+}
+
+test "progress that can't be true is refused, and its task is named" with scenarios {
+  with_tool(() => {
+    write_schedule(
+      [`{"id": "PIPE", "days": 3, "actual_start": "2027-03-08", "actual_finish": "2027-03-10"}`],
+      status_date: "2027-03-10",
+    )
+    expect run_command("s.json --out new.csv")
+      == refusal(1, "task PIPE: an actual date isn't before the status date")
+
+    write_schedule(
+      [`{"id": "PIPE", "days": 3, "actual_start": "2027-03-06", "remaining": 2}`],
+      status_date: "2027-03-10",
+    )
+    expect run_command("s.json --out new.csv")
+      == refusal(1, "task PIPE: an actual date is on its crew's day off")
+    expect read_file("new.csv") is none
   })
 }
 

@@ -6,7 +6,7 @@ import ./delays { Delay, Difference, Models }
 import ./export { row_id }
 import ./plan { Pin, Plan }
 import ./routes
-import ./schedule { Link }
+import ./schedule { Link, Schedule }
 
 pub fn report(models: Models, delay_days: Size) -> Text {
   claim if succeeds {
@@ -19,12 +19,10 @@ pub fn report(models: Models, delay_days: Size) -> Text {
     any pins_section(of) returned text { identical(of, models) and result.contains(text) }
   }
 
-  sections = [
-    summary(models),
-    pins_section(models),
-    dropped_links_section(models),
-    delays_section(models, delay_days),
-  ]
+  var links = dropped_links_section(models)
+  if models.schedule.status_date is not none { links += "\n" + out_of_sequence_section(models) }
+
+  sections = [summary(models), pins_section(models), links, delays_section(models, delay_days)]
 
   whole = sections.join("\n")
   prove appears_at(whole, sections[1], sections[0].size + 1)
@@ -37,6 +35,16 @@ fn summary(models: Models) -> Text {
   "Converted {tasks} into {rows}, with finish-to-start links alone.\n"
     + "Every task keeps its dates, working days and cost. "
     + "The project finishes on {date_of(models.last_day)}.\n"
+    + progress_line(models.schedule)
+}
+
+fn progress_line(schedule: Schedule) -> Text {
+  status_date = schedule.status_date else return ""
+  finished = schedule.tasks.count(task => task.progress is :finished(_))
+  under_way = schedule.tasks.count(task => task.progress is :under_way(_, _))
+  not_started = schedule.tasks.count(task => task.progress is :not_started)
+  "Progress by {date_of(status_date)}: "
+    + "{finished} finished, {under_way} under way, {not_started} not started.\n"
 }
 
 // A heading, with a table below it unless there are no rows.
@@ -129,6 +137,19 @@ fn dropped_links_section(models: Models) -> Text {
   }
 
   section("Links with no finish-to-start form: {rows.size}", ["Task", "Name", "Link"], rows)
+}
+
+fn out_of_sequence_section(models: Models) -> Text {
+  var rows = List<List<Text>>()
+  for task in models.schedule.tasks {
+    for link in task.links {
+      if models.schedule.is_out_of_sequence(task, link, models.dates) {
+        rows.push([task.id, task.name, describe_link(models, link)])
+      }
+    }
+  }
+
+  section("Links out of sequence: {rows.size}", ["Task", "Name", "Link"], rows)
 }
 
 // Such as "B starts 2 days earlier".

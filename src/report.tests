@@ -2,7 +2,7 @@ import csv
 import ./conversion { Target, plan_for }
 import ./delays { DelayKind }
 import ./export { to_csv }
-import ./samples { Few, Job, Status, Tie, schedule_of }
+import ./samples { Few, Job, Status, Tie, model_out_of_sequence, schedule_of }
 
 fn models_for(jobs: [Job], target: Target = :with_calendars, status: Status? = none) -> Models {
   schedule = schedule_of(jobs, status)
@@ -182,6 +182,25 @@ test "a link is listed as lost just if it leaves no link in the new schedule" (
       }
     }
   }
+}
+
+test "just the links that an actual date breaks are out of sequence" (
+  first: Job,
+  others: List<Job>,
+  status: Status,
+) {
+  jobs = [copy first] + others
+  var expected = List<List<Text>>()
+  for at in 0..jobs.size {
+    for (tie, earlier) in model_out_of_sequence(jobs, status, at) {
+      lag = if tie.lag == 0 { "" } else { signed(tie.lag) }
+      expected.push(["T{at}", "Task {at}", "{tie.kind.code}{lag} from T{earlier}"])
+    }
+  }
+
+  text = out_of_sequence_section(models_for(jobs, status: status))
+  expect text.lines()[0] == "Links out of sequence: {expected.size}"
+    and table_rows(text) == expected
 }
 
 test "an explanation lists every task that's off after that task's delays" (

@@ -178,6 +178,24 @@ pub fn model_dates(jobs: [Job], status: Status? = none, moved: (Int, Span)? = no
   dates
 }
 
+// The job's ties that its actual start or finish breaks, with the predecessor of each.
+pub fn model_out_of_sequence(jobs: [Job], status: Status?, position: Int) -> List<(Tie, Int)> {
+  dates = model_dates(jobs, status)
+  job = jobs[position]
+  job.ties.filter_map(tie => {
+    earlier = try predecessor_of(position, tie)
+    is_actual = match job.progress(status) {
+      :not_started => false
+      :under_way(_, _) => tie.kind is :finish_to_start | :start_to_start
+      :finished(_) => true
+    }
+
+    source = jobs[earlier].whole(status, dates[earlier])
+    is_allowed = allows(tie, jobs[earlier], source, job, job.whole(status, dates[position]))
+    if is_actual and not is_allowed { (tie, earlier) } else { none }
+  })
+}
+
 // A line for each row, such as "T1 work 3 after [0, 2] pinned 7".
 pub fn sketch(plan: Plan) -> List<Text> {
   plan.rows.map(row => {

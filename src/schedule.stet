@@ -204,6 +204,13 @@ pub fn Schedule.earliest_start(self, task: Task, link: Link, dates: [Span]) -> D
   task.calendar.day(task.calendar.rank(last_day) - (task.days - 1))
 }
 
+// Whether the link leads to an actual start or finish that's earlier than it allows.
+pub fn Schedule.is_out_of_sequence(self, task: Task, link: Link, dates: [Span]) -> Bool {
+  start = task.actual_start() else return false
+  if task.progress is :under_way(_, _) and task.has_finish_held_by(link) { return false }
+  start < @earliest_start(task, link, dates)
+}
+
 // `dates` has those of the tasks before this one.
 fn Schedule.place(self, task: Task, dates: [Span]) -> Span {
   claim if dates.size <= @tasks.size { @is_earliest(task, dates, result) }
