@@ -235,6 +235,35 @@ test "a delay is unlisted just if every task has the same dates, and is worked o
   }
 }
 
+// This goes by the dates alone, and not by which rows or tasks are marked as done.
+test "no delay changes the past, in either schedule" (
+  first: Job,
+  others: List<Job>,
+  status: Status,
+  target: Target,
+  extra: Few,
+) {
+  models = models_for([copy first] + others, target, status)
+  is_past =
+    List.filled_by(models.plan.rows.size, at => models.plan.dates[at].start < monday + status)
+  for delay in models.delays(extra + 1) {
+    delayed = models.delayed_span(delay)
+    for task, dates in models.schedule.dates_if(models.dates, delay.task, delayed) {
+      expect min(dates.start, models.dates[task].start) >= monday + status
+        or dates == models.dates[task]
+    }
+
+    for at, dates in models.row_dates(delay, delayed) {
+      if models.plan.rows[at].role is :lag(_) | :days_off { continue }
+      expect if is_past[at] {
+        dates == models.plan.dates[at]
+      } else {
+        dates.start >= monday + status
+      }
+    }
+  }
+}
+
 test "with calendars, links to a start with no lead respond to every delay as they did" (
   first: Job,
   others: List<Job>,

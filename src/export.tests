@@ -62,6 +62,33 @@ test "the imported file gives every task its dates, days and cost" (
   expect lines.all(line => line.kind is not :wait or (line.cost == 0 and line.days > 0))
 }
 
+test "just the work that's been done is before the status date, and it follows no other task" (
+  jobs: List<Job>,
+  status: Status,
+  target: Target,
+) {
+  lines = csv.decode<Line>(csv_for(jobs, target, status), ',')
+  for position, job in jobs {
+    own = lines.filter(line => line.original == "T{position}")
+    days_done = if job.progress(status) is :finished(_) {
+      Int(job.days)
+    } else {
+      job.days_behind(status).size
+    }
+
+    expect own.filter(line => line.kind is :done).sum(line => line.days) == days_done
+    expect own.all(line => line.kind is not :done or line.finish < date_of(monday + status))
+    expect own.all(line => line.kind is not :task or line.start >= date_of(monday + status))
+
+    last_done = own.find_last_where(line => line.kind is :done) else continue
+    for line in own[..last_done + 1] {
+      for id in line.predecessors.split(';').filter_map(word => word.to_int()) {
+        expect lines[id - 1].original == line.original
+      }
+    }
+  }
+}
+
 test "every line shows the kind, the dates and the links that importing it gives" (
   jobs: List<Job>,
   status: Status?,

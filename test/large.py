@@ -37,10 +37,10 @@ def random_task(number):
     }
 
 
-def convert(*options):
+def convert(*options, **fields):
     """Returns the rows, once their pins have been compared with the report's."""
     with open("in.json", "w") as file:
-        json.dump({"start": str(START), "calendars": CALENDARS, "tasks": tasks}, file)
+        json.dump({"start": str(START), "calendars": CALENDARS, "tasks": tasks, **fields}, file)
     command = [os.environ["PROGRAM"], "in.json", "--out", "out.csv", *options]
     report = subprocess.run(command, check=True, capture_output=True, text=True).stdout
     with open("out.csv", newline="") as file:
@@ -69,9 +69,46 @@ def check_links_give_dates(rows):
         if row["not_before"]:
             limits.append(date.fromisoformat(row["not_before"]))
         ends[row["id"]] = max(limits) + timedelta(int(row["days"]))
-        if row["kind"] not in ("milestone", "finish milestone"):
+        if int(row["days"]) > 0:
             assert row["start"] == str(max(limits)), row
             assert row["finish"] == str(ends[row["id"]] - timedelta(1)), row
+
+
+def working_days(task, first, end):
+    calendar = next(each for each in CALENDARS if each["name"] == task["calendar"])
+    days = (first + timedelta(offset) for offset in range((end - first).days))
+    return [
+        str(day)
+        for day in days
+        if WEEK[day.weekday()] in calendar["week"] and str(day) not in calendar.get("holidays", [])
+    ]
+
+
+def add_progress(task, status):
+    """Starts most tasks near their planned start, and leaves some of them unfinished."""
+    planned = date.fromisoformat(task.pop("start"))
+    del task["finish"]
+    past = working_days(task, max(START, planned + timedelta(rng.randint(-9, 9))), status)
+    if not past or rng.random() < 0.02:
+        return
+    task["actual_start"] = past[0]
+    if task["days"] == 0:
+        task["actual_finish"] = past[0]
+    elif len(past) >= task["days"] and rng.random() < 0.95:
+        task["actual_finish"] = past[task["days"] - 1]
+    else:
+        task["remaining"] = rng.randint(1, 20)
+        task["days"] = len(past) + task["remaining"]
+
+
+def check_progress(rows, dates, status):
+    for row in rows:
+        if row["kind"] in ("done", "task"):
+            assert (row["start"] < status) == (row["finish"] < status) == (row["kind"] == "done"), row
+    for task in tasks:
+        start, finish = dates[task["id"]]
+        assert start == task["actual_start"] if "actual_start" in task else start >= status, task
+        assert finish == task["actual_finish"] if "actual_finish" in task else finish >= status, task
 
 
 tasks = [random_task(number) for number in range(3000)]
@@ -86,3 +123,15 @@ assert dates == check_totals_and_get_dates(convert("--keep-calendars"))
 for task in tasks:
     task["start"], task["finish"] = dates[task["id"]]
 assert convert() == flat
+
+# The same job, halfway through.
+status = sorted(start for start, _ in dates.values())[len(tasks) // 2]
+for task in tasks:
+    add_progress(task, date.fromisoformat(status))
+flat = convert(status_date=status)
+check_links_give_dates(flat)
+dates = check_totals_and_get_dates(flat)
+check_progress(flat, dates, status)
+with_calendars = convert("--keep-calendars", status_date=status)
+assert dates == check_totals_and_get_dates(with_calendars)
+check_progress(with_calendars, dates, status)

@@ -18,6 +18,18 @@ grep -qF 'Converted 1 task into 1,043,549 rows' report
 grep -qF 'finishes on 9999-12-31' report
 tail -n 1 out.csv | grep -qF '9999-12-27,9999-12-31'
 
+# So is the longest task that can be under way, which has one day left.
+cat > in.json <<END
+{"start": "0000-01-03", "status_date": "9999-12-31",
+ "calendars": [{"name": "site", "week": ["mon", "tue", "wed", "thu", "fri"]}],
+ "tasks": [{"id": "A", "days": 1, "cost": 92233720368547758.07,
+            "actual_start": "0000-01-03", "remaining": 1}]}
+END
+"$PROGRAM" in.json --out out.csv --delay 3652425 > report
+grep -qF 'Converted 1 task into 1,043,550 rows' report
+tail -n 2 out.csv | grep -q ',done,.*,9999-12-27,9999-12-30'
+tail -n 1 out.csv | grep -q ',task,.*,9999-12-31,9999-12-31'
+
 one_task 6 -92233720368547758.07
 "$PROGRAM" in.json --out out.csv > report
 grep -qF ',-15372286728091293.01,' out.csv
