@@ -17,6 +17,8 @@ pub Mismatch is Shown {
 }
 
 pub fn plan_for(schedule: Schedule, target: Target) -> Plan {
+  proved require schedule.has_sound_progress()
+
   // Every task keeps its dates. This follows from the conversion itself, and not from the checks.
   claim if succeeds {
     result.start == schedule.start and result.keeps(schedule.wholes(schedule.dates()))
@@ -51,7 +53,7 @@ pub fn plan_for(schedule: Schedule, target: Target) -> Plan {
 spec fn are_as_stated(tasks: [Task], dates: [Span]) -> Bool {
   tasks.size == dates.size and every at, task in tasks {
     first_day = if task.progress is :under_way(start, _) { start } else { dates[at].start }
-    last_day = if task.days == 0 { first_day } else { dates[at].finish - 1 }
+    last_day = if task.days == 0 { dates[at].start } else { dates[at].finish - 1 }
     (task.stated_start else first_day) == first_day
       and (task.stated_finish else last_day) == last_day
   }

@@ -106,7 +106,9 @@ spec fn begins_at(crew: Calendar, ready: Int, pin: Pin?, start: Int) -> Bool {
 // A task keeps its own earliest date. It gets a new pin only if it would otherwise start too soon.
 fn choose_pin(schedule: Schedule, dates: [Span], position: Size, ready: Int) -> Pin? {
   spec own = schedule.tasks[position]
-  spec is_free = schedule.are_dates(dates) and ready <= dates[position].start
+  spec is_free = schedule.are_dates(dates)
+    and ready <= dates[position].start
+    and own.progress is not :finished(_)
   claim if is_free {
     begins_at(own.calendar, ready, result, dates[position].start)
   }
@@ -136,8 +138,41 @@ fn choose_pin(schedule: Schedule, dates: [Span], position: Size, ready: Int) -> 
   Pin { day: start, reason: :status_date }
 }
 
+spec fn Builder.starts_at(self, row: Row, crew: Calendar, start: Int) -> Bool {
+  begins_at(crew, latest_finish(@plan.start, row.after, @plan.dates), row.pin, start)
+}
+
+// Whether a task with the dates `span` has done `days` of its work just at `time`.
+spec fn has_done(task: Task, span: Span, days: Int, time: Day) -> Bool {
+  if task.progress is :under_way(start, days_done) and days <= days_done {
+    task.calendar.is_placed(Span { start, finish: time }, start, days)
+  } else {
+    task.calendar.is_placed(
+      Span { ..span, finish: time },
+      span.start,
+      days - task.days_before_rest(),
+    )
+  }
+}
+
 // Makes `row` wait for the task's links, as the first of its rows that's still to do.
 fn Builder.hold(edit self, schedule: Schedule, dates: [Span], needs: Needs, take row: Row) -> Row {
+  spec start = dates[(old row).task].start
+  proved require schedule.are_dates(dates) and row.task < dates.size
+  proved require schedule.tasks[row.task].progress is not :finished(_)
+  proved require needs.end_within(schedule, dates, dates[row.task])
+  proved require @has_anchors_of(schedule, dates) and @plan.has_rows(row.after)
+  proved require every earlier in row.after { @plan.dates[earlier].finish <= dates[row.task].start }
+  claim @plan.has_rows(result.after) and @plan.extends(old @plan)
+  claim identical(@anchor_rows, old @anchor_rows)
+  claim every at in (old @plan).rows.size..@plan.rows.size {
+    @plan.rows[at].task == (old row).task and @plan.rows[at].role is :lag(_)
+  }
+
+  claim identical(result, Row { ..old row, after: result.after, pin: result.pin, is_done: false })
+  claim @starts_at(result, schedule.tasks[result.task].calendar, start)
+    and result.pin?.reason is not some(:started)
+
   after = row.after + @follow(row.task, needs.to_start)
   pin = choose_pin(schedule, dates, row.task, @plan.ready_time(after, @plan.dates))
   Row { ..row, after, pin, is_done: false }
@@ -145,6 +180,7 @@ fn Builder.hold(edit self, schedule: Schedule, dates: [Span], needs: Needs, take
 
 fn Builder.add_task(edit self, schedule: Schedule, dates: [Span], position: Size, needs: Needs) {
   proved require schedule.are_dates(dates) and position < dates.size
+  proved require schedule.could_have_done(schedule.tasks[position])
   proved require needs.end_within(schedule, dates, dates[position])
   proved require @has_anchors_of(schedule, dates) and @plan.stays_within(schedule.wholes(dates))
   claim @has_anchors_of(schedule, dates) and @plan.stays_within(schedule.wholes(dates))
@@ -152,6 +188,11 @@ fn Builder.add_task(edit self, schedule: Schedule, dates: [Span], position: Size
   claim if (old @plan).has_calendars_of(schedule.tasks) { @plan.has_calendars_of(schedule.tasks) }
 
   task = schedule.tasks[position]
+  spec span = dates[position]
+  spec whole = task.whole(span)
+  prove task.calendar.is_placed(span, span.start, task.days)
+    and schedule.start <= whole.start <= span.start
+  prove schedule.wholes(dates)[position] == whole
   blank = Row { task: position, role: :work, calendar: task.calendar }
   var next = if task.actual_start() is some(day) {
     Row { ..blank, pin: Pin { day, reason: :started }, is_done: true }
@@ -167,17 +208,44 @@ fn Builder.add_task(edit self, schedule: Schedule, dates: [Span], position: Size
 
   var days_done = 0
   cuts = cuts_among(needs.anchors) + [Int(task.days_before_rest())]
-  for piece in pieces.split(task.total_days(), task.cost, cuts) {
+  parts = pieces.split(task.total_days(), task.cost, cuts)
+  spec first = @plan.rows.size
+  for at, piece in parts {
+    invariant @has_anchors_of(schedule, dates) and @plan.stays_within(schedule.wholes(dates))
+    invariant @plan.extends(old @plan) and @plan.has_rows(next.after)
+    invariant days_done == parts[..at].sum(part => part.days)
+    invariant next.task == position
+      and next.role is :work
+      and identical(next.calendar, task.calendar)
+    invariant if at == 0 {
+      @starts_at(next, task.calendar, whole.start)
+        and @plan.rows.size == first
+        and (next.is_done or next.pin?.reason is not some(:started))
+    } else {
+      next.pin is none
+        and next.after.size == 1
+        and @plan.is_piece(first, position)
+        and @plan.dates[first].start == whole.start
+        and @plan.is_piece(next.after[0], position)
+        and has_done(task, span, days_done, @plan.dates[next.after[0]].finish)
+    }
+
+    prove days_done + piece.days <= task.total_days()
+    prove not (days_done < task.days_before_rest() < days_done + piece.days)
     is_resuming = task.progress is :under_way(_, days) and days_done == days
     if is_resuming { next = @hold(schedule, dates, needs, next) }
 
     row = @plan.add(Row { ..next, days: piece.days, cost: piece.cost })
+    prove has_done(task, span, days_done + piece.days, @plan.dates[row].finish)
+    prove whole.start <= @plan.dates[row].start <= @plan.dates[row].finish <= span.finish
     days_done += piece.days
     if days_done < task.total_days() { @anchor_rows[(position, :cut(days_done))] = row }
     next = Row { ..next, pin: none, after: [row] }
   }
 
   var exit = next.after[0]
+  spec last = exit
+  prove @plan.dates[last].finish == span.finish
   if not needs.to_finish.is_empty() {
     after = [exit] + @follow(position, needs.to_finish)
 
@@ -186,6 +254,8 @@ fn Builder.add_task(edit self, schedule: Schedule, dates: [Span], position: Size
     exit = @plan.add(Row { ..blank, role: :finish_milestone, calendar, after })
   }
 
+  prove @plan.dates[exit].finish == span.finish
+  prove @plan.is_piece(last, position) and @plan.dates[last].finish == span.finish
   @anchor_rows[(position, :finish)] = exit
   if task.days == 0 { @anchor_rows[(position, :start)] = exit }
 }
@@ -196,7 +266,7 @@ fn cuts_among(anchors: Set<Anchor>) -> List<Int> {
 
 // `dates` are the schedule's own.
 pub fn convert(schedule: Schedule, dates: [Span]) -> Plan {
-  proved require schedule.are_dates(dates)
+  proved require schedule.are_dates(dates) and schedule.has_sound_progress()
   claim result.start == schedule.start and result.keeps(schedule.wholes(dates))
   claim result.has_calendars_of(schedule.tasks)
 

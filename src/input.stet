@@ -162,6 +162,8 @@ fn progress_of(
 }
 
 pub fn read(source: [u8]) -> Schedule {
+  claim if succeeds { result.has_sound_progress() }
+
   // Some Windows programs begin a file with a byte-order mark.
   file = json.decode_strict<ScheduleFile>(source.strip_prefix("\u{feff}") else source)
   if file.tasks.is_empty() { fail Problem.no_tasks }

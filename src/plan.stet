@@ -235,20 +235,19 @@ pub spec fn Plan.suits_crews(self, tasks: [Task]) -> Bool {
 
 // Where an original task is among the rows.
 pub data Outline {
-  entry: Size,        // Its start milestone, or else its first piece.
-  first_piece: Size,  // For a task under way, the first of its rest.
+  entry: Size,  // Its start milestone, or else its first piece.
+  first_piece: Size,
+  compared_from: Size,  // The piece that it resumes with if it's under way, or else its first.
   last_piece: Size,
   exit: Size,  // Its finish milestone, or else its last piece.
 }
 
 spec fn Outline.covers(self, at: Int) -> Bool { @first_piece <= at <= @last_piece }
 
-// Whether no piece that's still to do lies outside its task's outline.
+// Whether no piece lies outside its task's outline.
 pub spec fn Plan.is_covered_by(self, outlines: [Outline]) -> Bool {
   every at, row in @rows {
-    if row.role is :work and not row.is_done {
-      row.task < outlines.size and outlines[row.task].covers(at)
-    }
+    if row.role is :work { row.task < outlines.size and outlines[row.task].covers(at) }
   }
 }
 
@@ -260,7 +259,7 @@ pub fn Plan.outlines(self) -> List<Outline> {
   for at, row in @rows {
     invariant every outline in outlines { outline.first_piece <= outline.last_piece < at }
     invariant every done, piece in @rows[..at] {
-      if piece.role is :work and not piece.is_done {
+      if piece.role is :work {
         piece.task < outlines.size and outlines[piece.task].covers(done)
       }
     }
@@ -269,10 +268,16 @@ pub fn Plan.outlines(self) -> List<Outline> {
       :start_milestone => start_milestone = at
       :work => if row.task == outlines.size {
         entry = start_milestone.take() else at
-        outlines.push(Outline { entry, first_piece: at, last_piece: at, exit: at })
+        outlines.push(Outline {
+          entry,
+          first_piece: at,
+          compared_from: at,
+          last_piece: at,
+          exit: at,
+        })
       } else {
-        is_resuming = @rows[outlines[row.task].first_piece].is_done and not row.is_done
-        if is_resuming { outlines[row.task].first_piece = at }
+        is_resuming = @rows[outlines[row.task].last_piece].is_done and not row.is_done
+        if is_resuming { outlines[row.task].compared_from = at }
         outlines[row.task].last_piece = at
         outlines[row.task].exit = at
       }
@@ -286,5 +291,5 @@ pub fn Plan.outlines(self) -> List<Outline> {
 
 // The original task's dates, given those of the rows.
 pub fn Outline.span(self, dates: [Span]) -> Span {
-  Span { start: dates[@first_piece].start, finish: dates[@exit].finish }
+  Span { start: dates[@compared_from].start, finish: dates[@exit].finish }
 }

@@ -23,8 +23,8 @@ test "a task runs from its first piece to its finish milestone" {
   _ = plan.add(row(1, :lag(0), 1, [2]))
   _ = plan.add(row(1, :finish_milestone, 0, [3, 4]))
   expect plan.outlines() == [
-    Outline { entry: 0, first_piece: 1, last_piece: 2, exit: 2 },
-    Outline { entry: 3, first_piece: 3, last_piece: 3, exit: 5 },
+    Outline { entry: 0, first_piece: 1, compared_from: 1, last_piece: 2, exit: 2 },
+    Outline { entry: 3, first_piece: 3, compared_from: 3, last_piece: 3, exit: 5 },
   ]
   expect plan.outlines().map(outline => outline.span(plan.dates)) == [span(0, 2), span(1, 3)]
 }

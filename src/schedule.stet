@@ -72,6 +72,21 @@ pub data Schedule { start: Day, status_date: Day? = none, tasks: List<Task> }
 // The first day for work that's still to do.
 pub fn Schedule.first_open_day(self) -> Day { max(@start, @status_date else @start) }
 
+// Whether the task started on a working day of the project, and did its days by the status date.
+pub spec fn Schedule.could_have_done(self, task: Task) -> Bool {
+  start = task.actual_start() else return true
+  status_date = @status_date else return false
+  days_passed = task.calendar.days_worked(start, status_date)
+  @start <= start < status_date and task.calendar.works(start) and match task.progress {
+    :under_way(_, days_done) => days_done == days_passed and task.days > 0
+    else => task.days <= days_passed
+  }
+}
+
+pub spec fn Schedule.has_sound_progress(self) -> Bool {
+  every task in @tasks { @could_have_done(task) }
+}
+
 // Whether the link's lag has run out by `time`, given its predecessor's dates.
 pub spec fn Link.is_over(self, predecessor: Span, time: Int) -> Bool {
   from = if @kind is :start_to_start | :start_to_finish {
