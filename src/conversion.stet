@@ -27,6 +27,9 @@ pub fn plan_for(schedule: Schedule, target: Target) -> Plan {
   // With no delays, no piece is worked on a day off.
   claim if succeeds { result.suits_crews(schedule.tasks) }
 
+  // Done work is over by the status date, and no other begins before it.
+  claim if succeeds { result.is_split_at(schedule.first_open_day()) }
+
   // The checks also cover the outlines, by which delays are compared.
   claim if succeeds {
     keeps_dates(schedule, result) and keeps_totals(schedule, result)

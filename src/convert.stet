@@ -12,21 +12,25 @@ type Needs {
   anchors: Set<Anchor> = Set(),  // Where routes to other tasks leave it.
 }
 
-// Whether no route would hold the task later than its original dates.
-spec fn Needs.end_within(self, schedule: Schedule, dates: [Span], span: Span) -> Bool {
-  (every route in @to_start { route.ends_by(schedule, dates, span.start) })
+// Whether no route would hold the task later than its original dates, or hold a finished one at
+// all.
+spec fn Needs.end_within(self, schedule: Schedule, dates: [Span], position: Int) -> Bool {
+  task = schedule.tasks.get(position) else return false
+  span = dates.get(position) else return false
+  (task.progress is not :finished(_) or (@to_start.is_empty() and @to_finish.is_empty()))
+    and (every route in @to_start { route.ends_by(schedule, dates, span.start) })
     and every route in @to_finish { route.ends_by(schedule, dates, span.finish) }
 }
 
 fn find_needs(schedule: Schedule, dates: [Span]) -> List<Needs> {
   proved require schedule.are_dates(dates)
   claim result.size == dates.size
-  claim every at in 0..dates.size { result[at].end_within(schedule, dates, dates[at]) }
+  claim every at in 0..dates.size { result[at].end_within(schedule, dates, at) }
 
   var needs = List<Needs>()
   for at, task in schedule.tasks {
     invariant needs.size == at
-    invariant every done in 0..at { needs[done].end_within(schedule, dates, dates[done]) }
+    invariant every done in 0..at { needs[done].end_within(schedule, dates, done) }
 
     to_start =
       task.open_links().filter_map(link => routes.route_to_start(schedule, dates, at, link))
@@ -160,7 +164,7 @@ fn Builder.hold(edit self, schedule: Schedule, dates: [Span], needs: Needs, take
   spec start = dates[(old row).task].start
   proved require schedule.are_dates(dates) and row.task < dates.size
   proved require schedule.tasks[row.task].progress is not :finished(_)
-  proved require needs.end_within(schedule, dates, dates[row.task])
+  proved require needs.end_within(schedule, dates, row.task)
   proved require @has_anchors_of(schedule, dates) and @plan.has_rows(row.after)
   proved require every earlier in row.after { @plan.dates[earlier].finish <= dates[row.task].start }
   claim @plan.has_rows(result.after) and @plan.extends(old @plan)
@@ -181,11 +185,13 @@ fn Builder.hold(edit self, schedule: Schedule, dates: [Span], needs: Needs, take
 fn Builder.add_task(edit self, schedule: Schedule, dates: [Span], position: Size, needs: Needs) {
   proved require schedule.are_dates(dates) and position < dates.size
   proved require schedule.could_have_done(schedule.tasks[position])
-  proved require needs.end_within(schedule, dates, dates[position])
+  proved require needs.end_within(schedule, dates, position)
   proved require @has_anchors_of(schedule, dates) and @plan.stays_within(schedule.wholes(dates))
   claim @has_anchors_of(schedule, dates) and @plan.stays_within(schedule.wholes(dates))
   claim @plan.extends(old @plan) and @plan.spans(position, schedule.wholes(dates)[position])
   claim if (old @plan).has_calendars_of(schedule.tasks) { @plan.has_calendars_of(schedule.tasks) }
+  spec today = schedule.first_open_day()
+  claim if (old @plan).is_split_at(today) { @plan.is_split_at(today) }
 
   task = schedule.tasks[position]
   spec span = dates[position]
@@ -193,6 +199,7 @@ fn Builder.add_task(edit self, schedule: Schedule, dates: [Span], position: Size
   prove task.calendar.is_placed(span, span.start, task.days)
     and schedule.start <= whole.start <= span.start
   prove schedule.wholes(dates)[position] == whole
+  prove task.progress is :finished(_) or today <= span.start <= span.finish
   blank = Row { task: position, role: :work, calendar: task.calendar }
   var next = if task.actual_start() is some(day) {
     Row { ..blank, pin: Pin { day, reason: :started }, is_done: true }
@@ -217,6 +224,14 @@ fn Builder.add_task(edit self, schedule: Schedule, dates: [Span], position: Size
     invariant next.task == position
       and next.role is :work
       and identical(next.calendar, task.calendar)
+    invariant next.may_follow(@plan.rows)
+      and next.is_done == match task.progress {
+        :not_started => false
+        :under_way(_, days) => days_done <= days
+        :finished(_) => true
+      }
+
+    invariant if (old @plan).is_split_at(today) { @plan.is_split_at(today) }
     invariant if at == 0 {
       @starts_at(next, task.calendar, whole.start)
         and @plan.rows.size == first
@@ -238,6 +253,7 @@ fn Builder.add_task(edit self, schedule: Schedule, dates: [Span], position: Size
     row = @plan.add(Row { ..next, days: piece.days, cost: piece.cost })
     prove has_done(task, span, days_done + piece.days, @plan.dates[row].finish)
     prove whole.start <= @plan.dates[row].start <= @plan.dates[row].finish <= span.finish
+    prove @plan.rows[row].keeps_its_side(today, @plan.dates[row])
     days_done += piece.days
     if days_done < task.total_days() { @anchor_rows[(position, :cut(days_done))] = row }
     next = Row { ..next, pin: none, after: [row] }
@@ -248,10 +264,12 @@ fn Builder.add_task(edit self, schedule: Schedule, dates: [Span], position: Size
   prove @plan.dates[last].finish == span.finish
   if not needs.to_finish.is_empty() {
     after = [exit] + @follow(position, needs.to_finish)
+    prove if (old @plan).is_split_at(today) { @plan.is_split_at(today) }
 
     // On the crew's calendar, this would slip from Friday evening to Monday morning.
     calendar = Frozen.of(Calendar.every_day())
     exit = @plan.add(Row { ..blank, role: :finish_milestone, calendar, after })
+    prove @plan.rows[exit].keeps_its_side(today, @plan.dates[exit])
   }
 
   prove @plan.dates[exit].finish == span.finish
@@ -268,7 +286,7 @@ fn cuts_among(anchors: Set<Anchor>) -> List<Int> {
 pub fn convert(schedule: Schedule, dates: [Span]) -> Plan {
   proved require schedule.are_dates(dates) and schedule.has_sound_progress()
   claim result.start == schedule.start and result.keeps(schedule.wholes(dates))
-  claim result.has_calendars_of(schedule.tasks)
+  claim result.has_calendars_of(schedule.tasks) and result.is_split_at(schedule.first_open_day())
 
   var builder = Builder { plan: Plan(schedule.start) }
   for position, needs in find_needs(schedule, dates) {

@@ -2,7 +2,7 @@
 import cores
 import ./calendar { Day, Span }
 import ./plan { Outline, Plan }
-import ./schedule { Schedule }
+import ./schedule { Schedule, delay_keeps_past }
 
 pub table DelayKind | label: Str {
   late_start        | "late start"
@@ -46,6 +46,7 @@ pub type Models {
 }
   claim @schedule.are_dates(@dates) and is_last_day(@dates, @last_day)
   claim @plan.suits_crews(@schedule.tasks) and @plan.is_covered_by(@outlines)
+  claim @plan.is_split_at(@schedule.first_open_day())
 
 // The last day on which any task is worked, or a milestone falls.
 spec fn is_last_day(dates: [Span], day: Int) -> Bool {
@@ -54,7 +55,7 @@ spec fn is_last_day(dates: [Span], day: Int) -> Bool {
 }
 
 pub fn Models.new(take schedule: Schedule, take plan: Plan) -> Models {
-  proved require plan.suits_crews(schedule.tasks)
+  proved require plan.suits_crews(schedule.tasks) and plan.is_split_at(schedule.first_open_day())
 
   dates = schedule.dates()
   Models { last_day: last_day_of(dates), outlines: plan.outlines(), schedule, dates, plan }
@@ -99,6 +100,7 @@ fn Models.delayed_span(self, delay: Delay) -> Span {
   spec crew = @schedule.tasks[delay.task].calendar
   spec work = @schedule.tasks[delay.task].days
   spec planned = @dates[delay.task].start
+  claim result.start >= planned
   claim match delay.kind {
     :late_start => crew.days_worked(planned, result.start) == delay.days
       and crew.is_placed(result, result.start, work)
@@ -208,11 +210,22 @@ pub fn Models.outcome(self, delay: Delay) -> Outcome {
       == any listed in result.differences { listed.task == task }
   }
 
+  // No delay moves work that's done, or puts any other before the status date, in either schedule.
+  spec today = @schedule.first_open_day()
+  claim if @can_happen(delay) { @schedule.keeps_past(@dates, in_original) }
+  claim every at, row in @plan.rows {
+    row.keeps_its_side(today, in_rows[at]) and if row.is_done { in_rows[at] == @plan.dates[at] }
+  }
+
   claim is_last_day(in_original, @last_day + result.original_slip)
   claim is_last_day(in_plan, @last_day + result.converted_slip)
 
   delayed = @delayed_span(delay)
   original = @schedule.dates_if(@dates, delay.task, delayed)
+  proof if @can_happen(delay) {
+    delay_keeps_past(@schedule, @dates, original, delay.task, delayed)
+  }
+
   row_dates = @row_dates(delay, delayed)
   converted = @task_dates(row_dates)
   Outcome {

@@ -17,6 +17,10 @@ pub fn flatten(source: Plan) -> Plan {
     if source.has_calendars_of(tasks) { result.avoids_days_off(tasks) }
   }
 
+  claim every day: Day {
+    if source.is_split_at(day) { result.is_split_at(day) }
+  }
+
   // No pin is added or lost.
   claim result.pin_count() == source.pin_count()
 
@@ -27,6 +31,7 @@ pub fn flatten(source: Plan) -> Plan {
     invariant every done in 0..at {
       last_rows[done] < flat.rows.size
         and flat.dates[last_rows[done]].finish == source.dates[done].finish
+        and is_run_of(flat, last_rows[done], source.rows[done])
     }
 
     invariant flat.pin_count() == source.rows[..at].count(done => done.pin is not none)
@@ -68,7 +73,7 @@ pub fn flatten(source: Plan) -> Plan {
 fn add_runs(edit flat: Plan, take row: Row, crew: Calendar, span: Span) -> Size {
   proved require can_start(flat, row, span.start) and crew.is_placed(span, span.start, row.days)
   claim flat.extends(old flat) and (old flat).rows.size <= result < flat.rows.size
-  claim flat.dates[result].finish == span.finish
+  claim flat.dates[result].finish == span.finish and is_run_of(flat, result, old row)
   claim flat.pin_count() == (old flat).pin_count() + Int((old row).pin is not none)
   claim every added in (old flat).rows.size..flat.rows.size {
     is_part_of(flat, added, old row, crew, span)

@@ -40,6 +40,12 @@ pub spec fn Row.may_be_pinned(self, ready: Int) -> Bool {
       or @calendar.days_worked(ready, pin.day) > 0)
 }
 
+pub spec fn Row.may_follow(self, rows: [Row]) -> Bool {
+  not @is_done or every earlier in @after {
+    earlier < rows.size and rows[earlier].is_done and rows[earlier].task == @task
+  }
+}
+
 pub type Plan {
   pub readonly start: Day,
   pub readonly rows: List<Row> = [],
@@ -49,6 +55,8 @@ pub type Plan {
   claim every at in 0..@rows.size {
     every earlier in @rows[at].after { earlier < at }
   }
+  // Done work follows no other task, and nothing that's still to do.
+  claim every row in @rows { row.may_follow(@rows) }
   // No row has a pin that it could do without, apart from a task's own limit or actual start.
   claim every row in @rows { row.may_be_pinned(latest_finish(@start, row.after, @dates)) }
   // The dates are those that the rows' own links, pins and calendars give them.
@@ -133,6 +141,7 @@ pub spec fn Plan.extends(self, earlier: Plan) -> Bool {
 // Returns the row's position.
 pub fn Plan.add(edit self, take row: Row) -> Size {
   proved require @has_rows(row.after)
+    and row.may_follow(@rows)
     and row.may_be_pinned(latest_finish(@start, row.after, @dates))
   claim result == (old @rows).size and @rows.size == result + 1
   claim @extends(old self) and identical(@rows[result], row)
@@ -151,13 +160,24 @@ pub spec fn Plan.are_dates_if(self, dates: [Span], moved: Int, span: Span) -> Bo
   }
 }
 
-// The rows' dates if one of them moves to `span`.
+// The rows' dates if one that's still to do is put back to `span`.
 pub fn Plan.dates_if(self, moved: Size, span: Span) -> List<Span> {
+  require not @rows[moved].is_done
+  require span.start >= @dates[moved].start and span.finish >= @dates[moved].finish
   claim @are_dates_if(result, moved, span)
+
+  // Nothing that's done moves, and nothing else comes forward.
+  claim every at in 0..@rows.size {
+    if @rows[at].is_done { result[at] == @dates[at] } else { result[at].start >= @dates[at].start }
+  }
 
   var dates = copy @dates
   dates[moved] = span
   for at in moved + 1..@rows.size {
+    invariant dates.size == @dates.size and every other in 0..dates.size {
+      dates[other].start >= @dates[other].start and dates[other].finish >= @dates[other].finish
+    }
+
     row = @rows[at]
     if row.after.any(earlier => dates[earlier].finish != @dates[earlier].finish) {
       dates[at] = @place(row, dates)
@@ -197,6 +217,16 @@ pub spec fn Plan.spans(self, task: Int, span: Span) -> Bool {
 // Whether every original task starts and finishes here as it does in `task_dates`.
 pub spec fn Plan.keeps(self, task_dates: [Span]) -> Bool {
   @stays_within(task_dates) and every task in 0..task_dates.size { @spans(task, task_dates[task]) }
+}
+
+// Whether a piece or a milestone with these dates is over by `day` if it's done, and otherwise
+// doesn't begin before it.
+pub spec fn Row.keeps_its_side(self, day: Int, span: Span) -> Bool {
+  @role is :lag(_) | :days_off or if @is_done { span.finish <= day } else { span.start >= day }
+}
+
+pub spec fn Plan.is_split_at(self, day: Int) -> Bool {
+  every at in 0..@rows.size { @rows[at].keeps_its_side(day, @dates[at]) }
 }
 
 // Whether a piece of the task is worked on `day`, if the rows have these dates.

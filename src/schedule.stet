@@ -70,7 +70,11 @@ pub fn Task.open_links(self) -> [Link] {
 pub data Schedule { start: Day, status_date: Day? = none, tasks: List<Task> }
 
 // The first day for work that's still to do.
-pub fn Schedule.first_open_day(self) -> Day { max(@start, @status_date else @start) }
+pub fn Schedule.first_open_day(self) -> Day {
+  claim result >= @start and if @status_date is some(day) and day >= @start { result == day }
+
+  max(@start, @status_date else @start)
+}
 
 // Whether the task started on a working day of the project, and did its days by the status date.
 pub spec fn Schedule.could_have_done(self, task: Task) -> Bool {
@@ -159,6 +163,31 @@ pub spec fn Schedule.are_dates_if(self, dates: [Span], moved: Int, span: Span) -
   dates.size == @tasks.size and every at in 0..dates.size {
     if at == moved { dates[at] == span } else { @is_earliest(@tasks[at], dates[..at], dates[at]) }
   }
+}
+
+// Whether finished tasks have their `planned` dates, and no other starts or resumes before the
+// status date. What's done of a task under way has no dates here, so nothing can move it.
+pub spec fn Schedule.keeps_past(self, planned: [Span], dates: [Span]) -> Bool {
+  planned.size == @tasks.size and dates.size == @tasks.size and every at, task in @tasks {
+    if task.progress is :finished(_) {
+      dates[at] == planned[at]
+    } else {
+      dates[at].start >= (@status_date else @start)
+    }
+  }
+}
+
+pub proof fn delay_keeps_past(
+  schedule: Schedule,
+  planned: [Span],
+  dates: [Span],
+  moved: Int,
+  span: Span,
+) {
+  require schedule.are_dates(planned), schedule.are_dates_if(dates, moved, span)
+  require 0 <= moved < planned.size, schedule.tasks[moved].progress is not :finished(_)
+  require span.start >= planned[moved].start
+  claim schedule.keeps_past(planned, dates)
 }
 
 // When each whole task starts and finishes.

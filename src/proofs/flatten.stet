@@ -4,6 +4,7 @@ part of flatten
 // Whether the row has no days off of its own, and neither a link nor a pin holds it past `start`.
 spec fn can_start(flat: Plan, row: Row, start: Int) -> Bool {
   flat.has_rows(row.after)
+    and row.may_follow(flat.rows)
     and row.may_be_pinned(latest_finish(flat.start, row.after, flat.dates))
     and row.calendar.works_every_day()
     and latest_finish(flat.start, row.after, flat.dates) <= start
@@ -11,7 +12,10 @@ spec fn can_start(flat: Plan, row: Row, start: Int) -> Bool {
 }
 
 spec fn is_run_of(flat: Plan, at: Int, row: Row) -> Bool {
-  0 <= at < flat.rows.size and flat.rows[at].task == row.task and flat.rows[at].role == row.role
+  0 <= at < flat.rows.size
+    and flat.rows[at].task == row.task
+    and flat.rows[at].role == row.role
+    and flat.rows[at].is_done == row.is_done
 }
 
 // Whether the flat row at `at` is a part of `row`, which runs over `span`, or a wait that it needs.
@@ -21,6 +25,7 @@ spec fn is_part_of(flat: Plan, at: Int, row: Row, crew: Calendar, span: Span) ->
     and flat.rows[at].task == row.task
     and (flat.rows[at].role is :lag(_) | :days_off
       or (flat.rows[at].role == row.role
+        and flat.rows[at].is_done == row.is_done
         and flat.rows[at].calendar.works_every_day()
         and crew.works_throughout(flat.dates[at])
         and span.start <= flat.dates[at].start <= flat.dates[at].finish <= span.finish))
