@@ -1,5 +1,5 @@
 import ./calendar { Span, date_of }
-import ./samples { Crew, Few, Job, monday, schedule_of, span }
+import ./samples { Crew, Few, Job, Status, monday, schedule_of, span }
 
 const site = `{"name": "site", "week": ["mon", "tue", "wed", "thu", "fri"]}`
 
@@ -163,31 +163,52 @@ fn calendar_json(name: Str, week: [Weekday], holidays: [Int]) -> Text {
   "\{\"name\": \"{name}\", \"week\": [{days}], \"holidays\": [{dates}]}"
 }
 
-fn task_json(task: Task) -> Text {
+// A started task is given `days` and a limit that have to be ignored.
+fn timing_json(task: Task, dates: Span) -> Text {
+  ignored = "\"days\": {task.days * 2}, \"not_before\": \"2027-06-01\""
+  match task.progress {
+    :not_started => {
+      limit = if task.not_before is some(day) { quoted_date(day) } else { "null" }
+      "\"days\": {task.days}, \"not_before\": {limit}"
+    }
+    :under_way(start, _) =>
+      "{ignored}, \"actual_start\": {quoted_date(start)}, \"remaining\": {task.days}"
+    :finished(start) => "{ignored}, \"actual_start\": {quoted_date(start)}, "
+      + "\"actual_finish\": {quoted_date(dates.last_day())}"
+  }
+}
+
+fn task_json(task: Task, dates: Span) -> Text {
   links = task.links.map(link => {
     kind = ["FS", "SS", "FF", "SF"][Int(link.kind)]
     "\{\"from\": \"T{link.predecessor}\", \"kind\": \"{kind}\", \"lag\": {link.lag}, "
       + "\"lag_calendar\": \"{link.lag_calendar.name}\"}"
   })
 
-  limit = if task.not_before is some(day) { quoted_date(day) } else { "null" }
-  "\{\"id\": \"{task.id}\", \"name\": \"{task.name}\", \"days\": {task.days}, \"cost\": {task.cost}, "
-    + "\"calendar\": \"{task.calendar.name}\", \"not_before\": {limit}, "
+  "\{\"id\": \"{task.id}\", \"name\": \"{task.name}\", \"cost\": {task.cost}, "
+    + "\"calendar\": \"{task.calendar.name}\", {timing_json(task, dates)}, "
     + "\"links\": [{links.join(", ")}]}"
+}
+
+fn read_back(tasks: [Text], calendars: [Text], status: Status?) -> Schedule {
+  file = file_with(tasks.join(", "), calendars.join(", "))
+  read(if status is some(day) { with_status(file, "{date_of(monday + day)}") } else { file })
 }
 
 // The proofs start from what was read, so they wouldn't notice a link that's lost here.
 test "a schedule reads back whole, and its tasks keep their dates in any order" (
   first: Job,
   others: List<Job>,
+  status: Status?,
 ) {
-  schedule = schedule_of([copy first] + others)
+  schedule = schedule_of([copy first] + others, status)
   calendars =
     Crew.all.map(crew => calendar_json(crew.name, crew.weekdays_worked(), crew.holidays()))
-  tasks = schedule.tasks.map(task => task_json(task))
-  expect read(file_with(tasks.join(", "), calendars.join(", "))) == schedule
+  dates = schedule.dates()
+  tasks = List.filled_by(dates.size, at => task_json(schedule.tasks[at], dates[at]))
+  expect read_back(tasks, calendars, status) == schedule
 
-  backward = read(file_with(tasks.reversed().join(", "), calendars.join(", ")))
+  backward = read_back(tasks.reversed(), calendars, status)
   expect dates_by_id(backward) == dates_by_id(schedule)
 }
 
