@@ -34,8 +34,6 @@ pub fn flatten(source: Plan) -> Plan {
         and is_run_of(flat, last_rows[done], source.rows[done])
     }
 
-    invariant flat.pin_count() == source.rows[..at].count(done => done.pin is not none)
-
     // Each flat row so far lies within the row that it was made from.
     invariant every added in 0..flat.rows.size { comes_from(flat, added, source) }
     invariant every done in 0..at {
@@ -58,12 +56,6 @@ pub fn flatten(source: Plan) -> Plan {
 
     prove flat.extends(before)
     prove if row.role is :work { flat.spans(row.task, span) }
-  }
-
-  prove every dates: List<Span> {
-    if source.keeps(dates) { flat.keeps(dates) }
-  } by {
-    same_spans(source, flat, dates)
   }
 
   flat

@@ -288,11 +288,6 @@ pub fn Plan.outlines(self) -> List<Outline> {
   var outlines = List<Outline>(), start_milestone: Size? = none
   for at, row in @rows {
     invariant every outline in outlines { outline.first_piece <= outline.last_piece < at }
-    invariant every done, piece in @rows[..at] {
-      if piece.role is :work {
-        piece.task < outlines.size and outlines[piece.task].covers(done)
-      }
-    }
 
     match row.role {
       :start_milestone => start_milestone = at

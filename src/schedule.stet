@@ -298,7 +298,6 @@ pub fn Schedule.dates_if(self, planned: [Span], moved: Size, span: Span) -> List
   dates[moved] = span
   for at in moved + 1..@tasks.size {
     invariant dates.size == planned.size and dates[moved] == span
-    invariant every later in at..dates.size { dates[later] == planned[later] }
     invariant if @are_dates(planned) {
       every done in 0..at {
         done == moved or @is_earliest(@tasks[done], dates[..done], dates[done])

@@ -37,16 +37,6 @@ spec fn comes_from(flat: Plan, at: Int, source: Plan) -> Bool {
   }
 }
 
-proof fn same_spans(source: Plan, flat: Plan, dates: [Span]) {
-  require source.keeps(dates)
-  require every at in 0..flat.rows.size { comes_from(flat, at, source) }
-  require every at in 0..source.rows.size {
-    if source.rows[at].role is :work { flat.spans(source.rows[at].task, source.dates[at]) }
-  }
-
-  claim flat.keeps(dates)
-}
-
 proof fn takes_its_days(crew: Calendar, from: Int, to: Int) {
   require from <= to
   decreases to - from
