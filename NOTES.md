@@ -1,7 +1,10 @@
 # Notes
 
 ## Open questions about the spec
-None.
+- With `--skip-finished`, what should hold a task whose date comes from a finished task's link, as
+  when a slab is poured and still has ten days to cure? The link and its waiting period go, and that
+  alone would bring the task forward, against rule 1. So the task is pinned, and the report names the
+  link.
 
 ## Rules that must always hold
 1. With no delays, every task of mine starts and finishes on the same dates as it did.
@@ -13,9 +16,11 @@ None.
 6. If a run succeeds, every start and finish that I stated is that task's date in the new schedule.
 7. No delay moves work that's done, and no work that's still to do falls before the status date, in
    either schedule.
+8. With `--skip-finished`, no row belongs to a finished task, and every other task is there.
 
 They all hold with progress too, with or without calendars. A started task's working days are those
-done plus those remaining.
+done plus those remaining. With `--skip-finished`, they're about the tasks and links that are left in,
+but a finished task's stated dates are still checked against its actual ones.
 
 ## Other rules
 - Work that's still to do is as early as it can be, never before the project's start or the status
@@ -34,8 +39,12 @@ done plus those remaining.
   calendars one that holds the task on a day off moves to its first working day. A started task's is
   dropped.
 - The status date is only given as a pin's reason if neither a link nor the task's own `not_before`
-  gives the same day.
-- A task under way gets a second pin, on its rest, if a link resumes it before its predecessor starts.
+  gives the same day. A link that `--skip-finished` leaves out comes last: it's only the reason if
+  nothing else gives that day.
+- A task under way gets a second pin, on its rest, if a link resumes it before its predecessor starts,
+  or if only a link that's left out holds the rest.
+- With `--skip-finished`, delays are tried on the rows that are written. Without calendars, their days
+  off can follow other rows than in the whole schedule, so the delays that are listed can differ.
 - An inserted start milestone carries a started task's pin, and keeps the kind `milestone`.
 - A lag from the start of a task under way only splits the work that's done. A longer one is a waiting
   period after a start milestone, so that it doesn't move with the rest.
