@@ -80,7 +80,7 @@ fn check_stated(task: Task, end: End, worked_out: Day, stated: Day?) {
 }
 
 fn keeps_dates(schedule: Schedule, plan: Plan) -> Bool {
-  plan.outlines().map(outline => outline.span(plan.dates)) == schedule.dates()
+  plan.task_dates(schedule.tasks.size) == schedule.dates().map(span => some(span))
 }
 
 // Waiting periods and milestones count toward the cost, so they have to be free.

@@ -4,7 +4,8 @@ import ./plan { Pin }
 import ./samples { Job, Status, Tie, model_dates, monday, schedule_of }
 
 test "every schedule passes the checks" (jobs: List<Job>, status: Status?, target: Target) {
-  expect plan_for(schedule_of(jobs, status), target).outlines().size == jobs.size
+  outlines = plan_for(schedule_of(jobs, status), target).outlines(jobs.size)
+  expect outlines.count(outline => outline is not none) == jobs.size
 }
 
 test "the checks notice a task that moved, shrank or changed its cost" {

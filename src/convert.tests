@@ -138,7 +138,7 @@ test "a task that resumes before its predecessor starts has its rest pinned too"
 
 test "every task keeps the dates that the model gives it" (jobs: List<Job>, status: Status?) {
   plan = plan_for(jobs, status)
-  expect plan.outlines().map(outline => outline.span(plan.dates)) == model_dates(jobs, status)
+  expect plan.task_dates(jobs.size) == model_dates(jobs, status).map(span => some(span))
 }
 
 test "a new pin is only for a task that starts before a predecessor, and would move without it" (

@@ -42,7 +42,7 @@ pub type Models {
   pub readonly dates: List<Span>,
   pub readonly plan: Plan,
   pub readonly last_day: Day,
-  outlines: List<Outline>,
+  outlines: List<Outline?>,
 }
   claim @schedule.are_dates(@dates) and is_last_day(@dates, @last_day)
   claim @plan.suits_crews(@schedule.tasks) and @plan.is_covered_by(@outlines)
@@ -58,7 +58,8 @@ pub fn Models.new(take schedule: Schedule, take plan: Plan) -> Models {
   proved require plan.suits_crews(schedule.tasks) and plan.is_split_at(schedule.first_open_day())
 
   dates = schedule.dates()
-  Models { last_day: last_day_of(dates), outlines: plan.outlines(), schedule, dates, plan }
+  outlines = plan.outlines(schedule.tasks.size)
+  Models { last_day: last_day_of(dates), outlines, schedule, dates, plan }
 }
 
 fn last_day_of(dates: [Span]) -> Day {
@@ -118,7 +119,7 @@ fn Models.delayed_span(self, delay: Delay) -> Span {
 // Gives the plan the same news as the original: the date on which the task now starts, or the date
 // on which its last piece now finishes. Returns the dates of the rows.
 fn Models.row_dates(self, delay: Delay, delayed: Span) -> List<Span> {
-  outline = @outlines[delay.task]
+  outline = @outlines[delay.task] else panic("a task that can be delayed has rows")
   match delay.kind {
     :late_start => {
       row = @plan.rows[outline.entry]
@@ -131,8 +132,9 @@ fn Models.row_dates(self, delay: Delay, delayed: Span) -> List<Span> {
   }
 }
 
+// No delay to the rows moves a task that has none.
 fn Models.task_dates(self, row_dates: [Span]) -> List<Span> {
-  @outlines.map(outline => outline.span(row_dates))
+  List.filled_by(@outlines.size, task => @outlines[task]?.span(row_dates) else @dates[task])
 }
 
 spec fn Models.works_a_day_off(self, task: Size, row_dates: [Span]) -> Bool {
@@ -148,7 +150,7 @@ fn Models.day_off_worked(self, task: Size, row_dates: [Span]) -> Day? {
     @plan.works_on(row_dates, task, day) and not @schedule.tasks[task].calendar.works(day)
   }
 
-  outline = @outlines[task]
+  outline = try @outlines[task]
   for at in outline.first_piece..outline.last_piece + 1 {
     // A piece keeps clear of them if it hasn't moved, or if it still has its crew's calendar.
     if row_dates[at] == @plan.dates[at] { continue }

@@ -39,7 +39,7 @@ test "every task keeps its dates, and is worked on just its crew's days" (
 ) {
   plan = flat_plan_for(jobs, status)
   dates = model_dates(jobs, status)
-  expect plan.outlines().map(outline => outline.span(plan.dates)) == dates
+  expect plan.task_dates(jobs.size) == dates.map(span => some(span))
   expect plan.rows.all(row => row.calendar == Frozen.of(Calendar.every_day()))
 
   var worked = List<(Int, Int)>(), expected = List<(Int, Int)>()

@@ -275,43 +275,55 @@ pub data Outline {
 spec fn Outline.covers(self, at: Int) -> Bool { @first_piece <= at <= @last_piece }
 
 // Whether no piece lies outside its task's outline.
-pub spec fn Plan.is_covered_by(self, outlines: [Outline]) -> Bool {
+pub spec fn Plan.is_covered_by(self, outlines: [Outline?]) -> Bool {
   every at, row in @rows {
-    if row.role is :work { row.task < outlines.size and outlines[row.task].covers(at) }
+    if row.role is :work {
+      row.task < outlines.size and outlines[row.task] is some(outline) and outline.covers(at)
+    }
   }
 }
 
-// An Outline for each original task.
-pub fn Plan.outlines(self) -> List<Outline> {
+// An Outline for each original task, or none for one that has no pieces here.
+pub fn Plan.outlines(self, task_count: Size) -> List<Outline?> {
   claim @is_covered_by(result)
 
-  var outlines = List<Outline>(), start_milestone: Size? = none
+  var outlines: List<Outline?> = List.filled(task_count, none), start_milestone: Size? = none
   for at, row in @rows {
-    invariant every outline in outlines { outline.first_piece <= outline.last_piece < at }
+    invariant every found in outlines {
+      if found is some(outline) { outline.first_piece <= outline.last_piece < at }
+    }
 
     match row.role {
       :start_milestone => start_milestone = at
-      :work => if row.task == outlines.size {
+      :work => if edit outlines[row.task] is some(outline) {
+        is_resuming = @rows[outline.last_piece].is_done and not row.is_done
+        if is_resuming { outline.compared_from = at }
+        outline.last_piece = at
+        outline.exit = at
+      } else {
         entry = start_milestone.take() else at
-        outlines.push(Outline {
+        outlines[row.task] = Outline {
           entry,
           first_piece: at,
           compared_from: at,
           last_piece: at,
           exit: at,
-        })
-      } else {
-        is_resuming = @rows[outlines[row.task].last_piece].is_done and not row.is_done
-        if is_resuming { outlines[row.task].compared_from = at }
-        outlines[row.task].last_piece = at
-        outlines[row.task].exit = at
+        }
       }
-      :finish_milestone => outlines[row.task].exit = at
+      :finish_milestone => {
+        edit outline = outlines[row.task] else panic("a finish milestone follows its task's pieces")
+        outline.exit = at
+      }
       :lag(_) | :days_off => {}
     }
   }
 
   outlines
+}
+
+// Each original task's dates with no delays, as they're read back from its rows.
+pub fn Plan.task_dates(self, task_count: Size) -> List<Span?> {
+  @outlines(task_count).map(outline => outline?.span(@dates))
 }
 
 // The original task's dates, given those of the rows.

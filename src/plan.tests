@@ -22,9 +22,15 @@ test "a task runs from its first piece to its finish milestone" {
   _ = plan.add(row(1, :work, 1, [1]))
   _ = plan.add(row(1, :lag(0), 1, [2]))
   _ = plan.add(row(1, :finish_milestone, 0, [3, 4]))
-  expect plan.outlines() == [
+  expect plan.outlines(2) == [
     Outline { entry: 0, first_piece: 1, compared_from: 1, last_piece: 2, exit: 2 },
     Outline { entry: 3, first_piece: 3, compared_from: 3, last_piece: 3, exit: 5 },
   ]
-  expect plan.outlines().map(outline => outline.span(plan.dates)) == [span(0, 2), span(1, 3)]
+  expect plan.task_dates(2) == [span(0, 2), span(1, 3)]
+}
+
+test "a task with no rows has no dates, and the others keep their positions" {
+  var plan = Plan(monday)
+  _ = plan.add(row(1, :work, 2))
+  expect plan.task_dates(3) == [none, span(0, 2), none]
 }
