@@ -24,6 +24,14 @@ pub fn plan_for(schedule: Schedule, target: Target) -> Plan {
     result.start == schedule.start and result.keeps(schedule.wholes(schedule.dates()))
   }
 
+  // A task has rows unless it's finished and those are skipped, and then it has none of any kind.
+  claim if succeeds {
+    every at, task in schedule.tasks {
+      (any row in result.rows { row.task == at })
+        == (task.progress is not :finished(_) or not schedule.skips_finished)
+    }
+  }
+
   // With no delays, no piece is worked on a day off.
   claim if succeeds { result.suits_crews(schedule.tasks) }
 
@@ -80,15 +88,19 @@ fn check_stated(task: Task, end: End, worked_out: Day, stated: Day?) {
 }
 
 fn keeps_dates(schedule: Schedule, plan: Plan) -> Bool {
-  plan.task_dates(schedule.tasks.size) == schedule.dates().map(span => some(span))
+  dates = schedule.dates()
+  expected: List<Span?> =
+    List.filled_by(dates.size, at => if schedule.leaves_out(at) { none } else { dates[at] })
+  plan.task_dates(schedule.tasks.size) == expected
 }
 
 // Waiting periods and milestones count toward the cost, so they have to be free.
 fn keeps_totals(schedule: Schedule, plan: Plan) -> Bool {
   claim if result {
     every task in 0..schedule.tasks.size {
-      days_worked(plan.rows, task) == schedule.tasks[task].total_days()
-        and cents_charged(plan.rows, task) == schedule.tasks[task].cost.units
+      schedule.leaves_out(task)
+        or (days_worked(plan.rows, task) == schedule.tasks[task].total_days()
+          and cents_charged(plan.rows, task) == schedule.tasks[task].cost.units)
     }
   }
 
@@ -103,8 +115,12 @@ fn keeps_totals(schedule: Schedule, plan: Plan) -> Bool {
     cents[row.task] += row.cost.units
   }
 
-  days == schedule.tasks.map(task => task.total_days())
-    and cents == schedule.tasks.map(task => task.cost.units)
+  for at, task in schedule.tasks {
+    if schedule.leaves_out(at) { continue }
+    if days[at] != task.total_days() or cents[at] != task.cost.units { return false }
+  }
+
+  true
 }
 
 spec fn days_worked(rows: [Row], task: Int) -> Int {

@@ -1,11 +1,22 @@
 import ./calendar { DateOutOfRange }
 import ./export { to_csv }
-import ./plan { Pin }
+import ./plan { Pin, PinReason }
 import ./samples { Job, Status, Tie, model_dates, monday, schedule_of }
 
 test "every schedule passes the checks" (jobs: List<Job>, status: Status?, target: Target) {
-  outlines = plan_for(schedule_of(jobs, status), target).outlines(jobs.size)
-  expect outlines.count(outline => outline is not none) == jobs.size
+  skips_finished = each(false, true)
+  outlines = plan_for(schedule_of(jobs, status, skips_finished), target).outlines(jobs.size)
+  expect outlines.map(outline => outline is none)
+    == jobs.map(job => job.is_left_out(status, skips_finished))
+}
+
+test "the checks notice a task that's wrongly left out, or wrongly left in" {
+  jobs = [Job { days: 1, stage: :finished(0) }, Job { days: 1 }]
+  (whole, what_is_left) = (schedule_of(jobs, 2), schedule_of(jobs, 2, skips_finished: true))
+  target = each(Target.all)
+  expect not keeps_dates(whole, plan_for(what_is_left, target))
+  expect not keeps_totals(whole, plan_for(what_is_left, target))
+  expect not keeps_dates(what_is_left, plan_for(whole, target))
 }
 
 test "the checks notice a task that moved, shrank or changed its cost" {
@@ -29,9 +40,15 @@ test "besides its actual start, a task has at most one pin: its own limit or a d
   status: Status?,
   target: Target,
 ) {
-  plan = plan_for(schedule_of(jobs, status), target)
+  skips_finished = each(false, true)
+  plan = plan_for(schedule_of(jobs, status, skips_finished), target)
   dates = model_dates(jobs, status)
   for task, job in jobs {
+    if job.is_left_out(status, skips_finished) {
+      expect plan.rows.all(row => row.task != task)
+      continue
+    }
+
     progress = job.progress(status)
     done = plan.rows.filter(row => row.task == task and row.is_done)
     if progress is :under_way(day, _) | :finished(day) {
@@ -66,10 +83,15 @@ test "besides its actual start, a task has at most one pin: its own limit or a d
         is_moved = target is :without_calendars and (limit else monday) > ready
         expect limit is some(day) and pin.day == if is_moved { unpinned } else { day }
       }
-      :stands_in_for(link) => {
+      :stands_in_for(link) | :left_out(link) => {
         expect unpinned < dates[task].start and pin.day == dates[task].start
-        expect dates[task].start
-          < jobs[link.predecessor].whole(status, dates[link.predecessor]).start
+        earlier = jobs[link.predecessor]
+        if pin.reason is :left_out(_) {
+          expect earlier.is_left_out(status, skips_finished)
+          expect status is some(day) and pin.day > job.crew.walk(monday + day, 1) - 1
+        } else {
+          expect dates[task].start < earlier.whole(status, dates[link.predecessor]).start
+        }
 
         // The link that's named would give the task its date without any of the others.
         var alone = schedule_of(jobs, status)
@@ -96,6 +118,27 @@ test "the status date is only a pin's reason if nothing else gives the same day"
   expect later is [some(:given), some(:status_date)]
 }
 
+test "a link that's left out is only a pin's reason if nothing else gives the same day" {
+  finished = Job { days: 2, stage: :finished(0) }
+  cure = Tie { kind: :finish_to_start, lag: 1, back: 1 }
+  lead = Tie { kind: :start_to_start, lag: -1 }
+  expect last_reason([finished, Job { days: 1, ties: [cure] }]) is some(:left_out(_))
+  expect last_reason([finished, Job { days: 1, ties: [cure], not_before: 3 }]) is some(:given)
+  expect last_reason([finished, Job { days: 1, ties: [Tie { ..cure, lag: 0 }] }])
+    is some(:status_date)
+  expect last_reason([
+    finished,
+    Job { days: 1, not_before: 4 },
+    Job { days: 1, ties: [lead, cure] },
+  ]) is some(:stands_in_for(_))
+}
+
+// Why the last row is pinned, if the status date is the first Wednesday and finished jobs are
+// skipped.
+fn last_reason(jobs: [Job]) -> PinReason? {
+  plan_for(schedule_of(jobs, 2, skips_finished: true), :with_calendars).rows.last()?.pin?.reason
+}
+
 // How many days a stated date is from the true one.
 type Error = Int where -2 <= it <= 2
 
@@ -107,7 +150,7 @@ test "each wrong stated date is named in turn, and the right ones change nothing
   target: Target,
 ) {
   jobs = stated.map(entry => entry.job)
-  plain = schedule_of(jobs, status)
+  plain = schedule_of(jobs, status, skips_finished: each(false, true))
   dates = model_dates(jobs, status)
   wholes = List.filled_by(jobs.size, at => jobs[at].whole(status, dates[at]))
   days = wholes.map(span => (span.start, max(span.start, span.finish - 1)))

@@ -3,7 +3,7 @@ import ./calendar { Calendar, Day, Span }
 import ./pieces
 import ./plan { Pin, Plan, Row, latest_finish }
 import ./routes { Anchor, Route }
-import ./schedule { Schedule, Task }
+import ./schedule { Link, Schedule, Task }
 
 // What the links ask of one task.
 type Needs {
@@ -32,10 +32,9 @@ fn find_needs(schedule: Schedule, dates: [Span]) -> List<Needs> {
     invariant needs.size == at
     invariant every done in 0..at { needs[done].end_within(schedule, dates, done) }
 
-    to_start =
-      task.open_links().filter_map(link => routes.route_to_start(schedule, dates, at, link))
-    to_finish =
-      task.open_links().filter_map(link => routes.route_to_finish(schedule, dates, at, link))
+    links = schedule.links_to_carry(task)
+    to_start = links.filter_map(link => routes.route_to_start(schedule, dates, at, link))
+    to_finish = links.filter_map(link => routes.route_to_finish(schedule, dates, at, link))
     for route in to_start + to_finish { needs[route.predecessor].anchors.add(route.anchor) }
     needs.push(Needs { to_start, to_finish })
   }
@@ -122,7 +121,7 @@ fn choose_pin(schedule: Schedule, dates: [Span], position: Size, ready: Int) -> 
     match pin.reason {
       :given => own.not_before == pin.day
       :started => false
-      :stands_in_for(_) | :status_date =>
+      :stands_in_for(_) | :status_date | :left_out(_) =>
         own.calendar.days_worked(max(ready, own.not_before else ready), pin.day) > 0
     }
   }
@@ -133,13 +132,24 @@ fn choose_pin(schedule: Schedule, dates: [Span], position: Size, ready: Int) -> 
     return task.not_before.map(day => Pin { day, reason: :given })
   }
 
-  latest = task.links.max_by(link => schedule.earliest_start(task, link, dates))
-  if latest is some(link)
-      and task.calendar.next_working_day(schedule.earliest_start(task, link, dates)) == start {
+  if deciding_link(schedule, dates, position, schedule.links_to_carry(task)) is some(link) {
     return Pin { day: start, reason: :stands_in_for(link) }
   }
 
-  Pin { day: start, reason: :status_date }
+  if task.calendar.next_working_day(schedule.first_open_day()) == start {
+    return Pin { day: start, reason: :status_date }
+  }
+
+  link = deciding_link(schedule, dates, position, task.links) else panic("something sets its date")
+  Pin { day: start, reason: :left_out(link) }
+}
+
+// The latest of these links to a task, if it gives the task its date.
+fn deciding_link(schedule: Schedule, dates: [Span], position: Size, links: [Link]) -> Link? {
+  task = schedule.tasks[position]
+  latest = try links.max_by(link => schedule.earliest_start(task, link, dates))
+  first_day = task.calendar.next_working_day(schedule.earliest_start(task, latest, dates))
+  if first_day == dates[position].start { latest } else { none }
 }
 
 spec fn Builder.starts_at(self, row: Row, crew: Calendar, start: Int) -> Bool {
@@ -185,10 +195,12 @@ fn Builder.hold(edit self, schedule: Schedule, dates: [Span], needs: Needs, take
 fn Builder.add_task(edit self, schedule: Schedule, dates: [Span], position: Size, needs: Needs) {
   proved require schedule.are_dates(dates) and position < dates.size
   proved require schedule.could_have_done(schedule.tasks[position])
+  proved require not schedule.leaves_out(position)
   proved require needs.end_within(schedule, dates, position)
   proved require @has_anchors_of(schedule, dates) and @plan.stays_within(schedule.wholes(dates))
   claim @has_anchors_of(schedule, dates) and @plan.stays_within(schedule.wholes(dates))
-  claim @plan.extends(old @plan) and @plan.spans(position, schedule.wholes(dates)[position])
+  claim @plan.extends(old @plan)
+    and @plan.spans(position, schedule.tasks[position].whole(dates[position]))
   claim if (old @plan).has_calendars_of(schedule.tasks) { @plan.has_calendars_of(schedule.tasks) }
   spec today = schedule.first_open_day()
   claim if (old @plan).is_split_at(today) { @plan.is_split_at(today) }
@@ -290,9 +302,11 @@ pub fn convert(schedule: Schedule, dates: [Span]) -> Plan {
 
   var builder = Builder { plan: Plan(schedule.start) }
   for position, needs in find_needs(schedule, dates) {
-    invariant every done in 0..position { builder.plan.spans(done, schedule.wholes(dates)[done]) }
+    invariant every done in 0..position {
+      if schedule.wholes(dates)[done] is some(whole) { builder.plan.spans(done, whole) }
+    }
 
-    builder.add_task(schedule, dates, position, needs)
+    if not schedule.leaves_out(position) { builder.add_task(schedule, dates, position, needs) }
   }
 
   builder.plan

@@ -1,7 +1,7 @@
-import ./samples { Job, Status, Tie, model_dates, schedule_of, sketch }
+import ./samples { Job, Status, Tie, model_dates, model_handover, schedule_of, sketch }
 
-fn plan_for(jobs: [Job], status: Status? = none) -> Plan {
-  schedule = schedule_of(jobs, status)
+fn plan_for(jobs: [Job], status: Status? = none, skips_finished: Bool = false) -> Plan {
+  schedule = schedule_of(jobs, status, skips_finished)
   convert(schedule, schedule.dates())
 }
 
@@ -136,16 +136,49 @@ test "a task that resumes before its predecessor starts has its rest pinned too"
     == ["T0 work 1 pinned 4", "T1 work 1 done pinned 0", "T1 work 2 after [1] pinned 3"]
 }
 
-test "every task keeps the dates that the model gives it" (jobs: List<Job>, status: Status?) {
-  plan = plan_for(jobs, status)
-  expect plan.task_dates(jobs.size) == model_dates(jobs, status).map(span => some(span))
+// T0 was worked on the Monday and Tuesday before the status date, which is that Wednesday, and is
+// left out. The rows for the jobs after it.
+fn rows_after_finished(jobs: [Job]) -> List<Text> {
+  sketch(plan_for([Job { days: 2, stage: :finished(0) }] + jobs, 2, skips_finished: true))
+}
+
+test "a pin replaces the waiting period after a task that's left out" {
+  ties = [Tie { kind: :finish_to_start, lag: 4 }]
+  expect rows_after_finished([Job { days: 2, ties }]) == ["T1 work 2 pinned 8"]
+  expect rows_after_finished([Job { days: 2, ties, stage: :under_way(1) }])
+    == ["T1 work 1 done pinned 1", "T1 work 2 after [0] pinned 8"]
+
+  // There's no need for one if another link holds the same day.
+  also_held = Job { days: 2, ties: [Tie { ..ties[0], back: 1 }, Tie { kind: :finish_to_start }] }
+  expect rows_after_finished([Job { days: 4 }, also_held])
+    == ["T1 work 4 pinned 2", "T2 work 2 after [0]"]
+}
+
+test "a finish milestone only stays if it waits for a task that isn't left out" {
+  from_finished = Tie { kind: :finish_to_finish, lag: 1, back: 1 }
+  expect rows_after_finished([Job { days: 1 }, Job { days: 2, ties: [from_finished] }])
+    == ["T1 work 1 pinned 2", "T2 work 2 pinned 2"]
+
+  ties = [from_finished, Tie { kind: :finish_to_finish }]
+  expect rows_after_finished([Job { days: 1 }, Job { days: 2, ties }])
+    == ["T1 work 1 pinned 2", "T2 work 2 pinned 2", "T2 finish_milestone 0 after [1, 0]"]
+}
+
+test "every task keeps the dates that the model gives it" (
+  jobs: List<Job>,
+  status: Status?,
+  skips_finished: Bool,
+) {
+  plan = plan_for(jobs, status, skips_finished)
+  expect plan.task_dates(jobs.size) == model_handover(jobs, status, skips_finished)
 }
 
 test "a new pin is only for a task that starts before a predecessor, and would move without it" (
   jobs: List<Job>,
   status: Status?,
+  skips_finished: Bool,
 ) {
-  plan = plan_for(jobs, status)
+  plan = plan_for(jobs, status, skips_finished)
   dates = model_dates(jobs, status)
   for at, row in plan.rows {
     if row.pin?.reason is not some(:stands_in_for(_)) { continue }

@@ -9,7 +9,7 @@ part proofs/flatten
 
 pub fn flatten(source: Plan) -> Plan {
   claim result.start == source.start
-  claim every dates: List<Span> {
+  claim every dates: List<Span?> {
     if source.keeps(dates) { result.keeps(dates) }
   }
 

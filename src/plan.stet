@@ -18,6 +18,7 @@ pub type PinReason =
   | stands_in_for(Link)  // The task gets its date from a link that can't hold it.
   | status_date          // Nothing else keeps the task from starting sooner.
   | started              // The task really started on that day.
+  | left_out(Link)       // The task gets its date from a finished one that has no rows.
 
 pub data Row {
   task: Size,  // Its position in the original schedule.
@@ -197,10 +198,12 @@ pub spec fn Role.fits(self, own: Span, task: Span) -> Bool {
   }
 }
 
-// Whether no piece or milestone lies outside its task's dates.
-pub spec fn Plan.stays_within(self, task_dates: [Span]) -> Bool {
+// Whether each row's task has dates, and no piece or milestone lies outside them.
+pub spec fn Plan.stays_within(self, task_dates: [Span?]) -> Bool {
   every at in 0..@rows.size {
-    @rows[at].task < task_dates.size and @rows[at].role.fits(@dates[at], task_dates[@rows[at].task])
+    @rows[at].task < task_dates.size
+      and task_dates[@rows[at].task] is some(span)
+      and @rows[at].role.fits(@dates[at], span)
   }
 }
 
@@ -214,9 +217,12 @@ pub spec fn Plan.spans(self, task: Int, span: Span) -> Bool {
     and any at in 0..@rows.size { @is_piece(at, task) and @dates[at].finish == span.finish }
 }
 
-// Whether every original task starts and finishes here as it does in `task_dates`.
-pub spec fn Plan.keeps(self, task_dates: [Span]) -> Bool {
-  @stays_within(task_dates) and every task in 0..task_dates.size { @spans(task, task_dates[task]) }
+// Whether every original task starts and finishes here as it does in `task_dates`. One that has
+// none there has no rows.
+pub spec fn Plan.keeps(self, task_dates: [Span?]) -> Bool {
+  @stays_within(task_dates) and every task in 0..task_dates.size {
+    if task_dates[task] is some(span) { @spans(task, span) }
+  }
 }
 
 // Whether a piece or a milestone with these dates is over by `day` if it's done, and otherwise

@@ -111,6 +111,7 @@ fn pins_section(models: Models) -> Text {
       :stands_in_for(link) => "{describe_link(models, link)} starts it before its predecessor"
       :status_date => "the status date holds it"
       :started => "it started on this day"
+      :left_out(link) => "{describe_link(models, link)} holds it, and that task is left out"
     }
 
     ["{row_id(pinned.at)}", task.id, task.name, "{date_of(pinned.pin.day)}", why]

@@ -49,6 +49,10 @@ pub fn Job.progress(self, status: Status?) -> Progress {
   }
 }
 
+pub fn Job.is_left_out(self, status: Status?, skips_finished: Bool) -> Bool {
+  skips_finished and @progress(status) is :finished(_)
+}
+
 // The first job has nothing before it, so its ties are ignored.
 fn predecessor_of(position: Int, tie: Tie) -> Int? {
   if position == 0 { none } else { position - 1 - tie.back % position }
@@ -77,7 +81,7 @@ pub fn Job.whole(self, status: Status?, dates: Span) -> Span {
   Span { ..dates, start: @days_behind(status).first() else dates.start }
 }
 
-pub fn schedule_of(jobs: [Job], status: Status? = none) -> Schedule {
+pub fn schedule_of(jobs: [Job], status: Status? = none, skips_finished: Bool = false) -> Schedule {
   var tasks = List<Task>()
   for position, job in jobs {
     links = job.ties.filter_map(tie => {
@@ -103,7 +107,7 @@ pub fn schedule_of(jobs: [Job], status: Status? = none) -> Schedule {
     })
   }
 
-  Schedule { start: monday, status_date: status.map(day => monday + day), tasks }
+  Schedule { start: monday, status_date: status.map(day => monday + day), tasks, skips_finished }
 }
 
 pub fn span(start: Int, finish: Int) -> Span {
@@ -176,6 +180,16 @@ pub fn model_dates(jobs: [Job], status: Status? = none, moved: (Int, Span)? = no
   }
 
   dates
+}
+
+// The dates that the new schedule should have for each job, or none for one that's left out.
+pub fn model_handover(jobs: [Job], status: Status?, skips_finished: Bool) -> List<Span?> {
+  dates = model_dates(jobs, status)
+  List.filled_by(jobs.size, at => if jobs[at].is_left_out(status, skips_finished) {
+    none
+  } else {
+    dates[at]
+  })
 }
 
 // The job's ties that its actual start or finish breaks, with the predecessor of each.

@@ -67,7 +67,22 @@ pub fn Task.open_links(self) -> [Link] {
 }
 
 // Every task comes after its predecessors. Progress is as of the morning of the status date.
-pub data Schedule { start: Day, status_date: Day? = none, tasks: List<Task> }
+pub data Schedule {
+  start: Day,
+  status_date: Day? = none,
+  tasks: List<Task>,
+  skips_finished: Bool = false,  // Whether only what's left is handed over. It changes no date.
+}
+
+// Whether the new schedule has no rows for the task at `position`.
+pub fn Schedule.leaves_out(self, position: Size) -> Bool {
+  @skips_finished and @tasks[position].progress is :finished(_)
+}
+
+// The links into a task that the new schedule has to stand for.
+pub fn Schedule.links_to_carry(self, task: Task) -> List<Link> {
+  task.open_links().filter(link => not @leaves_out(link.predecessor))
+}
 
 // The first day for work that's still to do.
 pub fn Schedule.first_open_day(self) -> Day {
@@ -190,9 +205,10 @@ pub proof fn delay_keeps_past(
   claim schedule.keeps_past(planned, dates)
 }
 
-// When each whole task starts and finishes.
-pub spec fn Schedule.wholes(self, dates: [Span]) -> [Span] {
-  range_list(0, min(@tasks.size, dates.size)).map(at => @tasks[at].whole(dates[at]))
+// When each whole task starts and finishes, or none for one that's left out.
+pub spec fn Schedule.wholes(self, dates: [Span]) -> [Span?] {
+  range_list(0, min(@tasks.size, dates.size))
+    .map(at => if @leaves_out(at) { none } else { some(@tasks[at].whole(dates[at])) })
 }
 
 pub fn End.of(self, span: Span) -> Day {
