@@ -62,6 +62,8 @@ pub fn Models.new(take schedule: Schedule, take plan: Plan) -> Models {
   Models { last_day: last_day_of(dates), outlines, schedule, dates, plan }
 }
 
+pub fn Models.tasks_with_rows(self) -> Size { @outlines.count(outline => outline is not none) }
+
 fn last_day_of(dates: [Span]) -> Day {
   claim is_last_day(dates, result)
 

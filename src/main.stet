@@ -8,6 +8,7 @@ import ./delays { Models }
 import ./export
 import ./input
 import ./report { explain, report }
+import ./schedule { Schedule }
 
 type DelayDays = Int where 1 <= it <= input.max_days
 
@@ -16,6 +17,7 @@ data Options {
   schedule: cli.File,
   out: cli.File,         // where to write the new schedule, as CSV
   keep_calendars: Bool,  // for a tool that can give each task a calendar
+  skip_finished: Bool,   // leave finished tasks out of the new schedule
   delay: DelayDays = 3,  // how many working days to delay each task by
   explain: List<Text>,   // list every task that's off after delays of this one
 }
@@ -57,7 +59,8 @@ fn run(options: Options) {
   overwrites_report = holds_report(options.out.path()) catch e { fail Failure.not_written("{e}") }
   if overwrites_report { fail Failure.bad_usage("--out would overwrite the report") }
 
-  schedule = input.read(source) catch e { fail Failure.bad_schedule("{e}") }
+  original = input.read(source) catch e { fail Failure.bad_schedule("{e}") }
+  schedule = Schedule { ..original, skips_finished: options.skip_finished }
   explained = options.explain.map(id => {
     schedule.tasks.find_where(task => task.id == id)
       else fail Failure.bad_usage("--explain: there is no task \"{id}\"")

@@ -453,6 +453,251 @@ test "progress that can't be true is refused, and its task is named" with scenar
   })
 }
 
+test "finished tasks can be left out, and the other rows are numbered from 1" with scenarios {
+  with_tool(() => {
+    write_schedule(
+      [
+        `{"id": "A", "days": 3, "cost": 900, "actual_start": "2027-03-01", "actual_finish": "2027-03-04"}`,
+        `{"id": "B", "days": 5, "cost": 700, "actual_start": "2027-03-05", "remaining": 4, "links": [{"from": "A"}]}`,
+        `{"id": "C", "days": 2, "links": [{"from": "B"}]}`,
+        `{"id": "D", "days": 2, "links": [{"from": "A"}]}`,
+      ],
+      status_date: "2027-03-10",
+    )
+    expect report_lines("--skip-finished --keep-calendars") == [
+      "Converted 3 tasks into 4 rows, with finish-to-start links alone.",
+      "Every task keeps its dates, working days and cost. The project finishes on 2027-03-17.",
+      "Progress by 2027-03-10: 1 finished and left out, 1 under way, 2 not started.",
+      "",
+      "Pinned dates: 2",
+      "  Row  Task  Name  Not before  Why",
+      "  1    B     B     2027-03-05  it started on this day",
+      "  4    D     D     2027-03-10  the status date holds it",
+      "",
+      "Links with no finish-to-start form: 0",
+      "",
+      "Links out of sequence: 0",
+      "",
+      "Delays of 3 working days: 5 tried, 0 with different consequences, 0 with a different project finish",
+    ]
+    expect (read_file("new.csv") else "").lines()[1..] == [
+      "1,B (1 of 2),done,B,3,300.00,site,,2027-03-05,2027-03-05,2027-03-09",
+      "2,B (2 of 2),task,B,4,400.00,site,1,,2027-03-10,2027-03-15",
+      "3,C,task,C,2,0.00,site,2,,2027-03-16,2027-03-17",
+      "4,D,task,D,2,0.00,site,,2027-03-10,2027-03-10,2027-03-11",
+    ]
+
+    expect report_lines("--skip-finished") == [
+      "Converted 3 tasks into 8 rows, with finish-to-start links alone.",
+      "Every task keeps its dates, working days and cost. The project finishes on 2027-03-17.",
+      "Progress by 2027-03-10: 1 finished and left out, 1 under way, 2 not started.",
+      "",
+      "Pinned dates: 2",
+      "  Row  Task  Name  Not before  Why",
+      "  1    B     B     2027-03-05  it started on this day",
+      "  8    D     D     2027-03-10  the status date holds it",
+      "",
+      "Links with no finish-to-start form: 0",
+      "",
+      "Links out of sequence: 0",
+      "",
+      "Delays of 3 working days: 5 tried, 2 with different consequences, 2 with a different project finish",
+      "  Task  Delay       Original slip  New slip  Tasks off  Furthest off",
+      "  B     overrun     +5             +3        1          C finishes 2 days earlier",
+      "  C     late start  +5             +3        1          C finishes 2 days earlier",
+      "  A slip is how many calendar days later the project finishes.",
+    ]
+  })
+}
+
+test "the links from a task that's left out go too, and aren't lost" with scenarios {
+  with_tool(() => {
+    write_schedule(
+      [
+        `{"id": "A", "days": 2, "actual_start": "2027-03-01", "actual_finish": "2027-03-02"}`,
+        `{"id": "E", "days": 3, "links": [{"from": "A", "kind": "FS", "lag": 2}]}`,
+        `{"id": "F", "days": 2, "links": [{"from": "A", "kind": "FF", "lag": 1}]}`,
+        `{"id": "G", "days": 1, "links": [{"from": "A", "kind": "SS", "lag": 1}, {"from": "E"}]}`,
+        `{"id": "H", "days": 1, "links": [{"from": "A", "kind": "SS", "lag": -3}]}`,
+      ],
+      status_date: "2027-03-10",
+    )
+    expect report_lines("--skip-finished --keep-calendars") == [
+      "Converted 4 tasks into 4 rows, with finish-to-start links alone.",
+      "Every task keeps its dates, working days and cost. The project finishes on 2027-03-15.",
+      "Progress by 2027-03-10: 1 finished and left out, 0 under way, 4 not started.",
+      "",
+      "Pinned dates: 3",
+      "  Row  Task  Name  Not before  Why",
+      "  1    E     E     2027-03-10  the status date holds it",
+      "  2    F     F     2027-03-10  the status date holds it",
+      "  4    H     H     2027-03-10  the status date holds it",
+      "",
+      "Links with no finish-to-start form: 0",
+      "",
+      "Links out of sequence: 0",
+      "",
+      "Delays of 3 working days: 8 tried, 0 with different consequences, 0 with a different project finish",
+    ]
+    expect report_lines("--keep-calendars") == [
+      "Converted 5 tasks into 9 rows, with finish-to-start links alone.",
+      "Every task keeps its dates, working days and cost. The project finishes on 2027-03-15.",
+      "Progress by 2027-03-10: 1 finished, 0 under way, 4 not started.",
+      "",
+      "Pinned dates: 4",
+      "  Row  Task  Name  Not before  Why",
+      "  1    A     A     2027-03-01  it started on this day",
+      "  4    E     E     2027-03-10  the status date holds it",
+      "  5    F     F     2027-03-10  the status date holds it",
+      "  9    H     H     2027-03-10  the status date holds it",
+      "",
+      "Links with no finish-to-start form: 1",
+      "  Task  Name  Link",
+      "  H     H     SS-3 from A",
+      "",
+      "Links out of sequence: 0",
+      "",
+      "Delays of 3 working days: 8 tried, 0 with different consequences, 0 with a different project finish",
+    ]
+  })
+}
+
+test "a task that's left out is still out of sequence, and can be explained" with scenarios {
+  with_tool(() => {
+    write_schedule(
+      [
+        `{"id": "M", "days": 0, "actual_start": "2027-03-01", "actual_finish": "2027-03-01"}`,
+        `{"id": "A", "days": 8, "actual_start": "2027-03-01", "remaining": 3, "links": [{"from": "M"}]}`,
+        `{"id": "B", "days": 3, "actual_start": "2027-03-03", "actual_finish": "2027-03-05", "links": [{"from": "A"}]}`,
+        `{"id": "C", "days": 2, "links": [{"from": "A", "kind": "FS", "lag": -1}, {"from": "B"}]}`,
+      ],
+      status_date: "2027-03-10",
+    )
+    expect report_lines("--skip-finished --keep-calendars --explain B --explain A") == [
+      "Converted 2 tasks into 4 rows, with finish-to-start links alone.",
+      "Every task keeps its dates, working days and cost. The project finishes on 2027-03-15.",
+      "Progress by 2027-03-10: 2 finished and left out, 1 under way, 1 not started.",
+      "",
+      "Pinned dates: 1",
+      "  Row  Task  Name  Not before  Why",
+      "  1    A     A     2027-03-01  it started on this day",
+      "",
+      "Links with no finish-to-start form: 0",
+      "",
+      "Links out of sequence: 1",
+      "  Task  Name  Link",
+      "  B     B     FS from A",
+      "",
+      "Delays of 3 working days: 3 tried, 1 with different consequences, 1 with a different project finish",
+      "  Task  Delay    Original slip  New slip  Tasks off  Furthest off",
+      "  A     overrun  +3             +2        1          C starts 5 days earlier",
+      "  A slip is how many calendar days later the project finishes.",
+      "",
+      "B is finished.",
+      "",
+      "A, overrun of 3 working days: 1 task off",
+      "  Task  Name  In the original           In the new schedule",
+      "  C     C     2027-03-17 to 2027-03-18  2027-03-12 to 2027-03-15",
+    ]
+  })
+}
+
+test "if every task is left out, the file has only its header" with scenarios {
+  with_tool(() => {
+    write_schedule(
+      [
+        `{"id": "A", "days": 2, "actual_start": "2027-03-01", "actual_finish": "2027-03-02"}`,
+        `{"id": "B", "days": 3, "actual_start": "2027-03-03", "actual_finish": "2027-03-08", "links": [{"from": "A"}]}`,
+      ],
+      status_date: "2027-03-10",
+    )
+    expect report_lines("--skip-finished") == [
+      "Converted 0 tasks into 0 rows, with finish-to-start links alone.",
+      "Every task keeps its dates, working days and cost. The project finishes on 2027-03-08.",
+      "Progress by 2027-03-10: 2 finished and left out, 0 under way, 0 not started.",
+      "",
+      "Pinned dates: 0",
+      "",
+      "Links with no finish-to-start form: 0",
+      "",
+      "Links out of sequence: 0",
+      "",
+      "Delays of 3 working days: 0 tried, 0 with different consequences, 0 with a different project finish",
+    ]
+    expect (read_file("new.csv") else "").lines()
+      == ["id,name,kind,original,days,cost,calendar,predecessors,not_before,start,finish"]
+  })
+}
+
+test "with nothing finished, skipping changes only the line on progress" with scenarios {
+  with_tool(() => {
+    write_schedule([
+      `{"id": "A", "days": 2}`,
+      `{"id": "B", "days": 3, "links": [{"from": "A", "kind": "FS", "lag": 1}]}`,
+    ])
+    expect report_lines("--skip-finished --keep-calendars") == [
+      "Converted 2 tasks into 3 rows, with finish-to-start links alone.",
+      "Every task keeps its dates, working days and cost. The project finishes on 2027-03-08.",
+      "",
+      "Pinned dates: 0",
+      "",
+      "Links with no finish-to-start form: 0",
+      "",
+      "Delays of 3 working days: 4 tried, 0 with different consequences, 0 with a different project finish",
+    ]
+    skipped = read_file("new.csv")
+    expect report_lines("--skip-finished --keep-calendars") == report_lines("--keep-calendars")
+    expect read_file("new.csv") == skipped
+
+    write_schedule([`{"id": "A", "days": 2}`], status_date: "2027-03-10")
+    expect report_lines("--skip-finished")[2]
+      == "Progress by 2027-03-10: 0 finished and left out, 0 under way, 1 not started."
+  })
+}
+
+test "a task that's left out still has its dates and its progress checked" with scenarios {
+  with_tool(() => {
+    write_schedule(
+      [
+        `{"id": "A", "days": 3, "finish": "2027-03-03", "actual_start": "2027-03-01", "actual_finish": "2027-03-04"}`,
+        `{"id": "B", "days": 2, "links": [{"from": "A"}]}`,
+      ],
+      status_date: "2027-03-10",
+    )
+    expect run_command("s.json --out new.csv --skip-finished")
+      == refusal(1, "A finishes on 2027-03-04, not 2027-03-03")
+
+    write_schedule(
+      [`{"id": "A", "days": 3, "actual_start": "2027-03-08", "actual_finish": "2027-03-10"}`],
+      status_date: "2027-03-10",
+    )
+    expect run_command("s.json --out new.csv --skip-finished")
+      == refusal(1, "task A: an actual date isn't before the status date")
+    expect read_file("new.csv") is none
+  })
+}
+
+test "a slab that's left out still has time to cure" with scenarios {
+  with_tool(() => {
+    write_schedule(
+      [
+        `{"id": "SLAB", "days": 4, "actual_start": "2027-03-02", "actual_finish": "2027-03-05"}`,
+        `{"id": "FRAME", "days": 3, "links": [{"from": "SLAB", "lag": 10, "lag_calendar": "every day"}]}`,
+      ],
+      status_date: "2027-03-10",
+    )
+    expect report_lines("--skip-finished")[4..9] == [
+      "Pinned dates: 1",
+      "  Row  Task   Name   Not before  Why",
+      "  1    FRAME  FRAME  2027-03-16  FS+10 from SLAB holds it, and that task is left out",
+      "",
+      "Links with no finish-to-start form: 0",
+    ]
+    expect (read_file("new.csv") else "").lines()[1..]
+      == ["1,FRAME,task,FRAME,3,0.00,every day,,2027-03-16,2027-03-16,2027-03-18"]
+  })
+}
+
 test "a refusal has its own exit code, and writes nothing" with scenarios {
   with_tool(() => {
     write_file("loop.json", ward.replace(`"from": "A"`, `"from": "B"`))

@@ -30,7 +30,7 @@ pub fn report(models: Models, delay_days: Size) -> Text {
 }
 
 fn summary(models: Models) -> Text {
-  tasks = models.schedule.tasks.size.with_noun("task")
+  tasks = models.tasks_with_rows().with_noun("task")
   rows = models.plan.rows.size.with_noun("row")
   "Converted {tasks} into {rows}, with finish-to-start links alone.\n"
     + "Every task keeps its dates, working days and cost. "
@@ -43,8 +43,9 @@ fn progress_line(schedule: Schedule) -> Text {
   finished = schedule.tasks.count(task => task.progress is :finished(_))
   under_way = schedule.tasks.count(task => task.progress is :under_way(_, _))
   not_started = schedule.tasks.count(task => task.progress is :not_started)
+  left_out = if schedule.skips_finished { " and left out" } else { "" }
   "Progress by {date_of(status_date)}: "
-    + "{finished} finished, {under_way} under way, {not_started} not started.\n"
+    + "{finished} finished{left_out}, {under_way} under way, {not_started} not started.\n"
 }
 
 // A heading, with a table below it unless there are no rows.
@@ -130,7 +131,7 @@ fn pins_section(models: Models) -> Text {
 fn dropped_links_section(models: Models) -> Text {
   var rows = List<List<Text>>()
   for at, task in models.schedule.tasks {
-    for link in task.open_links() {
+    for link in models.schedule.links_to_carry(task) {
       if routes.is_dropped(models.schedule, models.dates, at, link) {
         rows.push([task.id, task.name, describe_link(models, link)])
       }
