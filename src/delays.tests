@@ -2,8 +2,13 @@ import ./conversion { Target, plan_for }
 import ./routes
 import ./samples { Crew, Few, Job, Status, Tie, model_dates, monday, schedule_of, span }
 
-fn models_for(jobs: [Job], target: Target = :with_calendars, status: Status? = none) -> Models {
-  schedule = schedule_of(jobs, status)
+fn models_for(
+  jobs: [Job],
+  target: Target = :with_calendars,
+  status: Status? = none,
+  skips_finished: Bool = false,
+) -> Models {
+  schedule = schedule_of(jobs, status, skips_finished)
   Models(schedule, plan_for(schedule, target))
 }
 
@@ -87,18 +92,17 @@ fn model_rows(plan: Plan, delay: Delay, delayed: Span) -> List<Span> {
   row_dates
 }
 
-// A task under way counts from the day that it resumes.
-fn model_task_dates(plan: Plan, row_dates: [Span]) -> List<Span> {
-  var task_dates = List<Span>(), was_done = false
+// A task under way counts from the day that it resumes. One with no rows stays as it was `planned`.
+fn model_task_dates(plan: Plan, row_dates: [Span], planned: [Span]) -> List<Span> {
+  var task_dates = copy planned, last_task: Int? = none, was_done = false
   for at, row in plan.rows {
     if row.role is :lag(_) | :days_off { continue }
-    if row.task == task_dates.size {
-      task_dates.push(row_dates[at])
-    } else if was_done and not row.is_done {
+    if last_task != row.task or (was_done and not row.is_done) {
       task_dates[row.task].start = row_dates[at].start
     }
 
     task_dates[row.task].finish = row_dates[at].finish
+    last_task = row.task
     was_done = row.is_done
   }
 
@@ -140,7 +144,7 @@ fn model_outcome(jobs: [Job], status: Status?, plan: Plan, delay: Delay) -> Outc
   delayed = model_delayed(jobs, status, delay)
   original = model_dates(jobs, status, (delay.task, delayed))
   row_dates = model_rows(plan, delay, delayed)
-  converted = model_task_dates(plan, row_dates)
+  converted = model_task_dates(plan, row_dates, planned)
   Outcome {
     original_slip: model_last_day(original) - model_last_day(planned),
     converted_slip: model_last_day(converted) - model_last_day(planned),
@@ -174,7 +178,7 @@ test "just the delays and tasks that differ in a slow model are found, with the 
   extra: Few,
 ) {
   jobs = [copy first] + others
-  models = models_for(jobs, target, status)
+  models = models_for(jobs, target, status, skips_finished: each(false, true))
   days = extra + 1
   var expected = List<Finding>()
   for task, job in jobs {
@@ -216,16 +220,19 @@ test "a delay is unlisted just if every task has the same dates, and is worked o
   extra: Few,
 ) {
   jobs = [copy first] + others
-  models = models_for(jobs, target, status)
+  skips_finished = each(false, true)
+  models = models_for(jobs, target, status, skips_finished)
+  planned = model_dates(jobs, status)
   tried = models.delays(extra + 1)
   listed = models.findings(tried).map(finding => finding.delay)
   for delay in tried {
     delayed = model_delayed(jobs, status, delay)
     original = model_dates(jobs, status, (delay.task, delayed))
     row_dates = model_rows(models.plan, delay, delayed)
-    var is_safe = model_task_dates(models.plan, row_dates) == original
+    var is_safe = model_task_dates(models.plan, row_dates, planned) == original
     for task, job in jobs {
       if delay.kind is :overrun and task == delay.task { continue }
+      if job.is_left_out(status, skips_finished) { continue }
       is_safe = is_safe
         and model_days_worked(models.plan, row_dates, task)
           == job.days_behind(status) + job.crew.days_in(original[task])
@@ -243,7 +250,7 @@ test "no delay changes the past, in either schedule" (
   target: Target,
   extra: Few,
 ) {
-  models = models_for([copy first] + others, target, status)
+  models = models_for([copy first] + others, target, status, skips_finished: each(false, true))
   is_past =
     List.filled_by(models.plan.rows.size, at => models.plan.dates[at].start < monday + status)
   for delay in models.delays(extra + 1) {
@@ -261,6 +268,21 @@ test "no delay changes the past, in either schedule" (
         dates.start >= monday + status
       }
     }
+  }
+}
+
+test "with calendars, leaving finished tasks out changes no delay's consequences" (
+  first: Job,
+  others: List<Job>,
+  status: Status,
+  extra: Few,
+) {
+  jobs = [copy first] + others
+  whole = models_for(jobs, status: status)
+  what_is_left = models_for(jobs, status: status, skips_finished: true)
+  expect what_is_left.delays(extra + 1) == whole.delays(extra + 1)
+  for delay in whole.delays(extra + 1) {
+    expect what_is_left.outcome(delay) == whole.outcome(delay)
   }
 }
 

@@ -1,8 +1,13 @@
 import ./conversion { Target, plan_for }
 import ./samples { Crew, Job, Status, Tie, model_dates, monday, schedule_of }
 
-fn csv_for(jobs: [Job], target: Target, status: Status? = none) -> Text {
-  schedule = schedule_of(jobs, status)
+fn csv_for(
+  jobs: [Job],
+  target: Target,
+  status: Status? = none,
+  skips_finished: Bool = false,
+) -> Text {
+  schedule = schedule_of(jobs, status, skips_finished)
   to_csv(schedule, plan_for(schedule, target))
 }
 
@@ -45,10 +50,16 @@ test "the imported file gives every task its dates, days and cost" (
   status: Status?,
   target: Target,
 ) {
-  lines = csv.decode<Line>(csv_for(jobs, target, status), ',')
+  skips_finished = each(false, true)
+  lines = csv.decode<Line>(csv_for(jobs, target, status, skips_finished), ',')
   dates = imported_dates(lines)
   for position, planned in model_dates(jobs, status) {
     job = jobs[position]
+    if job.is_left_out(status, skips_finished) {
+      expect lines.all(line => line.original != "T{position}")
+      continue
+    }
+
     expected = job.whole(status, planned)
     own = lines.filter(line => line.original == "T{position}" and line.kind is not :wait)
     expect own.map(line => dates[line.id - 1].start).min() == expected.start
@@ -89,12 +100,32 @@ test "just the work that's been done is before the status date, and it follows n
   }
 }
 
+test "leaving finished tasks out changes no other task's pieces" (
+  jobs: List<Job>,
+  status: Status,
+  target: Target,
+) {
+  whole = csv.decode<Line>(csv_for(jobs, target, status), ',')
+  what_is_left = csv.decode<Line>(csv_for(jobs, target, status, skips_finished: true), ',')
+  for position, job in jobs {
+    if job.progress(status) is :finished(_) { continue }
+    expect pieces_of(what_is_left, position) == pieces_of(whole, position)
+  }
+}
+
+// A job's lines other than waits and finish milestones, without their numbers, links and pins.
+fn pieces_of(lines: [Line], position: Int) -> List<Line> {
+  lines
+    .filter(line => line.original == "T{position}" and line.kind is not :wait | :finish_milestone)
+    .map(line => Line { ..line, id: 0, predecessors: "", not_before: none })
+}
+
 test "every line shows the kind, the dates and the links that importing it gives" (
   jobs: List<Job>,
   status: Status?,
   target: Target,
 ) {
-  schedule = schedule_of(jobs, status)
+  schedule = schedule_of(jobs, status, skips_finished: each(false, true))
   plan = plan_for(schedule, target)
   lines = csv.decode<Line>(to_csv(schedule, plan), ',')
   dates = imported_dates(lines)

@@ -4,8 +4,13 @@ import ./delays { DelayKind }
 import ./export { to_csv }
 import ./samples { Few, Job, Status, Tie, model_out_of_sequence, schedule_of }
 
-fn models_for(jobs: [Job], target: Target = :with_calendars, status: Status? = none) -> Models {
-  schedule = schedule_of(jobs, status)
+fn models_for(
+  jobs: [Job],
+  target: Target = :with_calendars,
+  status: Status? = none,
+  skips_finished: Bool = false,
+) -> Models {
+  schedule = schedule_of(jobs, status, skips_finished)
   Models(schedule, plan_for(schedule, target))
 }
 
@@ -63,7 +68,7 @@ test "the report lists just the dates that are pinned in the file" (
   status: Status?,
   target: Target,
 ) {
-  models = models_for([copy first] + others, target, status)
+  models = models_for([copy first] + others, target, status, skips_finished: each(false, true))
   lines = csv.rows(to_csv(models.schedule, models.plan), ',')
   in_file = lines[1..].filter(cells => cells[8] != "").map(cells => "{cells[0]} {cells[8]}")
   in_report = pins_section(models).lines().filter_map(line => {
@@ -164,7 +169,9 @@ test "a link is listed as lost just if it leaves no link in the new schedule" (
   status: Status?,
   target: Target,
 ) {
-  models = models_for([copy first] + others, target, status)
+  jobs = [copy first] + others
+  skips_finished = each(false, true)
+  models = models_for(jobs, target, status, skips_finished)
   rows = models.plan.rows
   text = dropped_links_section(models)
   listed = table_rows(text)
@@ -175,7 +182,7 @@ test "a link is listed as lost just if it leaves no link in the new schedule" (
       lost = listed.count(cells => cells[0] == "T{at}" and cells[2].ends_with(" from T{earlier}"))
       is_linked =
         rows.any(row => row.task == at and row.after.any(end => rows[end].task == earlier))
-      if task.progress is :finished(_) {
+      if task.progress is :finished(_) or jobs[earlier].is_left_out(status, skips_finished) {
         expect lost == 0 and not is_linked
       } else {
         expect lost <= links and is_linked == (lost < links)
@@ -198,7 +205,8 @@ test "just the links that an actual date breaks are out of sequence" (
     }
   }
 
-  text = out_of_sequence_section(models_for(jobs, status: status))
+  text =
+    out_of_sequence_section(models_for(jobs, status: status, skips_finished: each(false, true)))
   expect text.lines()[0] == "Links out of sequence: {expected.size}"
     and table_rows(text) == expected
 }

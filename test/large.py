@@ -50,7 +50,7 @@ def convert(*options, **fields):
     return rows
 
 
-def check_totals_and_get_dates(rows):
+def check_totals_and_get_dates(rows, tasks):
     pieces = defaultdict(list)
     for row in rows:
         if row["kind"] != "wait":
@@ -116,8 +116,8 @@ rng.shuffle(tasks)
 
 flat = convert()
 check_links_give_dates(flat)
-dates = check_totals_and_get_dates(flat)
-assert dates == check_totals_and_get_dates(convert("--keep-calendars"))
+dates = check_totals_and_get_dates(flat, tasks)
+assert dates == check_totals_and_get_dates(convert("--keep-calendars"), tasks)
 
 # The dates that a task may state are the ones that the file shows for it.
 for task in tasks:
@@ -130,8 +130,17 @@ for task in tasks:
     add_progress(task, date.fromisoformat(status))
 flat = convert(status_date=status)
 check_links_give_dates(flat)
-dates = check_totals_and_get_dates(flat)
+dates = check_totals_and_get_dates(flat, tasks)
 check_progress(flat, dates, status)
 with_calendars = convert("--keep-calendars", status_date=status)
-assert dates == check_totals_and_get_dates(with_calendars)
+assert dates == check_totals_and_get_dates(with_calendars, tasks)
 check_progress(with_calendars, dates, status)
+
+# The work that's left of it.
+left = [task for task in tasks if "actual_finish" not in task]
+flat = convert("--skip-finished", status_date=status)
+check_links_give_dates(flat)
+for rows in flat, convert("--skip-finished", "--keep-calendars", status_date=status):
+    assert [row["id"] for row in rows] == [str(number + 1) for number in range(len(rows))]
+    assert {row["original"] for row in rows} == {task["id"] for task in left}
+    assert check_totals_and_get_dates(rows, left) == {task["id"]: dates[task["id"]] for task in left}
