@@ -207,8 +207,12 @@ pub proof fn delay_keeps_past(
 
 // When each whole task starts and finishes, or none for one that's left out.
 pub spec fn Schedule.wholes(self, dates: [Span]) -> [Span?] {
-  range_list(0, min(@tasks.size, dates.size))
-    .map(at => if @leaves_out(at) { none } else { some(@tasks[at].whole(dates[at])) })
+  range_list(0, min(@tasks.size, dates.size)).map(at => @whole_of(dates, at))
+}
+
+spec fn Schedule.whole_of(self, dates: [Span], at: Int) -> Span? {
+  task = try @tasks.get(at)
+  if @leaves_out(at) { none } else { task.whole(try dates.get(at)) }
 }
 
 pub fn End.of(self, span: Span) -> Day {
