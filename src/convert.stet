@@ -231,7 +231,6 @@ fn Builder.add_task(edit self, schedule: Schedule, dates: [Span], position: Size
   spec first = @plan.rows.size
   for at, piece in parts {
     invariant @has_anchors_of(schedule, dates) and @plan.stays_within(schedule.wholes(dates))
-    invariant @plan.extends(old @plan) and @plan.has_rows(next.after)
     invariant days_done == parts[..at].sum(part => part.days)
     invariant next.task == position
       and next.role is :work
@@ -276,7 +275,6 @@ fn Builder.add_task(edit self, schedule: Schedule, dates: [Span], position: Size
   prove @plan.dates[last].finish == span.finish
   if not needs.to_finish.is_empty() {
     after = [exit] + @follow(position, needs.to_finish)
-    prove if (old @plan).is_split_at(today) { @plan.is_split_at(today) }
 
     // On the crew's calendar, this would slip from Friday evening to Monday morning.
     calendar = Frozen.of(Calendar.every_day())

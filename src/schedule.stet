@@ -318,6 +318,8 @@ pub fn Schedule.dates_if(self, planned: [Span], moved: Size, span: Span) -> List
   dates[moved] = span
   for at in moved + 1..@tasks.size {
     invariant dates.size == planned.size and dates[moved] == span
+
+    // Each task so far, other than the one that's held, is as early as it can be.
     invariant if @are_dates(planned) {
       every done in 0..at {
         done == moved or @is_earliest(@tasks[done], dates[..done], dates[done])
