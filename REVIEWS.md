@@ -49,3 +49,45 @@ parts as only tested:
 - pinning every task that hasn't started, with the reason `the original has this limit too`
 - keeping the calendars without `--keep-calendars`, and taking them out with it
 - leaving the links that are lost or out of sequence out of the report.
+
+## 2027-01-09, second review, at 44c2fe7
+**No bug found.** I looked where the review above didn't.
+
+### What I tried
+- **The rest of the report,** against a new model that goes a day at a time and works from the CSV. It
+  agreed on "Furthest off" and its ties, the order of the delays, the heading's counts and every row of
+  `--explain`. That was 12,000 schedules of up to 35 tasks, each with no progress, progress as planned
+  and progress off plan, and 615,000 delays of 1 to 60 days. They had shutdowns of up to 25 days,
+  one-day weeks, repeated links, and dates around 1970, 2100 and a leap day.
+- **Monthly handovers.** Recording progress just as planned, at a random status date, never changed a
+  date or put a link out of sequence.
+- **Earlier versions.** Without `--skip-finished`, both outputs were the same as at 0c40feb, before that
+  ticket (18,000 runs). With no status date, they were the same as at c51b351 (12,000 runs).
+- **The command line:** options in any order, joined or repeated, `-` as a file, odd file names, closed
+  outputs, and `--out` as the file behind standard input or standard error. No file was lost.
+- **Input that could be misread:** `10.005`, `1e3`, `5.0`, numbers past 64 bits, nulls, and dates with
+  times. Each was read exactly or refused. The loop that's named was a real one in 1,251 random cases.
+- **Size:** 10,000 tasks with up to 500,000 links, or 500 holidays a calendar, took 2 to 13 s. One chain
+  of 10,000 long tasks (250,000 to 280,000 rows) took 29 to 32 s, a little over README.md's 25.
+
+### For the owner to decide
+The documents allow each of these, but they could hurt. The first two depend on the owner's tool, which
+I don't have. The examples start on Monday 2027-03-01, with a Monday-to-Friday crew.
+
+1. **With `--keep-calendars`, the file can need a calendar that the planner never defined.** A and B take
+   5 days each, and B follows A by `FF`. C takes 2 days on a weekend crew, and follows B. B's finish
+   milestone has the calendar `every day`, but README.md only says to give the tool "the same
+   calendars". If the tool puts that row on the site's calendar, C starts on 03-13 and not 03-06.
+   Should the report list the calendars that the file uses?
+2. **Some rows in the past aren't marked `done`.** The status date is 2027-03-10. A started on 03-01 and
+   has 3 days left, and B follows it by `SS`. A's first four rows are a `milestone` (03-01), `done`,
+   `wait` (03-06) and `done`. A tool that moves every row that isn't done up to the status date would
+   push A's rest back. Should start milestones and waits that are over be marked too?
+3. **A task that finished out of sequence frees all that follows it.** A takes 10 days, B follows A, and
+   C follows B. The status date is 2027-03-02, and only B has been done, on 03-01. C then starts on
+   03-02, beside A, in both models. The report lists B's link, but doesn't say that C no longer waits
+   for A. Should it?
+
+I also tried this gap, and saw little harm. An `FF` link from a milestone is kept if the milestone falls
+on a Friday, but lost if it falls on a Monday, since the task may then end on the Friday before. The
+report lists the link and its delays.
