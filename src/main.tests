@@ -698,6 +698,105 @@ test "a slab that's left out still has time to cure" with scenarios {
   })
 }
 
+// The rows of new.csv, without its header.
+fn written_rows() -> List<Text> {
+  (read_file("new.csv") else "").lines()[1..].map(line => Text(line))
+}
+
+test "a start milestone and days off that are in the past are done" with scenarios {
+  with_tool(() => {
+    write_schedule(
+      [
+        `{"id": "A", "days": 10, "actual_start": "2027-03-01", "remaining": 3}`,
+        `{"id": "B", "days": 2, "links": [{"from": "A", "kind": "SS"}]}`,
+      ],
+      status_date: "2027-03-14",
+    )
+    report = report_lines("--delay 1")
+    expect written_rows() == [
+      "1,A: start,done,A,0,0.00,every day,,2027-03-01,2027-03-01,2027-03-01",
+      "2,A (1 of 3),done,A,5,0.00,every day,1,,2027-03-01,2027-03-05",
+      "3,A: days off,done wait,A,2,0.00,every day,2,,2027-03-06,2027-03-07",
+      "4,A (2 of 3),done,A,5,0.00,every day,3,,2027-03-08,2027-03-12",
+      "5,A: days off,done wait,A,1,0.00,every day,4,,2027-03-13,2027-03-13",
+      "6,A: days off,wait,A,1,0.00,every day,5,,2027-03-14,2027-03-14",
+      "7,A (3 of 3),task,A,3,0.00,every day,6,,2027-03-15,2027-03-17",
+      "8,B,task,B,2,0.00,every day,1,2027-03-15,2027-03-15,2027-03-16",
+    ]
+    expect report == [
+      "Converted 2 tasks into 8 rows, with finish-to-start links alone.",
+      "Every task keeps its dates, working days and cost. The project finishes on 2027-03-17.",
+      "Progress by 2027-03-14: 0 finished, 1 under way, 1 not started.",
+      "",
+      "Pinned dates: 2",
+      "  Row  Task  Name  Not before  Why",
+      "  1    A     A     2027-03-01  it started on this day",
+      "  8    B     B     2027-03-15  the status date holds it",
+      "",
+      "Links with no finish-to-start form: 0",
+      "",
+      "Links out of sequence: 0",
+      "",
+      "Delays of 1 working day: 3 tried, 0 with different consequences, 0 with a different project finish",
+    ]
+  })
+}
+
+// B waits for ten of the site's days after a slab that was finished on Wednesday 2027-03-03.
+fn write_curing_slab(status_date: Str) {
+  write_schedule(
+    [
+      `{"id": "SLAB", "days": 3, "actual_start": "2027-03-01", "actual_finish": "2027-03-03"}`,
+      `{"id": "B", "days": 3, "links": [{"from": "SLAB", "lag": 10}]}`,
+    ],
+    status_date: status_date,
+  )
+}
+
+test "a waiting period is split at the status date" with scenarios {
+  with_tool(() => {
+    write_curing_slab("2027-03-10")
+    report = report_lines("--keep-calendars")
+    expect written_rows()[1..] == [
+      "2,B: wait after SLAB,done wait,B,4,0.00,site,1,,2027-03-04,2027-03-09",
+      "3,B: wait after SLAB,wait,B,6,0.00,site,2,,2027-03-10,2027-03-17",
+      "4,B,task,B,3,0.00,site,3,,2027-03-18,2027-03-22",
+    ]
+    expect report == [
+      "Converted 2 tasks into 4 rows, with finish-to-start links alone.",
+      "Every task keeps its dates, working days and cost. The project finishes on 2027-03-22.",
+      "Progress by 2027-03-10: 1 finished, 0 under way, 1 not started.",
+      "",
+      "Pinned dates: 1",
+      "  Row  Task  Name  Not before  Why",
+      "  1    SLAB  SLAB  2027-03-01  it started on this day",
+      "",
+      "Links with no finish-to-start form: 0",
+      "",
+      "Links out of sequence: 0",
+      "",
+      "Delays of 3 working days: 2 tried, 0 with different consequences, 0 with a different project finish",
+    ]
+  })
+}
+
+test "a status date on a day off splits a waiting period just once" with scenarios {
+  with_tool(() => {
+    write_curing_slab("2027-03-07")
+    _ = report_lines("--keep-calendars")
+    expect written_rows()[1..3] == [
+      "2,B: wait after SLAB,done wait,B,2,0.00,site,1,,2027-03-04,2027-03-05",
+      "3,B: wait after SLAB,wait,B,8,0.00,site,2,,2027-03-08,2027-03-17",
+    ]
+
+    _ = report_lines("")
+    expect written_rows()[1..3] == [
+      "2,B: wait after SLAB,done wait,B,3,0.00,every day,1,,2027-03-04,2027-03-06",
+      "3,B: wait after SLAB,wait,B,11,0.00,every day,2,,2027-03-07,2027-03-17",
+    ]
+  })
+}
+
 test "a refusal has its own exit code, and writes nothing" with scenarios {
   with_tool(() => {
     write_file("loop.json", ward.replace(`"from": "A"`, `"from": "B"`))
