@@ -66,26 +66,42 @@ fn shown_days(row: Row, span: Span) -> (Int, Int) {
   (span.start, span.last_day())
 }
 
+fn line_for(schedule: Schedule, plan: Plan, at: Size, take name: Text) -> Line {
+  proved require plan.is_split_at(schedule.first_open_day())
+
+  // A line that's marked as done ends before the status date, and no other starts before it.
+  claim if succeeds {
+    if result.kind is :done {
+      result.finish.day_number() < schedule.first_open_day()
+    } else {
+      result.start.day_number() >= schedule.first_open_day()
+    }
+  }
+
+  row = plan.rows[at]
+  (first_day, last_day) = shown_days(row, plan.dates[at])
+  Line {
+    id: row_id(at),
+    name,
+    kind: kind_of(row),
+    original: schedule.tasks[row.task].id,
+    days: row.days,
+    cost: row.cost,
+    calendar: row.calendar.name,
+    predecessors: row.after.sorted().map(earlier => "{row_id(earlier)}").join(";"),
+    not_before: row.pin.map(pin => date_of(pin.day)),
+    start: date_of(first_day),
+    finish: date_of(last_day),
+  }
+}
+
 pub fn to_csv(schedule: Schedule, plan: Plan) -> Text {
+  proved require plan.is_split_at(schedule.first_open_day())
+
   var writer = csv.Writer.for_programs(',')
   writer.write_header<Line>()
   for at, name in row_names(schedule, plan) {
-    row = plan.rows[at]
-    (first_day, last_day) = shown_days(row, plan.dates[at])
-    line = Line {
-      id: row_id(at),
-      name,
-      kind: kind_of(row),
-      original: schedule.tasks[row.task].id,
-      days: row.days,
-      cost: row.cost,
-      calendar: row.calendar.name,
-      predecessors: row.after.sorted().map(earlier => "{row_id(earlier)}").join(";"),
-      not_before: row.pin.map(pin => date_of(pin.day)),
-      start: date_of(first_day),
-      finish: date_of(last_day),
-    }
-
+    line = line_for(schedule, plan, at, name)
     writer.write_record(line) catch e { panic("a Line has just the header's columns: {e}") }
   }
 

@@ -100,6 +100,26 @@ test "just the work that's been done is before the status date, and it follows n
   }
 }
 
+test "an update, which moves each row that isn't done up to the status date, moves nothing" (
+  jobs: List<Job>,
+  status: Status,
+  target: Target,
+) {
+  today = date_of(monday + status)
+  lines = csv.decode<Line>(csv_for(jobs, target, status, skips_finished: each(false, true)), ',')
+  var updated = copy lines
+  for edit line in updated {
+    if line.kind.name.starts_with("done") {
+      expect line.finish < today
+    } else {
+      expect line.start >= today
+      line.not_before = max(line.not_before else today, today)
+    }
+  }
+
+  expect imported_dates(updated) == imported_dates(lines)
+}
+
 test "leaving finished tasks out changes no other task's pieces" (
   jobs: List<Job>,
   status: Status,
