@@ -17,6 +17,7 @@
 7. No delay moves work that's done, and no work that's still to do falls before the status date, in
    either schedule.
 8. With `--skip-finished`, no row belongs to a finished task, and every other task is there.
+9. Every `done` or `done wait` row ends before the status date, and no other row starts before it.
 
 They all hold with progress too, with or without calendars. A started task's working days are those
 done plus those remaining. With `--skip-finished`, they're about the tasks and links that are left in,
@@ -45,7 +46,7 @@ but a finished task's stated dates are still checked against its actual ones.
   or if only a link that's left out holds the rest.
 - With `--skip-finished`, delays are tried on the rows that are written. Without calendars, their days
   off can follow other rows than in the whole schedule, so the delays that are listed can differ.
-- An inserted start milestone carries a started task's pin, and keeps the kind `milestone`.
+- An inserted start milestone carries a started task's pin.
 - A lag from the start of a task under way only splits the work that's done. A longer one is a waiting
   period after a start milestone, so that it doesn't move with the rest.
 - A link that holds a task until a day in its predecessor's break, or the day that it resumes, waits

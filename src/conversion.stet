@@ -5,6 +5,7 @@ import ./convert { convert }
 import ./flatten { flatten }
 import ./plan { Plan, Row }
 import ./schedule { End, Schedule, Task }
+import ./waits { split_waits }
 
 // Whether the owner's tool can give each task a calendar.
 pub type Target = with_calendars | without_calendars
@@ -35,8 +36,9 @@ pub fn plan_for(schedule: Schedule, target: Target) -> Plan {
   // With no delays, no piece is worked on a day off.
   claim if succeeds { result.suits_crews(schedule.tasks) }
 
-  // Done work is over by the status date, and no other begins before it.
+  // Done work is over by the status date, and no other begins before it. No wait runs across it.
   claim if succeeds { result.is_split_at(schedule.first_open_day()) }
+  claim if succeeds { result.has_no_wait_across(schedule.first_open_day()) }
 
   // The checks also cover the outlines, by which delays are compared.
   claim if succeeds {
@@ -55,6 +57,7 @@ pub fn plan_for(schedule: Schedule, target: Target) -> Plan {
 
   var plan = convert(schedule, dates)
   if target is :without_calendars { plan = flatten(plan) }
+  if schedule.status_date is not none { plan = split_waits(plan, schedule.first_open_day()) }
   if not keeps_dates(schedule, plan) { panic("the conversion moved a task") }
   if not keeps_totals(schedule, plan) { panic("the conversion changed a task's days or cost") }
   plan

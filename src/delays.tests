@@ -261,7 +261,6 @@ test "no delay changes the past, in either schedule" (
     }
 
     for at, dates in models.row_dates(delay, delayed) {
-      if models.plan.rows[at].role is :lag(_) | :days_off { continue }
       expect if is_past[at] {
         dates == models.plan.dates[at]
       } else {

@@ -1,13 +1,15 @@
 // Writes a plan as CSV, for the owner's tool to import.
 import csv
 import time
-import ./calendar { Span, date_of }
+import ./calendar { Day, Span, date_of }
 import ./plan { Plan, Row }
 import ./schedule { Money, Schedule }
 
-type Kind = task | done | milestone | finish_milestone | wait
+type Kind = task | done | milestone | finish_milestone | wait | done_wait
 
-Kind is csv.Csv { finish_milestone as "finish milestone" }
+Kind is csv.Csv {
+  finish_milestone as "finish milestone", done_wait as "done wait"
+}
 
 data Line {
   id: Int,
@@ -28,12 +30,12 @@ Line is csv.Csv
 // Planning tools number their rows from 1.
 pub fn row_id(position: Size) -> Int { position + 1 }
 
-fn kind_of(row: Row) -> Kind {
+fn kind_of(row: Row, span: Span, today: Day) -> Kind {
   match row.role {
     :work => if row.is_done { :done } else if row.days > 0 { :task } else { :milestone }
-    :start_milestone => :milestone
+    :start_milestone => if row.is_done { :done } else { :milestone }
     :finish_milestone => :finish_milestone
-    :lag(_) | :days_off => :wait
+    :lag(_) | :days_off => if span.start < today { :done_wait } else { :wait }
   }
 }
 
@@ -68,10 +70,11 @@ fn shown_days(row: Row, span: Span) -> (Int, Int) {
 
 fn line_for(schedule: Schedule, plan: Plan, at: Size, take name: Text) -> Line {
   proved require plan.is_split_at(schedule.first_open_day())
+  proved require plan.has_no_wait_across(schedule.first_open_day())
 
   // A line that's marked as done ends before the status date, and no other starts before it.
   claim if succeeds {
-    if result.kind is :done {
+    if result.kind is :done | :done_wait {
       result.finish.day_number() < schedule.first_open_day()
     } else {
       result.start.day_number() >= schedule.first_open_day()
@@ -83,7 +86,7 @@ fn line_for(schedule: Schedule, plan: Plan, at: Size, take name: Text) -> Line {
   Line {
     id: row_id(at),
     name,
-    kind: kind_of(row),
+    kind: kind_of(row, plan.dates[at], schedule.first_open_day()),
     original: schedule.tasks[row.task].id,
     days: row.days,
     cost: row.cost,
@@ -97,6 +100,7 @@ fn line_for(schedule: Schedule, plan: Plan, at: Size, take name: Text) -> Line {
 
 pub fn to_csv(schedule: Schedule, plan: Plan) -> Text {
   proved require plan.is_split_at(schedule.first_open_day())
+  proved require plan.has_no_wait_across(schedule.first_open_day())
 
   var writer = csv.Writer.for_programs(',')
   writer.write_header<Line>()

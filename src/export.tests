@@ -61,7 +61,9 @@ test "the imported file gives every task its dates, days and cost" (
     }
 
     expected = job.whole(status, planned)
-    own = lines.filter(line => line.original == "T{position}" and line.kind is not :wait)
+    own = lines.filter(
+      line => line.original == "T{position}" and line.kind is not :wait | :done_wait
+    )
     expect own.map(line => dates[line.id - 1].start).min() == expected.start
     expect own.map(line => dates[line.id - 1].finish).max() == expected.finish
     expect own.map(line => line.start).min() == date_of(expected.start)
@@ -70,7 +72,9 @@ test "the imported file gives every task its dates, days and cost" (
     expect own.sum(line => line.cost.units) == job.cents
   }
 
-  expect lines.all(line => line.kind is not :wait or (line.cost == 0 and line.days > 0))
+  expect lines.all(
+    line => line.kind is not :wait | :done_wait or (line.cost == 0 and line.days > 0)
+  )
 }
 
 test "just the work that's been done is before the status date, and it follows no other task" (
@@ -109,7 +113,7 @@ test "an update, which moves each row that isn't done up to the status date, mov
   lines = csv.decode<Line>(csv_for(jobs, target, status, skips_finished: each(false, true)), ',')
   var updated = copy lines
   for edit line in updated {
-    if line.kind.name.starts_with("done") {
+    if line.kind is :done | :done_wait {
       expect line.finish < today
     } else {
       expect line.start >= today
@@ -136,7 +140,8 @@ test "leaving finished tasks out changes no other task's pieces" (
 // A job's lines other than waits and finish milestones, without their numbers, links and pins.
 fn pieces_of(lines: [Line], position: Int) -> List<Line> {
   lines
-    .filter(line => line.original == "T{position}" and line.kind is not :wait | :finish_milestone)
+    .filter(line => line.original == "T{position}")
+    .filter(line => line.kind is not :wait | :done_wait | :finish_milestone)
     .map(line => Line { ..line, id: 0, predecessors: "", not_before: none })
 }
 
@@ -151,9 +156,11 @@ test "every line shows the kind, the dates and the links that importing it gives
   dates = imported_dates(lines)
   expect dates == plan.dates
   for at, line in lines {
-    is_inserted = line.name.contains(":")
+    is_wait = line.name.contains(": wait after") or line.name.ends_with(": days off")
     is_past = status is some(day) and dates[at].start < monday + day
-    expect (line.kind is :done) == (is_past and not is_inserted)
+    expect (line.kind is :done) == (is_past and not is_wait)
+    expect (line.kind is :done_wait) == (is_past and is_wait)
+    expect (line.kind is :wait) == (not is_past and is_wait)
     expect (line.kind is :milestone | :finish_milestone)
       == (line.days == 0 and line.kind is not :done)
     expect (line.kind is :finish_milestone) == line.name.ends_with(": finish")

@@ -72,8 +72,9 @@ fn run(options: Options) {
     :without_calendars
   }
 
-  models = Models(schedule, conversion.plan_for(schedule, target))
-  table = export.to_csv(models.schedule, models.plan)
+  plan = conversion.plan_for(schedule, target)
+  table = export.to_csv(schedule, plan)
+  models = Models(schedule, plan)
   var findings = report(models, options.delay)
   for task in explained { findings += "\n" + explain(models, task, options.delay) }
 

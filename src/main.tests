@@ -361,7 +361,7 @@ test "links that the work didn't wait for are out of sequence" with scenarios {
       status_date: "2027-03-10",
     )
     expect report_lines("--delay 2 --keep-calendars") == [
-      "Converted 6 tasks into 8 rows, with finish-to-start links alone.",
+      "Converted 6 tasks into 9 rows, with finish-to-start links alone.",
       "Every task keeps its dates, working days and cost. The project finishes on 2027-03-19.",
       "Progress by 2027-03-10: 3 finished, 1 under way, 2 not started.",
       "",
@@ -369,8 +369,8 @@ test "links that the work didn't wait for are out of sequence" with scenarios {
       "  Row  Task  Name  Not before  Why",
       "  1    GO    GO    2027-03-01  it started on this day",
       "  2    SLAB  SLAB  2027-03-02  it started on this day",
-      "  5    DUCT  DUCT  2027-03-08  it started on this day",
-      "  7    SIGN  SIGN  2027-03-09  it started on this day",
+      "  6    DUCT  DUCT  2027-03-08  it started on this day",
+      "  8    SIGN  SIGN  2027-03-09  it started on this day",
       "",
       "Links with no finish-to-start form: 0",
       "",

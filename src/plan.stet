@@ -226,13 +226,28 @@ pub spec fn Plan.keeps(self, task_dates: [Span?]) -> Bool {
 }
 
 // Whether a piece or a milestone with these dates is over by `day` if it's done, and otherwise
-// doesn't begin before it.
+// doesn't begin before it. A finish milestone goes with the day that it ends.
 pub spec fn Row.keeps_its_side(self, day: Int, span: Span) -> Bool {
-  @role is :lag(_) | :days_off or if @is_done { span.finish <= day } else { span.start >= day }
+  match @role {
+    :lag(_) | :days_off => true
+    :finish_milestone => not @is_done and span.start > day
+    :work | :start_milestone => if @is_done {
+      span.start < day and span.finish <= day
+    } else {
+      span.start >= day
+    }
+  }
 }
 
 pub spec fn Plan.is_split_at(self, day: Int) -> Bool {
   every at in 0..@rows.size { @rows[at].keeps_its_side(day, @dates[at]) }
+}
+
+// Whether each waiting period has days only before `day`, or only from it on.
+pub spec fn Plan.has_no_wait_across(self, day: Int) -> Bool {
+  every at in 0..@rows.size {
+    if @rows[at].role is :lag(_) | :days_off { @dates[at].start >= day or @dates[at].finish <= day }
+  }
 }
 
 // Whether a piece of the task is worked on `day`, if the rows have these dates.

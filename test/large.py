@@ -53,7 +53,7 @@ def convert(*options, **fields):
 def check_totals_and_get_dates(rows, tasks):
     pieces = defaultdict(list)
     for row in rows:
-        if row["kind"] != "wait":
+        if row["kind"] not in ("wait", "done wait"):
             pieces[row["original"]].append(row)
     for task in tasks:
         assert sum(int(row["days"]) for row in pieces[task["id"]]) == task["days"]
@@ -103,8 +103,8 @@ def add_progress(task, status):
 
 def check_progress(rows, dates, status):
     for row in rows:
-        if row["kind"] in ("done", "task"):
-            assert (row["start"] < status) == (row["finish"] < status) == (row["kind"] == "done"), row
+        is_done = row["kind"] in ("done", "done wait")
+        assert (row["start"] < status) == (row["finish"] < status) == is_done, row
     for task in tasks:
         start, finish = dates[task["id"]]
         assert start == task["actual_start"] if "actual_start" in task else start >= status, task

@@ -1,0 +1,22 @@
+import ./convert { convert }
+import ./delays { Models }
+import ./flatten { flatten }
+import ./samples { Few, Job, Status, monday, schedule_of }
+
+test "only a wait across the status date gains a row, and no delay's consequences change" (
+  first: Job,
+  others: List<Job>,
+  status: Status,
+  skips_finished: Bool,
+  extra: Few,
+) {
+  schedule = schedule_of([copy first] + others, status, skips_finished)
+  with_calendars = convert(schedule, schedule.dates())
+  whole = Models(schedule, if each(false, true) { flatten(with_calendars) } else { with_calendars })
+  today = monday + status
+  split = Models(schedule, split_waits(whole.plan, today))
+
+  across = whole.plan.dates.count(span => span.start < today < span.finish)
+  expect split.plan.rows.size == whole.plan.rows.size + across
+  for delay in whole.delays(extra + 1) { expect split.outcome(delay) == whole.outcome(delay) }
+}
