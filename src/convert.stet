@@ -13,11 +13,12 @@ type Needs {
 }
 
 // Whether no route would hold the task later than its original dates, or hold a finished one at
-// all.
+// all, or a milestone's finish.
 spec fn Needs.end_within(self, schedule: Schedule, dates: [Span], position: Int) -> Bool {
   task = schedule.tasks.get(position) else return false
   span = dates.get(position) else return false
   (task.progress is not :finished(_) or (@to_start.is_empty() and @to_finish.is_empty()))
+    and (task.days > 0 or @to_finish.is_empty())
     and (every route in @to_start { route.ends_by(schedule, dates, span.start) })
     and every route in @to_finish { route.ends_by(schedule, dates, span.finish) }
 }

@@ -21,8 +21,22 @@ pub fn split_waits(source: Plan, today: Day) -> Plan {
 
   var split = Plan(source.start), last_rows = List<Size>()
   for at, row in source.rows {
+    invariant split.start == source.start and last_rows.size == at
+    invariant split.has_no_wait_across(today)
+    invariant split.pin_count() == source.rows[..at].count(done => done.pin is not none)
+    invariant every done in 0..at {
+      stands_for(split, last_rows[done], source, done)
+        and split.dates[last_rows[done]].finish == source.dates[done].finish
+    }
+
+    invariant every added in 0..split.rows.size {
+      any from in 0..at { stands_for(split, added, source, from) }
+    }
+
     span = source.dates[at]
     var rest = Row { ..row, after: row.after.map(earlier => last_rows[earlier]) }
+    prove latest_finish(split.start, rest.after, split.dates)
+      == latest_finish(source.start, row.after, source.dates)
     if row.role is :lag(_) | :days_off and span.start < today < span.finish {
       days_past = row.calendar.days_between(span.start, today)
       past = split.add(Row { ..rest, days: days_past })
@@ -30,7 +44,20 @@ pub fn split_waits(source: Plan, today: Day) -> Plan {
     }
 
     last_rows.push(split.add(rest))
+    prove stands_for(split, last_rows[at], source, at)
+    prove split.dates[last_rows[at]].finish == span.finish
   }
 
   split
+}
+
+// Whether the row at `at` is the source's row `from` on the same dates, or a part of that wait.
+spec fn stands_for(split: Plan, at: Int, source: Plan, from: Int) -> Bool {
+  row = split.rows.get(at) else return false
+  original = source.rows.get(from) else return false
+  row.task == original.task
+    and row.role == original.role
+    and row.is_done == original.is_done
+    and identical(row.calendar, original.calendar)
+    and (row.role is :lag(_) | :days_off or split.dates[at] == source.dates[from])
 }

@@ -28,6 +28,7 @@ spec fn is_part_of(flat: Plan, at: Int, row: Row, crew: Calendar, span: Span) ->
         and flat.rows[at].is_done == row.is_done
         and flat.rows[at].calendar.works_every_day()
         and crew.works_throughout(flat.dates[at])
+        and (flat.dates[at].start == span.start or flat.dates[at].start < span.finish)
         and span.start <= flat.dates[at].start <= flat.dates[at].finish <= span.finish))
 }
 
