@@ -797,6 +797,81 @@ test "a status date on a day off splits a waiting period just once" with scenari
   })
 }
 
+test "a lead is named, though a delay of the size that's tried doesn't show it" with scenarios {
+  with_tool(() => {
+    write_schedule([
+      `{"id": "A", "days": 5}`,
+      `{"id": "B", "days": 5, "not_before": "2027-03-08", "links": [{"from": "A", "lag": -3}]}`,
+    ])
+    expect delay_lines("--keep-calendars --delay 4")[2]
+      .starts_with("  A     overrun  +3             0 ")
+    expect report_lines("--keep-calendars") == [
+      "Converted 2 tasks into 3 rows, with finish-to-start links alone.",
+      "Every task keeps its dates, working days and cost. The project finishes on 2027-03-12.",
+      "",
+      "Pinned dates: 1",
+      "  Row  Task  Name  Not before  Why",
+      "  3    B     B     2027-03-08  the original has this limit too",
+      "",
+      "Links with no finish-to-start form: 0",
+      "",
+      "Leads that may not pass on a delay: 1",
+      "  Task  Name  Link",
+      "  B     B     FS-3 from A",
+      "",
+      "Delays of 3 working days: 4 tried, 0 with different consequences, 0 with a different project finish",
+    ]
+  })
+}
+
+test "a lead isn't named if it's lost, or is from a start or a finished task" with scenarios {
+  with_tool(() => {
+    write_schedule(
+      [
+        `{"id": "Z", "days": 3, "actual_start": "2027-03-01", "actual_finish": "2027-03-03"}`,
+        `{"id": "P", "days": 5, "links": [{"from": "Z", "lag": -1}]}`,
+        `{"id": "A", "days": 5, "actual_start": "2027-03-08", "remaining": 2, "links": [{"from": "P"}]}`,
+        `{"id": "B", "days": 10, "links": [{"from": "A", "lag": -2}]}`,
+        `{"id": "C", "days": 2, "links": [{"from": "B", "kind": "FF", "lag": -1}, {"from": "P", "lag": -9}, {"from": "B", "kind": "SS", "lag": -1}]}`,
+      ],
+      status_date: "2027-03-10",
+    )
+    expect report_lines("--keep-calendars") == [
+      "Converted 5 tasks into 11 rows, with finish-to-start links alone.",
+      "Every task keeps its dates, working days and cost. The project finishes on 2027-03-30.",
+      "Progress by 2027-03-10: 1 finished, 1 under way, 3 not started.",
+      "",
+      "Pinned dates: 3",
+      "  Row  Task  Name  Not before  Why",
+      "  1    Z     Z     2027-03-01  it started on this day",
+      "  3    P     P     2027-03-10  the status date holds it",
+      "  4    A     A     2027-03-08  it started on this day",
+      "",
+      "Links with no finish-to-start form: 2",
+      "  Task  Name  Link",
+      "  C     C     FS-9 from P",
+      "  C     C     SS-1 from B",
+      "",
+      "Leads that may not pass on a delay: 2",
+      "  Task  Name  Link",
+      "  B     B     FS-2 from A",
+      "  C     C     FF-1 from B",
+      "",
+      "Links out of sequence: 1",
+      "  Task  Name  Link",
+      "  A     A     FS from P",
+      "",
+      "Delays of 3 working days: 7 tried, 4 with different consequences, 3 with a different project finish",
+      "  Task  Delay       Original slip  New slip  Tasks off  Furthest off",
+      "  P     late start  +3             0         2          B starts 5 days earlier",
+      "  P     overrun     +3             0         2          B starts 5 days earlier",
+      "  A     overrun     +3             0         2          B starts 5 days earlier",
+      "  B     overrun     +3             +3        1          C starts 5 days earlier",
+      "  A slip is how many calendar days later the project finishes.",
+    ]
+  })
+}
+
 test "a refusal has its own exit code, and writes nothing" with scenarios {
   with_tool(() => {
     write_file("loop.json", ward.replace(`"from": "A"`, `"from": "B"`))
