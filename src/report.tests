@@ -2,7 +2,9 @@ import csv
 import ./conversion { Target, plan_for }
 import ./delays { DelayKind }
 import ./export { to_csv }
-import ./samples { Few, Job, Status, Tie, model_out_of_sequence, schedule_of }
+import ./samples {
+  Few, Job, Status, Tie, allows, model_dates, model_out_of_sequence, predecessor_of, schedule_of,
+}
 
 fn models_for(
   jobs: [Job],
@@ -191,6 +193,41 @@ test "a link is listed as lost just if it leaves no link in the new schedule" (
   }
 }
 
+// A tie's row in a table of links.
+fn link_cells(at: Int, tie: Tie, earlier: Int) -> List<Text> {
+  lag = if tie.lag == 0 { "" } else { signed(tie.lag) }
+  ["T{at}", "Task {at}", "{tie.kind.code}{lag} from T{earlier}"]
+}
+
+// This asks what an overrun does, and not which links are leads. It's of any size, and not the one
+// that the report tries.
+test "with calendars, an overrun only breaks a link from its task if the report names that link" (
+  first: Job,
+  others: List<Job>,
+  status: Status?,
+  extra: Few,
+) {
+  jobs = [copy first] + others
+  models = models_for(jobs, status: status, skips_finished: each(false, true))
+  named = report(models, 1)
+    .split_text("\n\n")
+    .filter(text => not text.starts_with("Links out of sequence"))
+    .flat_map(text => table_rows(text))
+  planned = model_dates(jobs, status)
+  for delay in models.delays(extra + 1).filter(delay => delay.kind is :overrun) {
+    late = jobs[delay.task]
+    finish = late.crew.walk(planned[delay.task].finish, delay.days)
+    overrun = late.whole(status, Span { ..planned[delay.task], finish })
+    for off in models.outcome(delay).differences {
+      job = jobs[off.task]
+      for tie in job.ties.filter(tie => predecessor_of(off.task, tie) == delay.task) {
+        expect allows(tie, late, overrun, job, off.converted)
+          or named.has(link_cells(off.task, tie, delay.task))
+      }
+    }
+  }
+}
+
 test "just the links that an actual date breaks are out of sequence" (
   first: Job,
   others: List<Job>,
@@ -200,8 +237,7 @@ test "just the links that an actual date breaks are out of sequence" (
   var expected = List<List<Text>>()
   for at in 0..jobs.size {
     for (tie, earlier) in model_out_of_sequence(jobs, status, at) {
-      lag = if tie.lag == 0 { "" } else { signed(tie.lag) }
-      expected.push(["T{at}", "Task {at}", "{tie.kind.code}{lag} from T{earlier}"])
+      expected.push(link_cells(at, tie, earlier))
     }
   }
 

@@ -54,7 +54,7 @@ pub fn Job.is_left_out(self, status: Status?, skips_finished: Bool) -> Bool {
 }
 
 // The first job has nothing before it, so its ties are ignored.
-fn predecessor_of(position: Int, tie: Tie) -> Int? {
+pub fn predecessor_of(position: Int, tie: Tie) -> Int? {
   if position == 0 { none } else { position - 1 - tie.back % position }
 }
 
@@ -132,7 +132,7 @@ pub fn Crew.walk(self, from: Int, days: Int) -> Int {
   time
 }
 
-fn allows(tie: Tie, earlier: Job, earlier_span: Span, job: Job, tried: Span) -> Bool {
+pub fn allows(tie: Tie, earlier: Job, earlier_span: Span, job: Job, tried: Span) -> Bool {
   is_from_start = tie.kind is :start_to_start | :start_to_finish
   from = if is_from_start { earlier_span.start } else { earlier_span.finish }
   due = (tie.lag_crew else earlier.crew).walk(from, tie.lag)
