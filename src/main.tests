@@ -584,6 +584,10 @@ test "a task that's left out is still out of sequence, and can be explained" wit
       "",
       "Links with no finish-to-start form: 0",
       "",
+      "Leads that may not pass on a delay: 1",
+      "  Task  Name  Link",
+      "  C     C     FS-1 from A",
+      "",
       "Links out of sequence: 1",
       "  Task  Name  Link",
       "  B     B     FS from A",

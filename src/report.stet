@@ -20,6 +20,7 @@ pub fn report(models: Models, delay_days: Size) -> Text {
   }
 
   var links = dropped_links_section(models)
+  if leads_section(models) is some(leads) { links += "\n" + leads }
   if models.schedule.status_date is not none { links += "\n" + out_of_sequence_section(models) }
 
   sections = [summary(models), pins_section(models), links, delays_section(models, delay_days)]
@@ -139,6 +140,25 @@ fn dropped_links_section(models: Models) -> Text {
   }
 
   section("Links with no finish-to-start form: {rows.size}", ["Task", "Name", "Link"], rows)
+}
+
+// A lead from a finish leaves its predecessor before the last piece, which is the one that
+// overruns. There's no section if there are no such leads.
+fn leads_section(models: Models) -> Text? {
+  var rows = List<List<Text>>()
+  for at, task in models.schedule.tasks {
+    for link in models.schedule.links_to_carry(task) {
+      if link.kind.from is :finish
+          and link.lag < 0
+          and models.schedule.tasks[link.predecessor].has_days_to_do()
+          and not routes.is_dropped(models.schedule, models.dates, at, link) {
+        rows.push([task.id, task.name, describe_link(models, link)])
+      }
+    }
+  }
+
+  if rows.is_empty() { return none }
+  section("Leads that may not pass on a delay: {rows.size}", ["Task", "Name", "Link"], rows)
 }
 
 fn out_of_sequence_section(models: Models) -> Text {

@@ -228,6 +228,44 @@ test "with calendars, an overrun only breaks a link from its task if the report 
   }
 }
 
+test "just the leads from days still to do into an unfinished task are listed, unless they're lost" (
+  first: Job,
+  others: List<Job>,
+  status: Status?,
+  target: Target,
+) {
+  jobs = [copy first] + others
+  models = models_for(jobs, target, status, skips_finished: each(false, true))
+  var expected = List<List<Text>>()
+  for at, job in jobs {
+    for tie in job.ties {
+      earlier = predecessor_of(at, tie) else continue
+      is_lead = tie.kind is :finish_to_start | :finish_to_finish and tie.lag < 0
+      is_finished = [at, earlier].any(end => jobs[end].progress(status) is :finished(_))
+      if is_lead and jobs[earlier].days > 0 and not is_finished {
+        expected.push(link_cells(at, tie, earlier))
+      }
+    }
+  }
+
+  // Two links can look the same, and differ in the calendar of their lag.
+  lost = table_rows(dropped_links_section(models))
+  text = leads_section(models) else ""
+  listed = table_rows(text)
+  expect listed.all(cells => expected.has(cells))
+  for cells in expected {
+    expect (listed + lost).count(row => row == cells) == expected.count(row => row == cells)
+  }
+
+  expect listed.filter(cells => not lost.has(cells))
+    == expected.filter(cells => not lost.has(cells))
+  expect if listed.is_empty() {
+    not report(models, 1).contains("Leads")
+  } else {
+    text.lines()[0] == "Leads that may not pass on a delay: {listed.size}"
+  }
+}
+
 test "just the links that an actual date breaks are out of sequence" (
   first: Job,
   others: List<Job>,

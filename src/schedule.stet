@@ -56,6 +56,8 @@ pub fn Task.days_before_rest(self) -> Size {
 
 pub fn Task.total_days(self) -> Int { @days_before_rest() + @days }
 
+pub fn Task.has_days_to_do(self) -> Bool { @days > 0 and @progress is not :finished(_) }
+
 // When the whole task starts and finishes, given its dates.
 pub fn Task.whole(self, dates: Span) -> Span {
   if @progress is :under_way(start, _) { Span { ..dates, start } } else { dates }
