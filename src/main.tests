@@ -876,6 +876,34 @@ test "a lead isn't named if it's lost, or is from a start or a finished task" wi
   })
 }
 
+test "the planner is told of the built-in calendar that a finish milestone is on" with scenarios {
+  with_tool(() => {
+    write_schedule(
+      [
+        `{"id": "A", "days": 5}`,
+        `{"id": "B", "days": 5, "links": [{"from": "A", "kind": "FF"}]}`,
+        `{"id": "C", "days": 2, "calendar": "weekend", "links": [{"from": "B"}]}`,
+      ],
+      calendars: site + `, {"name": "weekend", "week": ["sat", "sun"]}`,
+    )
+    expect report_lines("--keep-calendars") == [
+      "Converted 3 tasks into 5 rows, with finish-to-start links alone.",
+      "Every task keeps its dates, working days and cost. The project finishes on 2027-03-07.",
+      `Give the owner's tool a calendar "every day" with no days off, for 1 row.`,
+      "",
+      "Pinned dates: 0",
+      "",
+      "Links with no finish-to-start form: 0",
+      "",
+      "Delays of 3 working days: 6 tried, 1 with different consequences, 0 with a different project finish",
+      "  Task  Delay    Original slip  New slip  Tasks off  Furthest off",
+      "  A     overrun  +7             +7        1          B starts 3 days earlier",
+      "  A slip is how many calendar days later the project finishes.",
+    ]
+    expect report_lines("")[2] == ""
+  })
+}
+
 test "a refusal has its own exit code, and writes nothing" with scenarios {
   with_tool(() => {
     write_file("loop.json", ward.replace(`"from": "A"`, `"from": "B"`))
