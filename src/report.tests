@@ -1,9 +1,11 @@
 import csv
+import ./calendar { Calendar }
 import ./conversion { Target, plan_for }
 import ./delays { DelayKind }
 import ./export { to_csv }
 import ./samples {
-  Few, Job, Status, Tie, allows, model_dates, model_out_of_sequence, predecessor_of, schedule_of,
+  Crew, Few, Job, Status, Tie, allows, model_dates, model_out_of_sequence, predecessor_of,
+  schedule_of,
 }
 
 fn models_for(
@@ -79,6 +81,38 @@ test "the report lists just the dates that are pinned in the file" (
   })
 
   expect in_report == in_file
+}
+
+test "with calendars, the report asks for each one in the file that the planner didn't define" (
+  first: Job,
+  others: List<Job>,
+  status: Status?,
+  skips_finished: Bool,
+) {
+  var schedule = schedule_of([copy first] + others, status, skips_finished)
+
+  // A planner may define a calendar with no days off, or give tasks and lags the built-in one.
+  if each(false, true) {
+    built_in = Frozen.of(Calendar.every_day())
+    for edit task in schedule.tasks {
+      if task.calendar.name == "nonstop" { task.calendar = built_in }
+      for edit link in task.links {
+        if link.lag_calendar.name == "nonstop" { link.lag_calendar = built_in }
+      }
+    }
+  }
+
+  models = Models(schedule, plan_for(schedule, :with_calendars))
+  var undefined = Map<Text, Int>()
+  for cells in csv.rows(to_csv(schedule, models.plan), ',')[1..] {
+    if Crew.from_name(cells[6]) is none { undefined.increment(cells[6]) }
+  }
+
+  usual_lines = if status is none { 2 } else { 3 }
+  expect summary(models).lines()[usual_lines..].map(line => Text(line))
+    == undefined.map((name, rows) => {
+      "Give the owner's tool a calendar \"{name}\" with no days off, for {rows.with_noun("row")}."
+    })
 }
 
 test "a project finish is also different if the new schedule slips more" {
