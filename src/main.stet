@@ -42,7 +42,7 @@ fn holds_report(out: Path) -> Bool {
 fn run(options: Options) {
   // A run only succeeds if the whole report was printed, for delays of the size that was asked for.
   claim if succeeds {
-    any report(_, days) returned text {
+    any report(_, _, days) returned text {
       days == options.delay and io.printed() is some(printed) and printed.starts_with(text)
     }
   }
@@ -75,7 +75,7 @@ fn run(options: Options) {
   plan = conversion.plan_for(schedule, target)
   table = export.to_csv(schedule, plan)
   models = Models(schedule, plan)
-  var findings = report(models, options.delay)
+  var findings = report(models, target, options.delay)
   for task in explained { findings += "\n" + explain(models, task, options.delay) }
 
   io.save(options.out.path(), table) catch e { fail Failure.not_written("{e}") }

@@ -364,6 +364,7 @@ test "links that the work didn't wait for are out of sequence" with scenarios {
       "Converted 6 tasks into 9 rows, with finish-to-start links alone.",
       "Every task keeps its dates, working days and cost. The project finishes on 2027-03-19.",
       "Progress by 2027-03-10: 3 finished, 1 under way, 2 not started.",
+      `Give the owner's tool a calendar "every day" with no days off, for 2 rows.`,
       "",
       "Pinned dates: 4",
       "  Row  Task  Name  Not before  Why",
@@ -397,6 +398,7 @@ test "a task under way only overruns, and is compared from the day that it resum
       "Converted 2 tasks into 8 rows, with finish-to-start links alone.",
       "Every task keeps its dates, working days and cost. The project finishes on 2027-03-12.",
       "Progress by 2027-03-08: 0 finished, 2 under way, 0 not started.",
+      `Give the owner's tool a calendar "every day" with no days off, for 1 row.`,
       "",
       "Pinned dates: 2",
       "  Row  Task  Name  Not before  Why",
@@ -543,6 +545,7 @@ test "the links from a task that's left out go too, and aren't lost" with scenar
       "Converted 5 tasks into 9 rows, with finish-to-start links alone.",
       "Every task keeps its dates, working days and cost. The project finishes on 2027-03-15.",
       "Progress by 2027-03-10: 1 finished, 0 under way, 4 not started.",
+      `Give the owner's tool a calendar "every day" with no days off, for 1 row.`,
       "",
       "Pinned dates: 4",
       "  Row  Task  Name  Not before  Why",
@@ -844,6 +847,7 @@ test "a lead isn't named if it's lost, or is from a start or a finished task" wi
       "Converted 5 tasks into 11 rows, with finish-to-start links alone.",
       "Every task keeps its dates, working days and cost. The project finishes on 2027-03-30.",
       "Progress by 2027-03-10: 1 finished, 1 under way, 3 not started.",
+      `Give the owner's tool a calendar "every day" with no days off, for 1 row.`,
       "",
       "Pinned dates: 3",
       "  Row  Task  Name  Not before  Why",

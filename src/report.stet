@@ -1,14 +1,15 @@
 // Tells the planner what the conversion did, and what it couldn't keep.
 import printf { replace_control_chars }
 import unicode
-import ./calendar { Span, date_of, date_text }
+import ./calendar { Calendar, Span, date_of, date_text }
+import ./conversion { Target }
 import ./delays { Delay, Difference, Models }
 import ./export { row_id }
 import ./plan { Pin, Plan }
 import ./routes
 import ./schedule { Link, Schedule }
 
-pub fn report(models: Models, delay_days: Size) -> Text {
+pub fn report(models: Models, target: Target, delay_days: Size) -> Text {
   claim if succeeds {
     any delays_section(of, days) returned text {
       identical(of, models) and days == delay_days and result.ends_with(text)
@@ -23,20 +24,26 @@ pub fn report(models: Models, delay_days: Size) -> Text {
   if leads_section(models) is some(leads) { links += "\n" + leads }
   if models.schedule.status_date is not none { links += "\n" + out_of_sequence_section(models) }
 
-  sections = [summary(models), pins_section(models), links, delays_section(models, delay_days)]
+  sections = [
+    summary(models, target),
+    pins_section(models),
+    links,
+    delays_section(models, delay_days),
+  ]
 
   whole = sections.join("\n")
   prove appears_at(whole, sections[1], sections[0].size + 1)
   whole
 }
 
-fn summary(models: Models) -> Text {
+fn summary(models: Models, target: Target) -> Text {
   tasks = models.tasks_with_rows().with_noun("task")
   rows = models.plan.rows.size.with_noun("row")
   "Converted {tasks} into {rows}, with finish-to-start links alone.\n"
     + "Every task keeps its dates, working days and cost. "
     + "The project finishes on {date_of(models.last_day)}.\n"
     + progress_line(models.schedule)
+    + if target is :with_calendars { built_in_calendar_line(models.plan) } else { "" }
 }
 
 fn progress_line(schedule: Schedule) -> Text {
@@ -47,6 +54,14 @@ fn progress_line(schedule: Schedule) -> Text {
   left_out = if schedule.skips_finished { " and left out" } else { "" }
   "Progress by {date_of(status_date)}: "
     + "{finished} finished{left_out}, {under_way} under way, {not_started} not started.\n"
+}
+
+// The planner hands over their own calendars, none of which can have the built-in one's name.
+fn built_in_calendar_line(plan: Plan) -> Text {
+  name = Calendar.every_day().name
+  rows = plan.rows.count(row => row.calendar.name == name)
+  if rows == 0 { return "" }
+  "Give the owner's tool a calendar \"{name}\" with no days off, for {rows.with_noun("row")}.\n"
 }
 
 // A heading, with a table below it unless there are no rows.

@@ -20,7 +20,7 @@ fn models_for(
 
 test "a schedule that loses nothing has a short report" {
   models = models_for([Job { days: 2 }, Job { days: 0, ties: [Tie { kind: :finish_to_start }] }])
-  expect report(models, 1).lines() == [
+  expect report(models, :with_calendars, 1).lines() == [
     "Converted 2 tasks into 2 rows, with finish-to-start links alone.",
     "Every task keeps its dates, working days and cost. The project finishes on 2027-03-03.",
     "",
@@ -34,7 +34,7 @@ test "a schedule that loses nothing has a short report" {
 
 test "the summary counts the new rows, and gives the latest task's last day" {
   models = models_for([Job { days: 6 }, Job { days: 1 }], :without_calendars)
-  expect summary(models).lines() == [
+  expect summary(models, :without_calendars).lines() == [
     "Converted 2 tasks into 4 rows, with finish-to-start links alone.",
     "Every task keeps its dates, working days and cost. The project finishes on 2027-03-08.",
   ]
@@ -49,7 +49,7 @@ test "a pin's link is shown with its lag" {
 test "a link that reaches back shows as a pin, a lost link and a delay that differs" {
   ties = [Tie { kind: :start_to_start, lag: -1 }]
   models = models_for([Job { days: 1, not_before: 2 }, Job { days: 4, ties }])
-  expect report(models, 2).lines()[3..] == [
+  expect report(models, :with_calendars, 2).lines()[3..] == [
     "Pinned dates: 2",
     "  Row  Task  Name    Not before  Why",
     "  1    T0    Task 0  2027-03-03  the original has this limit too",
@@ -109,7 +109,7 @@ test "with calendars, the report asks for each one in the file that the planner 
   }
 
   usual_lines = if status is none { 2 } else { 3 }
-  expect summary(models).lines()[usual_lines..].map(line => Text(line))
+  expect summary(models, :with_calendars).lines()[usual_lines..].map(line => Text(line))
     == undefined.map((name, rows) => {
       "Give the owner's tool a calendar \"{name}\" with no days off, for {rows.with_noun("row")}."
     })
@@ -148,7 +148,7 @@ test "every delay that differs has its own line, and is counted in the heading" 
   days = extra + 2
   findings = models.findings(models.delays(days))
   text = delays_section(models, days)
-  expect report(models, days).ends_with(text)
+  expect report(models, target, days).ends_with(text)
 
   open = jobs.filter(job => job.progress(status) is not :finished(_))
   tried = open.count(job => job.progress(status) is :not_started) + open.count(job => job.days > 0)
@@ -243,7 +243,7 @@ test "with calendars, an overrun only breaks a link from its task if the report 
 ) {
   jobs = [copy first] + others
   models = models_for(jobs, status: status, skips_finished: each(false, true))
-  named = report(models, 1)
+  named = report(models, :with_calendars, 1)
     .split_text("\n\n")
     .filter(text => not text.starts_with("Links out of sequence"))
     .flat_map(text => table_rows(text))
@@ -294,7 +294,7 @@ test "just the leads from days still to do into an unfinished task are listed, u
   expect listed.filter(cells => not lost.has(cells))
     == expected.filter(cells => not lost.has(cells))
   expect if listed.is_empty() {
-    not report(models, 1).contains("Leads")
+    not report(models, target, 1).contains("Leads")
   } else {
     text.lines()[0] == "Leads that may not pass on a delay: {listed.size}"
   }
@@ -367,7 +367,8 @@ test "a task's id or name can't add lines to the report, or send codes to the te
   }
 
   odd = Models(schedule, plain.plan)
-  text = report(odd, 2) + explain(odd, 0, 2)
-  expect text.lines().size == (report(plain, 2) + explain(plain, 0, 2)).lines().size
+  text = report(odd, :with_calendars, 2) + explain(odd, 0, 2)
+  expect text.lines().size
+    == (report(plain, :with_calendars, 2) + explain(plain, 0, 2)).lines().size
   expect not text.contains("\u{1b}")
 }
