@@ -908,6 +908,46 @@ test "the planner is told of the built-in calendar that a finish milestone is on
   })
 }
 
+test "a milestone that's reached on its predecessor's last day is in sequence" with scenarios {
+  with_tool(() => {
+    write_schedule(
+      [
+        `{"id": "A", "days": 2, "actual_start": "2027-03-02", "actual_finish": "2027-03-03"}`,
+        `{"id": "M", "days": 0, "actual_start": "2027-03-03", "actual_finish": "2027-03-03", "links": [{"from": "A"}]}`,
+        `{"id": "EARLY", "days": 0, "actual_start": "2027-03-02", "actual_finish": "2027-03-02", "links": [{"from": "A"}, {"from": "M"}]}`,
+        `{"id": "GO", "days": 0, "actual_start": "2027-03-01", "actual_finish": "2027-03-01", "links": [{"from": "A", "kind": "SS"}]}`,
+        `{"id": "B", "days": 1, "actual_start": "2027-03-03", "actual_finish": "2027-03-03", "links": [{"from": "A"}]}`,
+        `{"id": "C", "days": 2, "links": [{"from": "M", "lag": 2}]}`,
+      ],
+      status_date: "2027-03-04",
+    )
+    expect report_lines("--keep-calendars") == [
+      "Converted 6 tasks into 8 rows, with finish-to-start links alone.",
+      "Every task keeps its dates, working days and cost. The project finishes on 2027-03-08.",
+      "Progress by 2027-03-04: 5 finished, 0 under way, 1 not started.",
+      "",
+      "Pinned dates: 5",
+      "  Row  Task   Name   Not before  Why",
+      "  1    A      A      2027-03-02  it started on this day",
+      "  2    M      M      2027-03-03  it started on this day",
+      "  3    EARLY  EARLY  2027-03-02  it started on this day",
+      "  4    GO     GO     2027-03-01  it started on this day",
+      "  5    B      B      2027-03-03  it started on this day",
+      "",
+      "Links with no finish-to-start form: 0",
+      "",
+      "Links out of sequence: 4",
+      "  Task   Name   Link",
+      "  EARLY  EARLY  FS from A",
+      "  EARLY  EARLY  FS from M",
+      "  GO     GO     SS from A",
+      "  B      B      FS from A",
+      "",
+      "Delays of 3 working days: 2 tried, 0 with different consequences, 0 with a different project finish",
+    ]
+  })
+}
+
 test "a refusal has its own exit code, and writes nothing" with scenarios {
   with_tool(() => {
     write_file("loop.json", ward.replace(`"from": "A"`, `"from": "B"`))
