@@ -205,7 +205,16 @@ pub fn model_out_of_sequence(jobs: [Job], status: Status?, position: Int) -> Lis
     }
 
     source = jobs[earlier].whole(status, dates[earlier])
-    is_allowed = allows(tie, jobs[earlier], source, job, job.whole(status, dates[position]))
+    var actual = job.whole(status, dates[position])
+
+    // After the finish of some work, a milestone counts from the end of its day.
+    if job.days == 0
+        and jobs[earlier].days > 0
+        and tie.kind is :finish_to_start | :finish_to_finish {
+      actual = Span { start: actual.start + 1, finish: actual.finish + 1 }
+    }
+
+    is_allowed = allows(tie, jobs[earlier], source, job, actual)
     if is_actual and not is_allowed { (tie, earlier) } else { none }
   })
 }

@@ -1,4 +1,6 @@
-import ./samples { Crew, Job, Status, Tie, model_dates, schedule_of, span }
+import ./samples {
+  Crew, Few, Job, Status, Tie, model_dates, model_out_of_sequence, schedule_of, span,
+}
 
 // The dates of a two-day task that's tied to one that's worked from Monday to Friday of week two.
 fn dates_after(tie: Tie, crew: Crew = :weekdays) -> Span {
@@ -32,4 +34,35 @@ test "a lead doesn't reach back before the project's start" {
 
 test "dates agree with trying each day in turn" (jobs: List<Job>, status: Status?) {
   expect schedule_of(jobs, status).dates() == model_dates(jobs, status)
+}
+
+// This goes by the two dates that the planner wrote down.
+test "a milestone after some work is out of sequence just if it's dated before the work's last day" (
+  work: Job,
+  crew: Crew,
+  began: Few,
+) {
+  ties = [Tie { kind: each(LinkKind.finish_to_start, LinkKind.finish_to_finish) }]
+  jobs = [
+    Job { ..work, stage: :finished(began) },
+    Job { days: 0, crew, ties, stage: :finished(each(0..10)) },
+  ]
+
+  schedule = schedule_of(jobs, 16)
+  (milestone, dates) = (schedule.tasks[1], schedule.dates())
+  expect schedule.is_out_of_sequence(milestone, milestone.links[0], dates)
+    == (dates[1].start < dates[0].last_day())
+}
+
+// Whole schedules that are drawn seldom have a milestone on just the day that decides this.
+test "a link to a reached milestone is judged as in the model, on each of its days" (
+  earlier: Job,
+  tie: Tie,
+  crew: Crew,
+) {
+  jobs = [copy earlier, Job { days: 0, crew, ties: [tie], stage: :finished(each(0..10)) }]
+  schedule = schedule_of(jobs, 12)
+  milestone = schedule.tasks[1]
+  expect schedule.is_out_of_sequence(milestone, milestone.links[0], schedule.dates())
+    == not model_out_of_sequence(jobs, 12, 1).is_empty()
 }
