@@ -1,10 +1,9 @@
 # Notes
 
 ## Open questions about the spec
-- With `--skip-finished`, what should hold a task whose date comes from a finished task's link, as
-  when a slab is poured and still has ten days to cure? The link and its waiting period go, and that
-  alone would bring the task forward, against rule 1. So the task is pinned, and the report names the
-  link.
+- Should a lead into a reached milestone overlook days off? A finishes on a Monday, and M follows it by
+  `FS-1` or `FF-1`, which is Monday morning. M was reached on the Friday before, and the end of that
+  day is earlier. So the link is listed as out of sequence, though no working day lies between.
 
 ## Rules that must always hold
 1. With no delays, every task of mine starts and finishes on the same dates as it did.
@@ -51,8 +50,7 @@ but a finished task's stated dates are still checked against its actual ones.
   period after a start milestone, so that it doesn't move with the rest.
 - A link that holds a task until a day in its predecessor's break, or the day that it resumes, waits
   after the work that's done.
-- A link to the finish of a task under way is never out of sequence. A reached milestone counts from
-  its morning, so one that's dated on its predecessor's last day is.
+- A link to the finish of a task under way is never out of sequence.
 - A started task still needs `days`, which only says whether it's a milestone.
 - No link is invented to save a pin, even where splitting some other task could hold the date.
 - Cost is shared by working days, to the cent, and may be negative. Waiting periods and inserted

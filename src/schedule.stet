@@ -274,7 +274,11 @@ pub fn Schedule.earliest_start(self, task: Task, link: Link, dates: [Span]) -> D
 pub fn Schedule.is_out_of_sequence(self, task: Task, link: Link, dates: [Span]) -> Bool {
   start = task.actual_start() else return false
   if task.progress is :under_way(_, _) and task.has_finish_held_by(link) { return false }
-  start < @earliest_start(task, link, dates)
+
+  // A milestone may have been reached in the evening, once that day's work was finished.
+  follows_work = link.kind.from is :finish and @tasks[link.predecessor].days > 0
+  time = if task.days == 0 and follows_work { start + 1 } else { start }
+  time < @earliest_start(task, link, dates)
 }
 
 // `dates` has those of the tasks before this one.
