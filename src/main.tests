@@ -948,6 +948,36 @@ test "a milestone that's reached on its predecessor's last day is in sequence" w
   })
 }
 
+test "a handover milestone at the top doesn't shuffle the tasks that it waits for" with scenarios {
+  with_tool(() => {
+    write_schedule([
+      `{"id": "X", "days": 0, "links": [{"from": "C"}, {"from": "B"}, {"from": "A"}]}`,
+      `{"id": "Y", "days": 1, "not_before": "2027-03-05"}`,
+      `{"id": "A", "days": 1, "not_before": "2027-03-02", "links": [{"from": "D"}]}`,
+      `{"id": "B", "days": 1, "not_before": "2027-03-02"}`,
+      `{"id": "C", "days": 1, "not_before": "2027-03-02"}`,
+      `{"id": "D", "days": 1, "not_before": "2027-03-02"}`,
+    ])
+    expect report_lines("--keep-calendars") == [
+      "Converted 6 tasks into 6 rows, with finish-to-start links alone.",
+      "Every task keeps its dates, working days and cost. The project finishes on 2027-03-05.",
+      "",
+      "Pinned dates: 5",
+      "  Row  Task  Name  Not before  Why",
+      "  1    B     B     2027-03-02  the original has this limit too",
+      "  2    C     C     2027-03-02  the original has this limit too",
+      "  3    D     D     2027-03-02  the original has this limit too",
+      "  4    A     A     2027-03-02  the original has this limit too",
+      "  6    Y     Y     2027-03-05  the original has this limit too",
+      "",
+      "Links with no finish-to-start form: 0",
+      "",
+      "Delays of 3 working days: 11 tried, 0 with different consequences, 0 with a different project finish",
+    ]
+    expect written_rows().map(row => Text(row[..3])) == ["1,B", "2,C", "3,D", "4,A", "5,X", "6,Y"]
+  })
+}
+
 test "a refusal has its own exit code, and writes nothing" with scenarios {
   with_tool(() => {
     write_file("loop.json", ward.replace(`"from": "A"`, `"from": "B"`))
