@@ -218,6 +218,69 @@ fn dates_by_id(schedule: Schedule) -> Map<Text, Span> {
   by_id
 }
 
+// A task that links from some of those that were drawn before it, and is listed by its `place`.
+data Drawn { place: Few, links: List<Few> }
+
+fn predecessors_of(drawn: [Drawn], task: Int) -> List<Int> {
+  if task == 0 { [] } else { drawn[task].links.map(link => link % task) }
+}
+
+// The order that's read from a file with these tasks, each given as its number and its
+// predecessors.
+fn order_read(tasks: [(Int, List<Int>)]) -> List<Int> {
+  entries = tasks.map(((task, predecessors)) => {
+    links = predecessors.map(earlier => "\{\"from\": \"{earlier}\"}").join(", ")
+    "\{\"id\": \"{task}\", \"days\": 1, \"links\": [{links}]}"
+  })
+
+  read(file_with(entries.join(", "))).tasks.map(task => task.id.to_int() else panic("a number"))
+}
+
+// Follows the owner's words, a task at a time.
+fn model_order(drawn: [Drawn], listed: [Int]) -> List<Int> {
+  var placed = List<Int>()
+  for task in listed {
+    var needed = Set.of([task])
+    for later in reverse 0..drawn.size {
+      if needed.has(later) { needed.extend(predecessors_of(drawn, later)) }
+    }
+
+    while not placed.has(task) {
+      next = listed.first_where(other => {
+        needed.has(other)
+          and not placed.has(other)
+          and predecessors_of(drawn, other).all(earlier => placed.has(earlier))
+      })
+
+      placed.push(next else panic("there's no loop"))
+    }
+  }
+
+  placed
+}
+
+test "tasks keep the file's order, and so do the predecessors that are moved ahead of one" (
+  first: Drawn,
+  others: List<Drawn>,
+) {
+  drawn = [copy first] + others
+  listed =
+    List.filled_by(drawn.size, task => Int(task)).sorted_by(task => (drawn[task].place, -task))
+  expect order_read(listed.map(task => (task, predecessors_of(drawn, task))))
+    == model_order(drawn, listed)
+}
+
+test "a handover that waits for every task changes no order, wherever it's listed" (
+  drawn: List<Drawn>,
+  place: Few,
+) {
+  in_order = List.filled_by(drawn.size, task => Int(task))
+  var tasks = in_order.map(task => (task, predecessors_of(drawn, task)))
+  handover = Int(drawn.size)
+  tasks.insert(place % (drawn.size + 1), (handover, in_order.sorted_by(task => drawn[task].place)))
+  expect order_read(tasks) == in_order + [handover]
+}
+
 test "a calendar keeps all of its holidays, in whatever order they're listed" (
   first: Weekday,
   others: List<Weekday>,
