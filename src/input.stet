@@ -105,7 +105,7 @@ fn Calendars.named(self, name: Text?, task: TaskEntry) -> Frozen<Calendar>? {
 }
 
 // The entries' positions, with each after those of its predecessors, and otherwise as listed.
-fn working_order(entries: [TaskEntry]) -> List<u32> {
+fn working_order(entries: [TaskEntry]) -> List<Int> {
   var positions = Map<Text, Int>()
   for position, entry in entries {
     if positions.has(entry.id) { fail Problem.repeated_task(entry.id) }
@@ -116,10 +116,35 @@ fn working_order(entries: [TaskEntry]) -> List<u32> {
     positions.get(link.from) else fail Problem.unknown_predecessor(entry.id, link.from)
   }))
 
-  graph.Graph.of_lists(predecessors).reverse_toposort() catch cycle {
+  depends_on = graph.Graph.of_lists(predecessors)
+  _ = depends_on.reverse_toposort() catch cycle {
     ids = cycle.nodes.reversed().map(node => Text(entries[node].id))
     fail Problem.circular(ids + [ids[0]])
   }
+
+  listed_order(depends_on)
+}
+
+// Takes each task in turn, after those that it depends on and that aren't placed yet. Of these, the
+// next is always the first whose own predecessors are all placed. The graph has no loop.
+fn listed_order(depends_on: graph.Graph) -> List<Int> {
+  tasks = List.filled_by(depends_on.node_count, task => Int(task))
+  leads_to = depends_on.reversed()
+
+  // A task is placed in the turn of the first one that depends on it, unless its own comes sooner.
+  turns = leads_to.first_goal(tasks).map(turn => turn else panic("a task reaches itself"))
+  var links_open = tasks.map(task => Int(depends_on.successors(task).size))
+  free = tasks.filter(task => links_open[task] == 0).map(task => (turns[task], task))
+  var ready = Heap.of(free, (a, b) => a < b), order = List<Int>()
+  while ready.pop((a, b) => a < b) is some((_, task)) {
+    order.push(task)
+    for later in leads_to.successors(task) {
+      links_open[later] -= 1
+      if links_open[later] == 0 { ready.push((turns[later], Int(later)), (a, b) => a < b) }
+    }
+  }
+
+  order
 }
 
 fn day_of(date: time.Date?) -> Day? { date.map(given => Int(given.day_number())) }
