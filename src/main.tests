@@ -787,6 +787,28 @@ test "a waiting period is split at the status date" with scenarios {
   })
 }
 
+test "a pin replaces both parts of the waiting period after a task that's left out" with scenarios {
+  with_tool(() => {
+    write_curing_slab("2027-03-10")
+    expect report_lines("--keep-calendars --skip-finished") == [
+      "Converted 1 task into 1 row, with finish-to-start links alone.",
+      "Every task keeps its dates, working days and cost. The project finishes on 2027-03-22.",
+      "Progress by 2027-03-10: 1 finished and left out, 0 under way, 1 not started.",
+      "",
+      "Pinned dates: 1",
+      "  Row  Task  Name  Not before  Why",
+      "  1    B     B     2027-03-18  FS+10 from SLAB holds it, and that task is left out",
+      "",
+      "Links with no finish-to-start form: 0",
+      "",
+      "Links out of sequence: 0",
+      "",
+      "Delays of 3 working days: 2 tried, 0 with different consequences, 0 with a different project finish",
+    ]
+    expect written_rows() == ["1,B,task,B,3,0.00,site,,2027-03-18,2027-03-18,2027-03-22"]
+  })
+}
+
 test "a status date on a day off splits a waiting period just once" with scenarios {
   with_tool(() => {
     write_curing_slab("2027-03-07")
