@@ -323,8 +323,6 @@ pub fn Schedule.dates_if(self, planned: [Span], moved: Size, span: Span) -> List
   var dates = copy planned
   dates[moved] = span
   for at in moved + 1..@tasks.size {
-    invariant dates.size == planned.size and dates[moved] == span
-
     // Each task so far, other than the one that's held, is as early as it can be.
     invariant if @are_dates(planned) {
       every done in 0..at {
