@@ -55,6 +55,8 @@ but a finished task's stated dates are still checked against its actual ones.
 - No link is invented to save a pin, even where splitting some other task could hold the date.
 - Cost is shared by working days, to the cent, and may be negative. Waiting periods and inserted
   milestones cost nothing.
+- `--skip-finished` doesn't change the order of the tasks that are left, so a finished task still moves
+  its predecessors ahead.
 - An unknown field, a schedule with no tasks and a date after the year 9999 are refused.
 - A delay may run past that year. The report then gives a day off's year in five digits, but
   `--explain` refuses to list such dates.
