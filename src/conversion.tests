@@ -162,12 +162,13 @@ test "each wrong stated date is named in turn, and the right ones change nothing
 
   for at, (first, last) in days {
     if schedule.tasks[at].stated_start is some(day) and day != first {
-      expect refusal(schedule, target) == "T{at} starts on {date_of(first)}, not {date_of(day)}"
+      expect mismatch_in(schedule, target) == "T{at} starts on {date_of(first)}, not {date_of(day)}"
       schedule.tasks[at].stated_start = first
     }
 
     if schedule.tasks[at].stated_finish is some(day) and day != last {
-      expect refusal(schedule, target) == "T{at} finishes on {date_of(last)}, not {date_of(day)}"
+      expect mismatch_in(schedule, target)
+        == "T{at} finishes on {date_of(last)}, not {date_of(day)}"
       schedule.tasks[at].stated_finish = last
     }
   }
@@ -175,7 +176,7 @@ test "each wrong stated date is named in turn, and the right ones change nothing
   expect to_csv(schedule, plan_for(schedule, target)) == to_csv(plain, plan_for(plain, target))
 }
 
-fn refusal(schedule: Schedule, target: Target) -> Text {
+fn mismatch_in(schedule: Schedule, target: Target) -> Text {
   _ = plan_for(schedule, target) catch e { return "{e}" }
   "accepted"
 }

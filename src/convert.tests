@@ -1,13 +1,14 @@
 import ./samples { Job, Status, Tie, model_dates, model_handover, schedule_of, sketch }
 
-fn plan_for(jobs: [Job], status: Status? = none, skips_finished: Bool = false) -> Plan {
+// The plan as it's first built, with its calendars and with no wait split.
+fn built_plan(jobs: [Job], status: Status? = none, skips_finished: Bool = false) -> Plan {
   schedule = schedule_of(jobs, status, skips_finished)
   convert(schedule, schedule.dates())
 }
 
 // The rows for a five-day task in week two, and a task that's tied to it.
 fn rows_for(tie: Tie, days: Int = 2) -> List<Text> {
-  sketch(plan_for([Job { days: 5, not_before: 7 }, Job { days, ties: [tie] }]))
+  sketch(built_plan([Job { days: 5, not_before: 7 }, Job { days, ties: [tie] }]))
 }
 
 test "a plain link stays as it is, and a lag becomes a waiting period" {
@@ -93,7 +94,7 @@ test "a task that outlasts its predecessor's start still has to wait for it" {
 fn rows_after_break(tie: Tie) -> List<Text> {
   under_way = Job { days: 4, stage: :under_way(2), ties: [Tie { kind: :finish_to_start }] }
   jobs = [Job { days: 2 }, under_way, Job { days: 2, ties: [tie] }]
-  copy sketch(plan_for(jobs, 7))[1..]
+  copy sketch(built_plan(jobs, 7))[1..]
 }
 
 test "a lag from the start of a task under way only splits what's done" {
@@ -132,14 +133,14 @@ test "a lead reaches back into a task's rest, its break or what's done" {
 test "a task that resumes before its predecessor starts has its rest pinned too" {
   ties = [Tie { kind: :start_to_start, lag: -1 }]
   jobs = [Job { days: 1, not_before: 4 }, Job { days: 2, stage: :under_way(0), ties }]
-  expect sketch(plan_for(jobs, 1))
+  expect sketch(built_plan(jobs, 1))
     == ["T0 work 1 pinned 4", "T1 work 1 done pinned 0", "T1 work 2 after [1] pinned 3"]
 }
 
 // T0 was worked on the Monday and Tuesday before the status date, which is that Wednesday, and is
 // left out. The rows for the jobs after it.
 fn rows_after_finished(jobs: [Job]) -> List<Text> {
-  sketch(plan_for([Job { days: 2, stage: :finished(0) }] + jobs, 2, skips_finished: true))
+  sketch(built_plan([Job { days: 2, stage: :finished(0) }] + jobs, 2, skips_finished: true))
 }
 
 test "a pin replaces the waiting period after a task that's left out" {
@@ -169,7 +170,7 @@ test "every task keeps the dates that the model gives it" (
   status: Status?,
   skips_finished: Bool,
 ) {
-  plan = plan_for(jobs, status, skips_finished)
+  plan = built_plan(jobs, status, skips_finished)
   expect plan.task_dates(jobs.size) == model_handover(jobs, status, skips_finished)
 }
 
@@ -178,7 +179,7 @@ test "a new pin is only for a task that starts before a predecessor, and would m
   status: Status?,
   skips_finished: Bool,
 ) {
-  plan = plan_for(jobs, status, skips_finished)
+  plan = built_plan(jobs, status, skips_finished)
   dates = model_dates(jobs, status)
   for at, row in plan.rows {
     if row.pin?.reason is not some(:stands_in_for(_)) { continue }

@@ -1,16 +1,6 @@
-import ./conversion { Target, plan_for }
+import ./conversion { Target }
 import ./routes
-import ./samples { Crew, Few, Job, Status, Tie, model_dates, monday, schedule_of, span }
-
-fn models_for(
-  jobs: [Job],
-  target: Target = :with_calendars,
-  status: Status? = none,
-  skips_finished: Bool = false,
-) -> Models {
-  schedule = schedule_of(jobs, status, skips_finished)
-  Models(schedule, plan_for(schedule, target))
-}
+import ./samples { Crew, Few, Job, Status, Tie, model_dates, models_for, monday, span }
 
 test "a split passes on a late start, but hides an overrun" {
   ties = [Tie { kind: :finish_to_start, lag: -2 }]

@@ -1,29 +1,26 @@
 import ./calendar { Span, date_of }
 import ./samples { Crew, Few, Job, Status, monday, schedule_of, span }
+import ./schedule_files { schedule_json, site }
 
-const site = `{"name": "site", "week": ["mon", "tue", "wed", "thu", "fri"]}`
-
-fn file_with(tasks: Str, calendars: Str = site) -> Text {
-  `{"start": "2027-03-01", "calendars": [` + calendars + `], "tasks": [` + tasks + `]}`
-}
-
-fn with_status(file: Str, date: Str) -> Text { "\{\"status_date\": \"{date}\", {file[1..]}" }
-
-fn refusal_of(file: Str) -> Text {
+// What's wrong with the file, in the planner's words.
+fn problem_in(file: Str) -> Text {
   _ = read(file) catch e { return "{e}" }
   "accepted"
 }
 
-fn refusal(tasks: Str, calendars: Str = site) -> Text { refusal_of(file_with(tasks, calendars)) }
+fn problem_with(tasks: [Str], calendars: [Str] = [site]) -> Text {
+  problem_in(schedule_json(tasks, calendars: calendars))
+}
 
 test "tasks may be listed in any order, and a lag counts on the predecessor's calendar" {
   schedule = read(
-    file_with(
-      `{"id": "B", "days": 1, "cost": 10.5, "links": [{"from": "A", "lag": 2}]},`
-        + `{"id": "A", "name": "Pour", "days": 2, "calendar": "short", "not_before": "2027-03-02"},`
-        + `{"id": "C", "days": 1, "links": [`
-        + `{"from": "B", "kind": "SS", "lag": 3, "lag_calendar": "every day"}]}`,
-      site + `, {"name": "short", "week": ["tue", "mon"], "holidays": ["2027-03-08"]}`,
+    schedule_json(
+      [
+        `{"id": "B", "days": 1, "cost": 10.5, "links": [{"from": "A", "lag": 2}]}`,
+        `{"id": "A", "name": "Pour", "days": 2, "calendar": "short", "not_before": "2027-03-02"}`,
+        `{"id": "C", "days": 1, "links": [{"from": "B", "kind": "SS", "lag": 3, "lag_calendar": "every day"}]}`,
+      ],
+      calendars: [site, `{"name": "short", "week": ["tue", "mon"], "holidays": ["2027-03-08"]}`],
     )
   )
 
@@ -32,25 +29,28 @@ test "tasks may be listed in any order, and a lag counts on the predecessor's ca
   expect schedule.dates() == [span(1, 9), span(16, 17), span(21, 22)]
 }
 
-expect read("\u{feff}" + file_with(`{"id": "A", "days": 1}`)).tasks.size == 1
+expect read("\u{feff}" + schedule_json([`{"id": "A", "days": 1}`])).tasks.size == 1
 
 test "mistakes in the tasks are named" {
-  expect refusal("") == "there are no tasks"
-  expect refusal(`{"id": "A", "days": 1}, {"id": "A", "days": 2}`) == `two tasks have the id "A"`
-  expect refusal(`{"id": "A", "days": 1, "calendar": "x"}`) == `task A: there is no calendar "x"`
-  expect refusal(`{"id": "A", "days": 1, "links": [{"from": "Z"}]}`)
+  expect problem_with([]) == "there are no tasks"
+  expect problem_with([`{"id": "A", "days": 1}`, `{"id": "A", "days": 2}`])
+    == `two tasks have the id "A"`
+  expect problem_with([`{"id": "A", "days": 1, "calendar": "x"}`])
+    == `task A: there is no calendar "x"`
+  expect problem_with([`{"id": "A", "days": 1, "links": [{"from": "Z"}]}`])
     == `task A: there is no task "Z" to link from`
-  expect refusal(
-    `{"id": "A", "days": 1}, {"id": "B", "days": 1, "links": [` + `{"from": "A", "kind": "XX"}]}`
-  ) == `task B: a link is FS, SS, FF or SF, and not "XX"`
+  expect problem_with([
+    `{"id": "A", "days": 1}`,
+    `{"id": "B", "days": 1, "links": [{"from": "A", "kind": "XX"}]}`,
+  ]) == `task B: a link is FS, SS, FF or SF, and not "XX"`
 }
 
 test "a value that's out of range or a misspelled field is refused" {
-  expect refusal(`{"id": "A", "days": N}`.replace("N", each("-1", "1.5", "3652426")))
+  expect problem_with([`{"id": "A", "days": N}`.replace("N", each("-1", "1.5", "3652426"))])
     .contains("tasks[0].days")
-  expect refusal(`{"id": "A", "days": 1, "cost": 0.001}`).contains("tasks[0].cost")
-  expect refusal(`{"id": " ", "days": 1}`).contains("can't be blank")
-  expect refusal(`{"id": "A", "days": 1, "link": []}`).contains("link")
+  expect problem_with([`{"id": "A", "days": 1, "cost": 0.001}`]).contains("tasks[0].cost")
+  expect problem_with([`{"id": " ", "days": 1}`]).contains("can't be blank")
+  expect problem_with([`{"id": "A", "days": 1, "link": []}`]).contains("link")
 }
 
 test "a malformed stated date is refused like any other" {
@@ -59,20 +59,21 @@ test "a malformed stated date is refused like any other" {
     "D",
     each(`"2027-02-30"`, `"1/3/27"`, `""`, "5"),
   )
-  expect refusal(task).contains("tasks[0].not_before")
-  expect refusal(task.replace("not_before", field)) == refusal(task).replace("not_before", field)
+  expect problem_with([task]).contains("tasks[0].not_before")
+  expect problem_with([task.replace("not_before", field)])
+    == problem_with([task]).replace("not_before", field)
 }
 
 test "the status date can't be before the project's start" {
-  file = file_with(`{"id": "A", "days": 1}`)
-  expect refusal_of(with_status(file, "2027-02-28"))
+  task = `{"id": "A", "days": 1}`
+  expect problem_in(schedule_json([task], status_date: "2027-02-28"))
     == "the status date is before the project's start"
-  expect read(with_status(file, "2027-03-01")).status_date == monday
+  expect read(schedule_json([task], status_date: "2027-03-01")).status_date == monday
 }
 
 // A schedule whose status date is Wednesday 2027-03-10, and whose one task has these fields.
 fn file_with_progress(fields: Str) -> Text {
-  with_status(file_with("\{\"id\": \"A\", {fields}}"), "2027-03-10")
+  schedule_json(["\{\"id\": \"A\", {fields}}"], status_date: "2027-03-10")
 }
 
 fn finished_file(days: Int, first: Str, last: Str) -> Text {
@@ -97,8 +98,8 @@ test "a task under way has the days that are done and those that remain" {
 }
 
 test "a milestone can't be under way, and nor can a task with no days left" {
-  expect refusal_of(under_way_file(0, "2027-03-05", 1)) == "task A: a milestone can't be under way"
-  expect refusal_of(under_way_file(3, "2027-03-05", each(-1, 0, max_days + 1)))
+  expect problem_in(under_way_file(0, "2027-03-05", 1)) == "task A: a milestone can't be under way"
+  expect problem_in(under_way_file(3, "2027-03-05", each(-1, 0, max_days + 1)))
     == "task A: remaining is from 1 to {max_days.with_commas()} working days"
 }
 
@@ -107,52 +108,53 @@ test "progress needs a status date, and one of the two pairs of fields" {
   finish = each("", `, "actual_finish": "2027-03-03"`)
   remaining = each("", `, "remaining": 2`)
   given = [start, finish, remaining].map(field => field != "")
-  file = file_with("\{\"id\": \"A\", \"days\": 2{start}{finish}{remaining}}")
-  expect refusal_of(file)
+  task = "\{\"id\": \"A\", \"days\": 2{start}{finish}{remaining}}"
+  expect problem_with([task])
     == if given.has(true) {
       "task A: it has progress, but the schedule has no status_date"
     } else {
       "accepted"
     }
 
-  expect refusal_of(with_status(file, "2027-03-10")) == match given {
+  expect problem_in(schedule_json([task], status_date: "2027-03-10")) == match given {
     [false, false, false] | [true, true, false] | [true, false, true] => "accepted"
     else => "task A: progress is an actual_start with either an actual_finish or remaining"
   }
 }
 
 test "actual dates that can't be true are refused" {
-  expect refusal_of(finished_file(1, "2027-03-03", "2027-03-02"))
+  expect problem_in(finished_file(1, "2027-03-03", "2027-03-02"))
     == "task A: its actual_finish is before its actual_start"
-  expect refusal_of(finished_file(0, "2027-03-02", "2027-03-03"))
+  expect problem_in(finished_file(0, "2027-03-02", "2027-03-03"))
     == "task A: a milestone's actual_start and actual_finish are the same day"
-  expect refusal_of(finished_file(1, "2027-02-26", "2027-03-02"))
+  expect problem_in(finished_file(1, "2027-02-26", "2027-03-02"))
     == "task A: an actual date is before the project's start"
-  expect refusal_of(finished_file(1, "2027-03-08", "2027-03-10"))
+  expect problem_in(finished_file(1, "2027-03-08", "2027-03-10"))
     == "task A: an actual date isn't before the status date"
 
   (first, last) = each(("2027-03-06", "2027-03-08"), ("2027-03-05", "2027-03-07"))
-  expect refusal_of(finished_file(1, first, last))
+  expect problem_in(finished_file(1, first, last))
     == "task A: an actual date is on its crew's day off"
 }
 
 test "mistakes in the calendars are named" {
   task = `{"id": "A", "days": 1}`
-  expect refusal(task, "") == "there are no calendars"
-  expect refusal(task, "{site}, {site}") == `there is already a calendar called "site"`
-  expect refusal(task, site.replace("site", "every day"))
+  expect problem_with([task], []) == "there are no calendars"
+  expect problem_with([task], [site, site]) == `there is already a calendar called "site"`
+  expect problem_with([task], [site.replace("site", "every day")])
     == `there is already a calendar called "every day"`
-  expect refusal(task, `{"name": "idle", "week": []}`) == `the calendar "idle" has no working days`
+  expect problem_with([task], [`{"name": "idle", "week": []}`])
+    == `the calendar "idle" has no working days`
 }
 
 test "a loop is shown in the order of its links" {
-  expect refusal(`{"id": "A", "days": 1, "links": [{"from": "A"}]}`)
+  expect problem_with([`{"id": "A", "days": 1, "links": [{"from": "A"}]}`])
     == "the links form a loop: A -> A"
-  expect refusal(
-    `{"id": "A", "days": 1, "links": [{"from": "C", "kind": "FF"}]},`
-      + `{"id": "B", "days": 1, "links": [{"from": "A"}]},`
-      + `{"id": "C", "days": 1, "links": [{"from": "B"}]}`
-  ) == "the links form a loop: B -> C -> A -> B"
+  expect problem_with([
+    `{"id": "A", "days": 1, "links": [{"from": "C", "kind": "FF"}]}`,
+    `{"id": "B", "days": 1, "links": [{"from": "A"}]}`,
+    `{"id": "C", "days": 1, "links": [{"from": "B"}]}`,
+  ]) == "the links form a loop: B -> C -> A -> B"
 }
 
 fn quoted_date(day: Int) -> Text { "\"{date_of(day)}\"" }
@@ -191,8 +193,8 @@ fn task_json(task: Task, dates: Span) -> Text {
 }
 
 fn read_back(tasks: [Text], calendars: [Text], status: Status?) -> Schedule {
-  file = file_with(tasks.join(", "), calendars.join(", "))
-  read(if status is some(day) { with_status(file, "{date_of(monday + day)}") } else { file })
+  status_date = status.map(day => "{date_of(monday + day)}")
+  read(schedule_json(tasks, calendars: calendars, status_date: status_date))
 }
 
 // The proofs start from what was read, so they wouldn't notice a link that's lost here.
@@ -233,7 +235,7 @@ fn order_read(tasks: [(Int, List<Int>)]) -> List<Int> {
     "\{\"id\": \"{task}\", \"days\": 1, \"links\": [{links}]}"
   })
 
-  read(file_with(entries.join(", "))).tasks.map(task => task.id.to_int() else panic("a number"))
+  read(schedule_json(entries)).tasks.map(task => task.id.to_int() else panic("a number"))
 }
 
 // Follows the owner's words, a task at a time.
@@ -288,9 +290,9 @@ test "a calendar keeps all of its holidays, in whatever order they're listed" (
 ) {
   week = others + [first]
   holidays: List<Int> = offsets.map(offset => monday + offset)
-  crew = read(
-    file_with(`{"id": "A", "days": 1}`, calendar_json("any", week, holidays))
-  ).tasks[0].calendar
+  crew = read(schedule_json([`{"id": "A", "days": 1}`], calendars: [
+    calendar_json("any", week, holidays),
+  ])).tasks[0].calendar
   for day in monday..monday + 14 {
     expect crew.is_working(day)
       == (week.has(Weekday.all[(day - monday) % 7]) and not holidays.has(day))

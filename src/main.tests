@@ -1,5 +1,6 @@
 // These tests run the real main on a simulated machine.
 import server/scenarios { CommandResult, check_all_or_nothing, read_file, run_command, write_file }
+import ./schedule_files { schedule_json, site }
 
 const ward = """
   \{
@@ -16,24 +17,17 @@ fn with_tool(scene: fn()) {
   scenarios.run(main, autostart: false, files: [("ward.json", ward)], scene)
 }
 
-fn refusal(exit_code: Int, message: Str) -> CommandResult {
+fn exit_with(exit_code: Int, message: Str) -> CommandResult {
   CommandResult { exit_code, stderr: "simplelinks: {message}\n" }
 }
-
-const site = `{"name": "site", "week": ["mon", "tue", "wed", "thu", "fri"]}`
 
 fn write_schedule(
   tasks: [Str],
   start: Str = "2027-03-01",
-  calendars: Str = site,
+  calendars: [Str] = [site],
   status_date: Str? = none,
 ) {
-  listed = tasks.join(", ")
-  status = status_date.map(date => "\"status_date\": \"{date}\", ") else ""
-  write_file(
-    "s.json",
-    "\{\"start\": \"{start}\", {status}\"calendars\": [{calendars}], \"tasks\": [{listed}]}",
-  )
+  write_file("s.json", schedule_json(tasks, start, calendars, status_date))
 }
 
 // B gets a finish milestone, which waits for a lag after M.
@@ -47,8 +41,7 @@ fn write_held_finish() {
 test "the new schedule is written, with or without calendars" with scenarios {
   with_tool(() => {
     expect run_command("ward.json --out new.csv --keep-calendars").exit_code == 0
-    expect (read_file("new.csv") else "").lines() == [
-      "id,name,kind,original,days,cost,calendar,predecessors,not_before,start,finish",
+    expect written_rows() == [
       `1,"Walls, east (1 of 2)",task,A,4,400.00,site,,,2027-03-01,2027-03-04`,
       `2,"Walls, east (2 of 2)",task,A,2,200.00,site,1,,2027-03-05,2027-03-08`,
       "3,Wiring,task,B,4,0.00,site,1,,2027-03-05,2027-03-10",
@@ -63,9 +56,9 @@ test "only an inserted finish milestone has a kind of its own" with scenarios {
   with_tool(() => {
     write_held_finish()
     expect run_command("s.json --out new.csv").exit_code == 0
-    lines = (read_file("new.csv") else "").lines()
-    expect lines[1] == "1,M,milestone,M,0,0.00,every day,,,2027-03-01,2027-03-01"
-    expect lines[5] == "5,B: finish,finish milestone,B,0,0.00,every day,3;4,,2027-03-09,2027-03-09"
+    rows = written_rows()
+    expect rows[0] == "1,M,milestone,M,0,0.00,every day,,,2027-03-01,2027-03-01"
+    expect rows[4] == "5,B: finish,finish milestone,B,0,0.00,every day,3;4,,2027-03-09,2027-03-09"
   })
 }
 
@@ -103,7 +96,7 @@ test "one task's delays can be shown in full" with scenarios {
       "A, overrun of 3 working days: 1 task off",
     ]
     expect run_command("ward.json -o new.csv --explain Z")
-      == refusal(2, `--explain: there is no task "Z"`)
+      == exit_with(2, `--explain: there is no task "Z"`)
   })
 }
 
@@ -196,7 +189,7 @@ test "the earliest day off is named, even a holiday, and on a tie the first task
         `{"id": "B", "days": 3, "calendar": "gas", "links": [{"from": "M"}]}`,
         `{"id": "C", "days": 3, "calendar": "gas", "links": [{"from": "M"}]}`,
       ],
-      calendars: "{site}, {gas}",
+      calendars: [site, gas],
     )
     expect delay_lines("--delay 1") == [
       "Delays of 1 working day: 7 tried, 4 with different consequences, 0 with a different project finish",
@@ -250,11 +243,11 @@ test "a stated date that doesn't match is refused, and a cause is named before i
       `{"id": "B", "days": 2, "start": "2027-03-08", "finish": "2027-03-09", "links": [{"from": "A", "lag": 2}]}`,
     ])
     expect run_command("s.json --out new.csv")
-      == refusal(1, "B starts on 2027-03-10, not 2027-03-08")
+      == exit_with(1, "B starts on 2027-03-10, not 2027-03-08")
 
     write_schedule([`{"id": "A", "days": 5, "start": "2027-03-01", "finish": "2027-03-06"}`])
     expect run_command("s.json --out new.csv")
-      == refusal(1, "A finishes on 2027-03-05, not 2027-03-06")
+      == exit_with(1, "A finishes on 2027-03-05, not 2027-03-06")
     expect read_file("new.csv") is none
   })
 }
@@ -314,7 +307,7 @@ test "done work is pinned where it started, and gets no delays" with scenarios {
       "",
       "Delays of 2 working days: 5 tried, 0 with different consequences, 0 with a different project finish",
     ]
-    expect (read_file("new.csv") else "").lines()[1..] == [
+    expect written_rows() == [
       "1,A,done,A,4,900.00,site,,2027-03-01,2027-03-01,2027-03-04",
       "2,B (1 of 2),done,B,3,300.00,site,,2027-03-05,2027-03-05,2027-03-09",
       "3,B (2 of 2),task,B,4,400.00,site,1;2,,2027-03-10,2027-03-15",
@@ -432,7 +425,7 @@ test "stated dates are checked against the dates with progress" with scenarios {
       status_date: "2027-03-10",
     )
     expect run_command("s.json --out new.csv")
-      == refusal(1, "C starts on 2027-03-12, not 2027-03-23")
+      == exit_with(1, "C starts on 2027-03-12, not 2027-03-23")
   })
 }
 
@@ -443,14 +436,14 @@ test "progress that can't be true is refused, and its task is named" with scenar
       status_date: "2027-03-10",
     )
     expect run_command("s.json --out new.csv")
-      == refusal(1, "task PIPE: an actual date isn't before the status date")
+      == exit_with(1, "task PIPE: an actual date isn't before the status date")
 
     write_schedule(
       [`{"id": "PIPE", "days": 3, "actual_start": "2027-03-06", "remaining": 2}`],
       status_date: "2027-03-10",
     )
     expect run_command("s.json --out new.csv")
-      == refusal(1, "task PIPE: an actual date is on its crew's day off")
+      == exit_with(1, "task PIPE: an actual date is on its crew's day off")
     expect read_file("new.csv") is none
   })
 }
@@ -482,7 +475,7 @@ test "finished tasks can be left out, and the other rows are numbered from 1" wi
       "",
       "Delays of 3 working days: 5 tried, 0 with different consequences, 0 with a different project finish",
     ]
-    expect (read_file("new.csv") else "").lines()[1..] == [
+    expect written_rows() == [
       "1,B (1 of 2),done,B,3,300.00,site,,2027-03-05,2027-03-05,2027-03-09",
       "2,B (2 of 2),task,B,4,400.00,site,1,,2027-03-10,2027-03-15",
       "3,C,task,C,2,0.00,site,2,,2027-03-16,2027-03-17",
@@ -631,8 +624,7 @@ test "if every task is left out, the file has only its header" with scenarios {
       "",
       "Delays of 3 working days: 0 tried, 0 with different consequences, 0 with a different project finish",
     ]
-    expect (read_file("new.csv") else "").lines()
-      == ["id,name,kind,original,days,cost,calendar,predecessors,not_before,start,finish"]
+    expect written_rows() == []
   })
 }
 
@@ -672,14 +664,14 @@ test "a task that's left out still has its dates and its progress checked" with 
       status_date: "2027-03-10",
     )
     expect run_command("s.json --out new.csv --skip-finished")
-      == refusal(1, "A finishes on 2027-03-04, not 2027-03-03")
+      == exit_with(1, "A finishes on 2027-03-04, not 2027-03-03")
 
     write_schedule(
       [`{"id": "A", "days": 3, "actual_start": "2027-03-08", "actual_finish": "2027-03-10"}`],
       status_date: "2027-03-10",
     )
     expect run_command("s.json --out new.csv --skip-finished")
-      == refusal(1, "task A: an actual date isn't before the status date")
+      == exit_with(1, "task A: an actual date isn't before the status date")
     expect read_file("new.csv") is none
   })
 }
@@ -700,14 +692,16 @@ test "a slab that's left out still has time to cure" with scenarios {
       "",
       "Links with no finish-to-start form: 0",
     ]
-    expect (read_file("new.csv") else "").lines()[1..]
+    expect written_rows()
       == ["1,FRAME,task,FRAME,3,0.00,every day,,2027-03-16,2027-03-16,2027-03-18"]
   })
 }
 
-// The rows of new.csv, without its header.
+// The rows of new.csv, which has to begin with the header.
 fn written_rows() -> List<Text> {
-  (read_file("new.csv") else "").lines()[1..].map(line => Text(line))
+  lines = (read_file("new.csv") else "").lines()
+  expect lines[0] == "id,name,kind,original,days,cost,calendar,predecessors,not_before,start,finish"
+  lines[1..].map(line => Text(line))
 }
 
 test "a start milestone and days off that are in the past are done" with scenarios {
@@ -910,7 +904,7 @@ test "the planner is told of the built-in calendar that a finish milestone is on
         `{"id": "B", "days": 5, "links": [{"from": "A", "kind": "FF"}]}`,
         `{"id": "C", "days": 2, "calendar": "weekend", "links": [{"from": "B"}]}`,
       ],
-      calendars: site + `, {"name": "weekend", "week": ["sat", "sun"]}`,
+      calendars: [site, `{"name": "weekend", "week": ["sat", "sun"]}`],
     )
     expect report_lines("--keep-calendars") == [
       "Converted 3 tasks into 5 rows, with finish-to-start links alone.",
@@ -1004,11 +998,13 @@ test "a refusal has its own exit code, and writes nothing" with scenarios {
   with_tool(() => {
     write_file("loop.json", ward.replace(`"from": "A"`, `"from": "B"`))
     write_file("late.json", ward.replace("2027-03-01", "9999-12-30"))
-    expect run_command("loop.json -o new.csv") == refusal(1, "the links form a loop: B -> B")
-    expect run_command("late.json -o new.csv") == refusal(1, "the schedule runs past the year 9999")
-    expect run_command("none.json -o new.csv") == refusal(2, `"none.json": no such file or folder`)
+    expect run_command("loop.json -o new.csv") == exit_with(1, "the links form a loop: B -> B")
+    expect run_command("late.json -o new.csv")
+      == exit_with(1, "the schedule runs past the year 9999")
+    expect run_command("none.json -o new.csv")
+      == exit_with(2, `"none.json": no such file or folder`)
     expect run_command("ward.json -o ./ward.json")
-      == refusal(2, "--out would overwrite the original schedule")
+      == exit_with(2, "--out would overwrite the original schedule")
     expect run_command("ward.json -o none/new.csv").exit_code == 3
     expect read_file("new.csv") is none and read_file("ward.json") == ward
   })

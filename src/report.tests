@@ -4,18 +4,8 @@ import ./conversion { Target, plan_for }
 import ./delays { DelayKind }
 import ./export { to_csv }
 import ./samples {
-  Crew, Few, Job, Status, Tie, allows, model_dates, model_out_of_sequence, predecessor_of,
-  schedule_of,
-}
-
-fn models_for(
-  jobs: [Job],
-  target: Target = :with_calendars,
-  status: Status? = none,
-  skips_finished: Bool = false,
-) -> Models {
-  schedule = schedule_of(jobs, status, skips_finished)
-  Models(schedule, plan_for(schedule, target))
+  Crew, Few, Job, Status, Tie, allows, model_dates, model_out_of_sequence, models_for,
+  predecessor_of, schedule_of,
 }
 
 test "a schedule that loses nothing has a short report" {

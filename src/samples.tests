@@ -1,5 +1,7 @@
 // Small schedules for tests, and a slow model of their dates that shares no code with the program.
 import ./calendar { Calendar, Span, Weekday }
+import ./conversion { Target, plan_for }
+import ./delays { Models }
 import ./plan { Plan }
 import ./schedule { Link, LinkKind, Money, Progress, Schedule, Task }
 
@@ -108,6 +110,17 @@ pub fn schedule_of(jobs: [Job], status: Status? = none, skips_finished: Bool = f
   }
 
   Schedule { start: monday, status_date: status.map(day => monday + day), tasks, skips_finished }
+}
+
+// The jobs' schedule, together with the program's conversion of it.
+pub fn models_for(
+  jobs: [Job],
+  target: Target = :with_calendars,
+  status: Status? = none,
+  skips_finished: Bool = false,
+) -> Models {
+  schedule = schedule_of(jobs, status, skips_finished)
+  Models(schedule, plan_for(schedule, target))
 }
 
 pub fn span(start: Int, finish: Int) -> Span {
