@@ -106,6 +106,24 @@ fn report_lines(options: Str) -> List<Text> {
   result.stdout.lines().map(line => Text(line))
 }
 
+const saved_reports = embed "end_to_end/reports/"
+
+// Converts s.json, and returns the report, all of which has to match end_to_end/reports/NAME.txt.
+// That leaves a test free to show just the lines that it's about.
+fn run_as_saved(options: Str, name: Str) -> Text {
+  (_, saved) = saved_reports.first_where(file => file.0 == "{name}.txt") else panic("no such file")
+  result = run_command("s.json --out new.csv {options}")
+  expect result.exit_code == 0
+  expect result.stdout == saved.utf8_lossy()
+  result.stdout
+}
+
+// The lines of the report's paragraph that begins with these words.
+fn section(report: Str, heading: Str) -> List<Text> {
+  found = report.split_text("\n\n").first_where(text => text.starts_with(heading))
+  (found else panic("no such section")).lines().map(line => Text(line))
+}
+
 // The report on s.json, from the heading of its delays on.
 fn delay_lines(options: Str) -> List<Text> {
   lines = report_lines(options)
@@ -261,20 +279,11 @@ test "a task that only the status date holds is pinned on its first day" with sc
       ],
       status_date: "2027-03-06",
     )
-    expect report_lines("--delay 1") == [
-      "Converted 2 tasks into 2 rows, with finish-to-start links alone.",
-      "Every task keeps its dates, working days and cost. The project finishes on 2027-03-10.",
-      "Progress by 2027-03-06: 0 finished, 0 under way, 2 not started.",
-      "",
+    report = run_as_saved("--delay 1", "status_date_pin")
+    expect section(report, "Pinned dates") == [
       "Pinned dates: 1",
       "  Row  Task  Name  Not before  Why",
       "  1    A     A     2027-03-08  the status date holds it",
-      "",
-      "Links with no finish-to-start form: 0",
-      "",
-      "Links out of sequence: 0",
-      "",
-      "Delays of 1 working day: 4 tried, 0 with different consequences, 0 with a different project finish",
     ]
   })
 }
@@ -290,23 +299,17 @@ test "done work is pinned where it started, and gets no delays" with scenarios {
       ],
       status_date: "2027-03-10",
     )
-    expect report_lines("--delay 2 --keep-calendars") == [
-      "Converted 4 tasks into 5 rows, with finish-to-start links alone.",
-      "Every task keeps its dates, working days and cost. The project finishes on 2027-03-17.",
-      "Progress by 2027-03-10: 1 finished, 1 under way, 2 not started.",
-      "",
+    report = run_as_saved("--delay 2 --keep-calendars", "done_work_with_calendars")
+    expect section(report, "Pinned dates") == [
       "Pinned dates: 3",
       "  Row  Task  Name  Not before  Why",
       "  1    A     A     2027-03-01  it started on this day",
       "  2    B     B     2027-03-05  it started on this day",
       "  5    D     D     2027-03-10  the status date holds it",
-      "",
-      "Links with no finish-to-start form: 0",
-      "",
-      "Links out of sequence: 0",
-      "",
-      "Delays of 2 working days: 5 tried, 0 with different consequences, 0 with a different project finish",
     ]
+    expect report.lines().has(
+      "Delays of 2 working days: 5 tried, 0 with different consequences, 0 with a different project finish"
+    )
     expect written_rows() == [
       "1,A,done,A,4,900.00,site,,2027-03-01,2027-03-01,2027-03-04",
       "2,B (1 of 2),done,B,3,300.00,site,,2027-03-05,2027-03-05,2027-03-09",
@@ -315,28 +318,8 @@ test "done work is pinned where it started, and gets no delays" with scenarios {
       "5,D,task,D,2,0.00,site,1,2027-03-10,2027-03-10,2027-03-11",
     ]
 
-    expect report_lines("--delay 2 --explain A") == [
-      "Converted 4 tasks into 9 rows, with finish-to-start links alone.",
-      "Every task keeps its dates, working days and cost. The project finishes on 2027-03-17.",
-      "Progress by 2027-03-10: 1 finished, 1 under way, 2 not started.",
-      "",
-      "Pinned dates: 3",
-      "  Row  Task  Name  Not before  Why",
-      "  1    A     A     2027-03-01  it started on this day",
-      "  2    B     B     2027-03-05  it started on this day",
-      "  9    D     D     2027-03-10  the status date holds it",
-      "",
-      "Links with no finish-to-start form: 0",
-      "",
-      "Links out of sequence: 0",
-      "",
-      "Delays of 2 working days: 5 tried, 1 with different consequences, 0 with a different project finish",
-      "  Task  Delay       Original slip  New slip  Tasks off  Furthest off",
-      "  D     late start  0              0         1          D finishes 2 days earlier",
-      "  A slip is how many calendar days later the project finishes.",
-      "",
-      "A is finished.",
-    ]
+    flat = run_as_saved("--delay 2 --explain A", "done_work_without_calendars")
+    expect flat.lines().has("A is finished.")
   })
 }
 
@@ -353,27 +336,12 @@ test "links that the work didn't wait for are out of sequence" with scenarios {
       ],
       status_date: "2027-03-10",
     )
-    expect report_lines("--delay 2 --keep-calendars") == [
-      "Converted 6 tasks into 9 rows, with finish-to-start links alone.",
-      "Every task keeps its dates, working days and cost. The project finishes on 2027-03-19.",
-      "Progress by 2027-03-10: 3 finished, 1 under way, 2 not started.",
-      `Give the owner's tool a calendar "every day" with no days off, for 2 rows.`,
-      "",
-      "Pinned dates: 4",
-      "  Row  Task  Name  Not before  Why",
-      "  1    GO    GO    2027-03-01  it started on this day",
-      "  2    SLAB  SLAB  2027-03-02  it started on this day",
-      "  6    DUCT  DUCT  2027-03-08  it started on this day",
-      "  8    SIGN  SIGN  2027-03-09  it started on this day",
-      "",
-      "Links with no finish-to-start form: 0",
-      "",
+    report = run_as_saved("--delay 2 --keep-calendars", "out_of_sequence")
+    expect section(report, "Links out of sequence") == [
       "Links out of sequence: 2",
       "  Task  Name  Link",
       "  DUCT  DUCT  FS from FRAME",
       "  SIGN  SIGN  FF from DUCT",
-      "",
-      "Delays of 2 working days: 4 tried, 0 with different consequences, 0 with a different project finish",
     ]
   })
 }
@@ -387,26 +355,14 @@ test "a task under way only overruns, and is compared from the day that it resum
       ],
       status_date: "2027-03-08",
     )
-    expect report_lines("--delay 2 --keep-calendars --explain A") == [
-      "Converted 2 tasks into 8 rows, with finish-to-start links alone.",
-      "Every task keeps its dates, working days and cost. The project finishes on 2027-03-12.",
-      "Progress by 2027-03-08: 0 finished, 2 under way, 0 not started.",
-      `Give the owner's tool a calendar "every day" with no days off, for 1 row.`,
-      "",
-      "Pinned dates: 2",
-      "  Row  Task  Name  Not before  Why",
-      "  1    A     A     2027-03-01  it started on this day",
-      "  5    B     B     2027-03-03  it started on this day",
-      "",
-      "Links with no finish-to-start form: 0",
-      "",
-      "Links out of sequence: 0",
-      "",
+    report = run_as_saved("--delay 2 --keep-calendars --explain A", "under_way")
+    expect section(report, "Delays of") == [
       "Delays of 2 working days: 2 tried, 1 with different consequences, 0 with a different project finish",
       "  Task  Delay    Original slip  New slip  Tasks off  Furthest off",
       "  A     overrun  +4             +4        1          B resumes 2 days earlier",
       "  A slip is how many calendar days later the project finishes.",
-      "",
+    ]
+    expect section(report, "A, overrun") == [
       "A, overrun of 2 working days: 1 task off",
       "  Task  Name  In the original           In the new schedule",
       "  B     B     2027-03-12 to 2027-03-16  2027-03-10 to 2027-03-16",
@@ -459,21 +415,11 @@ test "finished tasks can be left out, and the other rows are numbered from 1" wi
       ],
       status_date: "2027-03-10",
     )
-    expect report_lines("--skip-finished --keep-calendars") == [
+    report = run_as_saved("--skip-finished --keep-calendars", "left_out_with_calendars")
+    expect section(report, "Converted") == [
       "Converted 3 tasks into 4 rows, with finish-to-start links alone.",
       "Every task keeps its dates, working days and cost. The project finishes on 2027-03-17.",
       "Progress by 2027-03-10: 1 finished and left out, 1 under way, 2 not started.",
-      "",
-      "Pinned dates: 2",
-      "  Row  Task  Name  Not before  Why",
-      "  1    B     B     2027-03-05  it started on this day",
-      "  4    D     D     2027-03-10  the status date holds it",
-      "",
-      "Links with no finish-to-start form: 0",
-      "",
-      "Links out of sequence: 0",
-      "",
-      "Delays of 3 working days: 5 tried, 0 with different consequences, 0 with a different project finish",
     ]
     expect written_rows() == [
       "1,B (1 of 2),done,B,3,300.00,site,,2027-03-05,2027-03-05,2027-03-09",
@@ -482,26 +428,8 @@ test "finished tasks can be left out, and the other rows are numbered from 1" wi
       "4,D,task,D,2,0.00,site,,2027-03-10,2027-03-10,2027-03-11",
     ]
 
-    expect report_lines("--skip-finished") == [
-      "Converted 3 tasks into 8 rows, with finish-to-start links alone.",
-      "Every task keeps its dates, working days and cost. The project finishes on 2027-03-17.",
-      "Progress by 2027-03-10: 1 finished and left out, 1 under way, 2 not started.",
-      "",
-      "Pinned dates: 2",
-      "  Row  Task  Name  Not before  Why",
-      "  1    B     B     2027-03-05  it started on this day",
-      "  8    D     D     2027-03-10  the status date holds it",
-      "",
-      "Links with no finish-to-start form: 0",
-      "",
-      "Links out of sequence: 0",
-      "",
-      "Delays of 3 working days: 5 tried, 2 with different consequences, 2 with a different project finish",
-      "  Task  Delay       Original slip  New slip  Tasks off  Furthest off",
-      "  B     overrun     +5             +3        1          C finishes 2 days earlier",
-      "  C     late start  +5             +3        1          C finishes 2 days earlier",
-      "  A slip is how many calendar days later the project finishes.",
-    ]
+    flat = run_as_saved("--skip-finished", "left_out_without_calendars")
+    expect flat.lines()[0] == "Converted 3 tasks into 8 rows, with finish-to-start links alone."
   })
 }
 
@@ -517,43 +445,16 @@ test "the links from a task that's left out go too, and aren't lost" with scenar
       ],
       status_date: "2027-03-10",
     )
-    expect report_lines("--skip-finished --keep-calendars") == [
-      "Converted 4 tasks into 4 rows, with finish-to-start links alone.",
-      "Every task keeps its dates, working days and cost. The project finishes on 2027-03-15.",
-      "Progress by 2027-03-10: 1 finished and left out, 0 under way, 4 not started.",
-      "",
-      "Pinned dates: 3",
-      "  Row  Task  Name  Not before  Why",
-      "  1    E     E     2027-03-10  the status date holds it",
-      "  2    F     F     2027-03-10  the status date holds it",
-      "  4    H     H     2027-03-10  the status date holds it",
-      "",
-      "Links with no finish-to-start form: 0",
-      "",
-      "Links out of sequence: 0",
-      "",
-      "Delays of 3 working days: 8 tried, 0 with different consequences, 0 with a different project finish",
-    ]
-    expect report_lines("--keep-calendars") == [
-      "Converted 5 tasks into 9 rows, with finish-to-start links alone.",
-      "Every task keeps its dates, working days and cost. The project finishes on 2027-03-15.",
-      "Progress by 2027-03-10: 1 finished, 0 under way, 4 not started.",
-      `Give the owner's tool a calendar "every day" with no days off, for 1 row.`,
-      "",
-      "Pinned dates: 4",
-      "  Row  Task  Name  Not before  Why",
-      "  1    A     A     2027-03-01  it started on this day",
-      "  4    E     E     2027-03-10  the status date holds it",
-      "  5    F     F     2027-03-10  the status date holds it",
-      "  9    H     H     2027-03-10  the status date holds it",
-      "",
+    report = run_as_saved("--skip-finished --keep-calendars", "links_left_out")
+    expect report.lines()[0] == "Converted 4 tasks into 4 rows, with finish-to-start links alone."
+    expect report.lines().has("Links with no finish-to-start form: 0")
+    whole_job = run_as_saved("--keep-calendars", "links_left_in")
+    expect whole_job.lines()[0]
+      == "Converted 5 tasks into 9 rows, with finish-to-start links alone."
+    expect section(whole_job, "Links with no finish-to-start form") == [
       "Links with no finish-to-start form: 1",
       "  Task  Name  Link",
       "  H     H     SS-3 from A",
-      "",
-      "Links out of sequence: 0",
-      "",
-      "Delays of 3 working days: 8 tried, 0 with different consequences, 0 with a different project finish",
     ]
   })
 }
@@ -569,36 +470,13 @@ test "a task that's left out is still out of sequence, and can be explained" wit
       ],
       status_date: "2027-03-10",
     )
-    expect report_lines("--skip-finished --keep-calendars --explain B --explain A") == [
-      "Converted 2 tasks into 4 rows, with finish-to-start links alone.",
-      "Every task keeps its dates, working days and cost. The project finishes on 2027-03-15.",
-      "Progress by 2027-03-10: 2 finished and left out, 1 under way, 1 not started.",
-      "",
-      "Pinned dates: 1",
-      "  Row  Task  Name  Not before  Why",
-      "  1    A     A     2027-03-01  it started on this day",
-      "",
-      "Links with no finish-to-start form: 0",
-      "",
-      "Leads that may not pass on a delay: 1",
-      "  Task  Name  Link",
-      "  C     C     FS-1 from A",
-      "",
-      "Links out of sequence: 1",
-      "  Task  Name  Link",
-      "  B     B     FS from A",
-      "",
-      "Delays of 3 working days: 3 tried, 1 with different consequences, 1 with a different project finish",
-      "  Task  Delay    Original slip  New slip  Tasks off  Furthest off",
-      "  A     overrun  +3             +2        1          C starts 5 days earlier",
-      "  A slip is how many calendar days later the project finishes.",
-      "",
-      "B is finished.",
-      "",
-      "A, overrun of 3 working days: 1 task off",
-      "  Task  Name  In the original           In the new schedule",
-      "  C     C     2027-03-17 to 2027-03-18  2027-03-12 to 2027-03-15",
-    ]
+    report = run_as_saved(
+      "--skip-finished --keep-calendars --explain B --explain A",
+      "left_out_and_out_of_sequence",
+    )
+    expect section(report, "Links out of sequence")
+      == ["Links out of sequence: 1", "  Task  Name  Link", "  B     B     FS from A"]
+    expect report.lines().has("B is finished.")
   })
 }
 
@@ -611,18 +489,11 @@ test "if every task is left out, the file has only its header" with scenarios {
       ],
       status_date: "2027-03-10",
     )
-    expect report_lines("--skip-finished") == [
+    report = run_as_saved("--skip-finished", "all_left_out")
+    expect section(report, "Converted") == [
       "Converted 0 tasks into 0 rows, with finish-to-start links alone.",
       "Every task keeps its dates, working days and cost. The project finishes on 2027-03-08.",
       "Progress by 2027-03-10: 2 finished and left out, 0 under way, 0 not started.",
-      "",
-      "Pinned dates: 0",
-      "",
-      "Links with no finish-to-start form: 0",
-      "",
-      "Links out of sequence: 0",
-      "",
-      "Delays of 3 working days: 0 tried, 0 with different consequences, 0 with a different project finish",
     ]
     expect written_rows() == []
   })
@@ -634,15 +505,10 @@ test "with nothing finished, skipping changes only the line on progress" with sc
       `{"id": "A", "days": 2}`,
       `{"id": "B", "days": 3, "links": [{"from": "A", "kind": "FS", "lag": 1}]}`,
     ])
-    expect report_lines("--skip-finished --keep-calendars") == [
+    report = run_as_saved("--skip-finished --keep-calendars", "nothing_finished")
+    expect section(report, "Converted") == [
       "Converted 2 tasks into 3 rows, with finish-to-start links alone.",
       "Every task keeps its dates, working days and cost. The project finishes on 2027-03-08.",
-      "",
-      "Pinned dates: 0",
-      "",
-      "Links with no finish-to-start form: 0",
-      "",
-      "Delays of 3 working days: 4 tried, 0 with different consequences, 0 with a different project finish",
     ]
     skipped = read_file("new.csv")
     expect report_lines("--skip-finished --keep-calendars") == report_lines("--keep-calendars")
@@ -713,7 +579,7 @@ test "a start milestone and days off that are in the past are done" with scenari
       ],
       status_date: "2027-03-14",
     )
-    report = report_lines("--delay 1")
+    _ = run_as_saved("--delay 1", "past_rows")
     expect written_rows() == [
       "1,A: start,done,A,0,0.00,every day,,2027-03-01,2027-03-01,2027-03-01",
       "2,A (1 of 3),done,A,5,0.00,every day,1,,2027-03-01,2027-03-05",
@@ -723,22 +589,6 @@ test "a start milestone and days off that are in the past are done" with scenari
       "6,A: days off,wait,A,1,0.00,every day,5,,2027-03-14,2027-03-14",
       "7,A (3 of 3),task,A,3,0.00,every day,6,,2027-03-15,2027-03-17",
       "8,B,task,B,2,0.00,every day,1,2027-03-15,2027-03-15,2027-03-16",
-    ]
-    expect report == [
-      "Converted 2 tasks into 8 rows, with finish-to-start links alone.",
-      "Every task keeps its dates, working days and cost. The project finishes on 2027-03-17.",
-      "Progress by 2027-03-14: 0 finished, 1 under way, 1 not started.",
-      "",
-      "Pinned dates: 2",
-      "  Row  Task  Name  Not before  Why",
-      "  1    A     A     2027-03-01  it started on this day",
-      "  8    B     B     2027-03-15  the status date holds it",
-      "",
-      "Links with no finish-to-start form: 0",
-      "",
-      "Links out of sequence: 0",
-      "",
-      "Delays of 1 working day: 3 tried, 0 with different consequences, 0 with a different project finish",
     ]
   })
 }
@@ -757,26 +607,11 @@ fn write_curing_slab(status_date: Str) {
 test "a waiting period is split at the status date" with scenarios {
   with_tool(() => {
     write_curing_slab("2027-03-10")
-    report = report_lines("--keep-calendars")
+    _ = run_as_saved("--keep-calendars", "split_wait")
     expect written_rows()[1..] == [
       "2,B: wait after SLAB,done wait,B,4,0.00,site,1,,2027-03-04,2027-03-09",
       "3,B: wait after SLAB,wait,B,6,0.00,site,2,,2027-03-10,2027-03-17",
       "4,B,task,B,3,0.00,site,3,,2027-03-18,2027-03-22",
-    ]
-    expect report == [
-      "Converted 2 tasks into 4 rows, with finish-to-start links alone.",
-      "Every task keeps its dates, working days and cost. The project finishes on 2027-03-22.",
-      "Progress by 2027-03-10: 1 finished, 0 under way, 1 not started.",
-      "",
-      "Pinned dates: 1",
-      "  Row  Task  Name  Not before  Why",
-      "  1    SLAB  SLAB  2027-03-01  it started on this day",
-      "",
-      "Links with no finish-to-start form: 0",
-      "",
-      "Links out of sequence: 0",
-      "",
-      "Delays of 3 working days: 2 tried, 0 with different consequences, 0 with a different project finish",
     ]
   })
 }
@@ -784,20 +619,11 @@ test "a waiting period is split at the status date" with scenarios {
 test "a pin replaces both parts of the waiting period after a task that's left out" with scenarios {
   with_tool(() => {
     write_curing_slab("2027-03-10")
-    expect report_lines("--keep-calendars --skip-finished") == [
-      "Converted 1 task into 1 row, with finish-to-start links alone.",
-      "Every task keeps its dates, working days and cost. The project finishes on 2027-03-22.",
-      "Progress by 2027-03-10: 1 finished and left out, 0 under way, 1 not started.",
-      "",
+    report = run_as_saved("--keep-calendars --skip-finished", "wait_left_out")
+    expect section(report, "Pinned dates") == [
       "Pinned dates: 1",
       "  Row  Task  Name  Not before  Why",
       "  1    B     B     2027-03-18  FS+10 from SLAB holds it, and that task is left out",
-      "",
-      "Links with no finish-to-start form: 0",
-      "",
-      "Links out of sequence: 0",
-      "",
-      "Delays of 3 working days: 2 tried, 0 with different consequences, 0 with a different project finish",
     ]
     expect written_rows() == ["1,B,task,B,3,0.00,site,,2027-03-18,2027-03-18,2027-03-22"]
   })
@@ -828,22 +654,15 @@ test "a lead is named, though a delay of the size that's tried doesn't show it" 
     ])
     expect delay_lines("--keep-calendars --delay 4")[2]
       .starts_with("  A     overrun  +3             0 ")
-    expect report_lines("--keep-calendars") == [
-      "Converted 2 tasks into 3 rows, with finish-to-start links alone.",
-      "Every task keeps its dates, working days and cost. The project finishes on 2027-03-12.",
-      "",
-      "Pinned dates: 1",
-      "  Row  Task  Name  Not before  Why",
-      "  3    B     B     2027-03-08  the original has this limit too",
-      "",
-      "Links with no finish-to-start form: 0",
-      "",
+    report = run_as_saved("--keep-calendars", "hidden_lead")
+    expect section(report, "Leads") == [
       "Leads that may not pass on a delay: 1",
       "  Task  Name  Link",
       "  B     B     FS-3 from A",
-      "",
-      "Delays of 3 working days: 4 tried, 0 with different consequences, 0 with a different project finish",
     ]
+    expect report.lines().has(
+      "Delays of 3 working days: 4 tried, 0 with different consequences, 0 with a different project finish"
+    )
   })
 }
 
@@ -859,39 +678,18 @@ test "a lead isn't named if it's lost, or is from a start or a finished task" wi
       ],
       status_date: "2027-03-10",
     )
-    expect report_lines("--keep-calendars") == [
-      "Converted 5 tasks into 11 rows, with finish-to-start links alone.",
-      "Every task keeps its dates, working days and cost. The project finishes on 2027-03-30.",
-      "Progress by 2027-03-10: 1 finished, 1 under way, 3 not started.",
-      `Give the owner's tool a calendar "every day" with no days off, for 1 row.`,
-      "",
-      "Pinned dates: 3",
-      "  Row  Task  Name  Not before  Why",
-      "  1    Z     Z     2027-03-01  it started on this day",
-      "  3    P     P     2027-03-10  the status date holds it",
-      "  4    A     A     2027-03-08  it started on this day",
-      "",
+    report = run_as_saved("--keep-calendars", "leads_not_named")
+    expect section(report, "Links with no finish-to-start form") == [
       "Links with no finish-to-start form: 2",
       "  Task  Name  Link",
       "  C     C     FS-9 from P",
       "  C     C     SS-1 from B",
-      "",
+    ]
+    expect section(report, "Leads") == [
       "Leads that may not pass on a delay: 2",
       "  Task  Name  Link",
       "  B     B     FS-2 from A",
       "  C     C     FF-1 from B",
-      "",
-      "Links out of sequence: 1",
-      "  Task  Name  Link",
-      "  A     A     FS from P",
-      "",
-      "Delays of 3 working days: 7 tried, 4 with different consequences, 3 with a different project finish",
-      "  Task  Delay       Original slip  New slip  Tasks off  Furthest off",
-      "  P     late start  +3             0         2          B starts 5 days earlier",
-      "  P     overrun     +3             0         2          B starts 5 days earlier",
-      "  A     overrun     +3             0         2          B starts 5 days earlier",
-      "  B     overrun     +3             +3        1          C starts 5 days earlier",
-      "  A slip is how many calendar days later the project finishes.",
     ]
   })
 }
@@ -906,20 +704,9 @@ test "the planner is told of the built-in calendar that a finish milestone is on
       ],
       calendars: [site, `{"name": "weekend", "week": ["sat", "sun"]}`],
     )
-    expect report_lines("--keep-calendars") == [
-      "Converted 3 tasks into 5 rows, with finish-to-start links alone.",
-      "Every task keeps its dates, working days and cost. The project finishes on 2027-03-07.",
-      `Give the owner's tool a calendar "every day" with no days off, for 1 row.`,
-      "",
-      "Pinned dates: 0",
-      "",
-      "Links with no finish-to-start form: 0",
-      "",
-      "Delays of 3 working days: 6 tried, 1 with different consequences, 0 with a different project finish",
-      "  Task  Delay    Original slip  New slip  Tasks off  Furthest off",
-      "  A     overrun  +7             +7        1          B starts 3 days earlier",
-      "  A slip is how many calendar days later the project finishes.",
-    ]
+    report = run_as_saved("--keep-calendars", "built_in_calendar")
+    expect report.lines()[2]
+      == `Give the owner's tool a calendar "every day" with no days off, for 1 row.`
     expect report_lines("")[2] == ""
   })
 }
@@ -937,29 +724,14 @@ test "a milestone that's reached on its predecessor's last day is in sequence" w
       ],
       status_date: "2027-03-04",
     )
-    expect report_lines("--keep-calendars") == [
-      "Converted 6 tasks into 8 rows, with finish-to-start links alone.",
-      "Every task keeps its dates, working days and cost. The project finishes on 2027-03-08.",
-      "Progress by 2027-03-04: 5 finished, 0 under way, 1 not started.",
-      "",
-      "Pinned dates: 5",
-      "  Row  Task   Name   Not before  Why",
-      "  1    A      A      2027-03-02  it started on this day",
-      "  2    M      M      2027-03-03  it started on this day",
-      "  3    EARLY  EARLY  2027-03-02  it started on this day",
-      "  4    GO     GO     2027-03-01  it started on this day",
-      "  5    B      B      2027-03-03  it started on this day",
-      "",
-      "Links with no finish-to-start form: 0",
-      "",
+    report = run_as_saved("--keep-calendars", "reached_milestones")
+    expect section(report, "Links out of sequence") == [
       "Links out of sequence: 4",
       "  Task   Name   Link",
       "  EARLY  EARLY  FS from A",
       "  EARLY  EARLY  FS from M",
       "  GO     GO     SS from A",
       "  B      B      FS from A",
-      "",
-      "Delays of 3 working days: 2 tried, 0 with different consequences, 0 with a different project finish",
     ]
   })
 }
@@ -974,10 +746,8 @@ test "a handover milestone at the top doesn't shuffle the tasks that it waits fo
       `{"id": "C", "days": 1, "not_before": "2027-03-02"}`,
       `{"id": "D", "days": 1, "not_before": "2027-03-02"}`,
     ])
-    expect report_lines("--keep-calendars") == [
-      "Converted 6 tasks into 6 rows, with finish-to-start links alone.",
-      "Every task keeps its dates, working days and cost. The project finishes on 2027-03-05.",
-      "",
+    report = run_as_saved("--keep-calendars", "handover_at_top")
+    expect section(report, "Pinned dates") == [
       "Pinned dates: 5",
       "  Row  Task  Name  Not before  Why",
       "  1    B     B     2027-03-02  the original has this limit too",
@@ -985,10 +755,6 @@ test "a handover milestone at the top doesn't shuffle the tasks that it waits fo
       "  3    D     D     2027-03-02  the original has this limit too",
       "  4    A     A     2027-03-02  the original has this limit too",
       "  6    Y     Y     2027-03-05  the original has this limit too",
-      "",
-      "Links with no finish-to-start form: 0",
-      "",
-      "Delays of 3 working days: 11 tried, 0 with different consequences, 0 with a different project finish",
     ]
     expect written_rows().map(row => Text(row[..3])) == ["1,B", "2,C", "3,D", "4,A", "5,X", "6,Y"]
   })

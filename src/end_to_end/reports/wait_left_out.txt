@@ -1,0 +1,13 @@
+Converted 1 task into 1 row, with finish-to-start links alone.
+Every task keeps its dates, working days and cost. The project finishes on 2027-03-22.
+Progress by 2027-03-10: 1 finished and left out, 0 under way, 1 not started.
+
+Pinned dates: 1
+  Row  Task  Name  Not before  Why
+  1    B     B     2027-03-18  FS+10 from SLAB holds it, and that task is left out
+
+Links with no finish-to-start form: 0
+
+Links out of sequence: 0
+
+Delays of 3 working days: 2 tried, 0 with different consequences, 0 with a different project finish
