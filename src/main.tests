@@ -1,7 +1,7 @@
 // The options and the exit codes. These tests run the real main on a simulated machine, as do those
 // in end_to_end/, which has a file for each subject.
 import server/scenarios { check_all_or_nothing, read_file, run_command, write_file }
-import ./end_to_end/helpers { exit_with, written_rows }
+import ./end_to_end/helpers { exit_with, write_schedule, written_rows }
 
 const ward = """
   \{
@@ -90,5 +90,27 @@ test "whatever fails, the file is the old one or the new one" with scenarios {
   with_tool(() => {
     write_file("new.csv", "an earlier conversion")
     check_all_or_nothing("ward.json -o new.csv")
+  })
+}
+
+test "links in a circle are refused even if some dates would satisfy them" with scenarios {
+  with_tool(() => {
+    write_schedule([
+      `{"id": "A", "days": 5, "links": [{"from": "B", "kind": "FF"}]}`,
+      `{"id": "B", "days": 2, "links": [{"from": "A", "kind": "SS"}]}`,
+    ])
+    before = read_file("s.json")
+    expect run_command("s.json --out new.csv") == exit_with(1, "the links form a loop: B -> A -> B")
+    expect read_file("new.csv") is none and read_file("s.json") == before
+  })
+}
+
+test "the original schedule is never overwritten" with scenarios {
+  with_tool(() => {
+    write_schedule([`{"id": "A", "days": 5}`])
+    before = read_file("s.json")
+    expect run_command("s.json --out ./s.json")
+      == exit_with(2, "--out would overwrite the original schedule")
+    expect read_file("new.csv") is none and read_file("s.json") == before
   })
 }

@@ -2,7 +2,7 @@
 import server/scenarios
 import ../main { with_tool }
 import ../schedule_files { site }
-import ./helpers { delay_lines, write_held_finish, write_schedule }
+import ./helpers { delay_lines, run_as_saved, section, write_held_finish, write_schedule }
 
 test "a delay that keeps a task's dates but has it work on a Saturday is listed" with scenarios {
   with_tool(() => {
@@ -98,5 +98,18 @@ test "a day off that a delay takes past the year 9999 doesn't stop the conversio
   with_tool(() => {
     write_schedule([`{"id": "A", "days": 5}`], start: "9999-12-22")
     expect delay_lines("--delay 6")[2].ends_with("A works on 10000-01-01, a day off")
+  })
+}
+
+test "a weekend that moves with a late start can make the new schedule slip more" with scenarios {
+  with_tool(() => {
+    write_schedule([`{"id": "A", "days": 3, "not_before": "2027-03-04"}`])
+    report = run_as_saved("--delay 2", "moved_weekend")
+    expect section(report, "Delays of") == [
+      "Delays of 2 working days: 2 tried, 1 with different consequences, 1 with a different project finish",
+      "  Task  Delay       Original slip  New slip  Tasks off  Furthest off",
+      "  A     late start  +2             +4        1          A finishes 2 days later",
+      "  A slip is how many calendar days later the project finishes.",
+    ]
   })
 }

@@ -60,7 +60,7 @@ pub fn run_as_saved(options: Str, name: Str) -> Text {
   result.stdout
 }
 
-// The lines of the report's paragraph that begins with these words.
+// The lines of the report's section that begins with these words.
 pub fn section(report: Str, heading: Str) -> List<Text> {
   found = report.split_text("\n\n").first_where(text => text.starts_with(heading))
   (found else panic("no such section")).lines().map(line => Text(line))

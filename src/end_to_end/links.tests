@@ -1,7 +1,7 @@
 // The links that the report warns of: those that are lost, leads, and those out of sequence.
 import server/scenarios
 import ../main { with_tool }
-import ./helpers { delay_lines, run_as_saved, section, write_schedule }
+import ./helpers { delay_lines, run_as_saved, section, write_schedule, written_rows }
 
 test "a lead is named, though a delay of the size that's tried doesn't show it" with scenarios {
   with_tool(() => {
@@ -96,5 +96,56 @@ test "a milestone that's reached on its predecessor's last day is in sequence" w
       "  GO     GO     SS from A",
       "  B      B      FS from A",
     ]
+  })
+}
+
+test "a start-to-finish link that reaches back is lost, and a pin stands in for it" with scenarios {
+  with_tool(() => {
+    write_schedule([
+      `{"id": "A", "days": 5, "not_before": "2027-03-08"}`,
+      `{"id": "B", "days": 2, "links": [{"from": "A", "kind": "SF"}]}`,
+    ])
+    report = run_as_saved("--keep-calendars --delay 1", "lost_start_to_finish")
+    expect section(report, "Pinned dates") == [
+      "Pinned dates: 2",
+      "  Row  Task  Name  Not before  Why",
+      "  1    A     A     2027-03-08  the original has this limit too",
+      "  2    B     B     2027-03-04  SF from A starts it before its predecessor",
+    ]
+    expect section(report, "Links with no finish-to-start form")
+      == ["Links with no finish-to-start form: 1", "  Task  Name  Link", "  B     B     SF from A"]
+  })
+}
+
+test "a lead into a reached milestone doesn't overlook a weekend" with scenarios {
+  with_tool(() => {
+    write_schedule(
+      [
+        `{"id": "A", "days": 6, "actual_start": "2027-03-01", "actual_finish": "2027-03-08"}`,
+        `{"id": "M", "days": 0, "actual_start": "2027-03-05", "actual_finish": "2027-03-05", "links": [{"from": "A", "lag": -1}]}`,
+        `{"id": "N", "days": 0, "actual_start": "2027-03-08", "actual_finish": "2027-03-08", "links": [{"from": "A", "lag": -1}]}`,
+      ],
+      status_date: "2027-03-10",
+    )
+    report = run_as_saved("--keep-calendars --delay 1", "milestone_before_weekend")
+    expect section(report, "Links out of sequence")
+      == ["Links out of sequence: 1", "  Task  Name  Link", "  M     M     FS-1 from A"]
+  })
+}
+
+test "a task that finished out of sequence frees those that follow it" with scenarios {
+  with_tool(() => {
+    write_schedule(
+      [
+        `{"id": "A", "days": 10}`,
+        `{"id": "B", "days": 1, "actual_start": "2027-03-01", "actual_finish": "2027-03-01", "links": [{"from": "A"}]}`,
+        `{"id": "C", "days": 2, "links": [{"from": "B"}]}`,
+      ],
+      status_date: "2027-03-02",
+    )
+    report = run_as_saved("--keep-calendars --delay 1", "freed_successor")
+    expect section(report, "Links out of sequence")
+      == ["Links out of sequence: 1", "  Task  Name  Link", "  B     B     FS from A"]
+    expect written_rows()[2] == "3,C,task,C,2,0.00,site,2,,2027-03-02,2027-03-03"
   })
 }

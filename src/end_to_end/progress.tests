@@ -98,3 +98,23 @@ test "progress that can't be true is refused, and its task is named" with scenar
     expect read_file("new.csv") is none
   })
 }
+
+test "a task that resumes before its predecessor starts has a second pin" with scenarios {
+  with_tool(() => {
+    write_schedule(
+      [
+        `{"id": "A", "days": 1, "not_before": "2027-03-05"}`,
+        `{"id": "B", "days": 3, "actual_start": "2027-03-01", "remaining": 2, "links": [{"from": "A", "kind": "SS", "lag": -1}]}`,
+      ],
+      status_date: "2027-03-02",
+    )
+    report = run_as_saved("--keep-calendars --delay 1", "second_pin")
+    expect section(report, "Pinned dates") == [
+      "Pinned dates: 3",
+      "  Row  Task  Name  Not before  Why",
+      "  1    A     A     2027-03-05  the original has this limit too",
+      "  2    B     B     2027-03-01  it started on this day",
+      "  3    B     B     2027-03-04  SS-1 from A starts it before its predecessor",
+    ]
+  })
+}

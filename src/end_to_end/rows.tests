@@ -56,3 +56,18 @@ test "a handover milestone at the top doesn't shuffle the tasks that it waits fo
     expect written_rows().map(row => Text(row[..3])) == ["1,B", "2,C", "3,D", "4,A", "5,X", "6,Y"]
   })
 }
+
+test "a credit is shared to the cent, and a limit on a day off moves to a working day"
+    with scenarios {
+  with_tool(() => {
+    write_schedule([`{"id": "A", "days": 15, "cost": -100, "not_before": "2027-03-06"}`])
+    _ = run_as_saved("--delay 1", "shared_credit")
+    expect written_rows() == [
+      "1,A (1 of 3),task,A,5,-33.34,every day,,2027-03-08,2027-03-08,2027-03-12",
+      "2,A: days off,wait,A,2,0.00,every day,1,,2027-03-13,2027-03-14",
+      "3,A (2 of 3),task,A,5,-33.33,every day,2,,2027-03-15,2027-03-19",
+      "4,A: days off,wait,A,2,0.00,every day,3,,2027-03-20,2027-03-21",
+      "5,A (3 of 3),task,A,5,-33.33,every day,4,,2027-03-22,2027-03-26",
+    ]
+  })
+}
