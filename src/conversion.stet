@@ -37,8 +37,8 @@ pub fn plan_for(schedule: Schedule, target: Target) -> Plan {
   claim if succeeds { result.suits_crews(schedule.tasks) }
 
   // Done work is over by the status date, and no other begins before it. No wait runs across it.
-  claim if succeeds { result.is_split_at(schedule.first_open_day()) }
-  claim if succeeds { result.has_no_wait_across(schedule.first_open_day()) }
+  claim if succeeds { result.is_split_at(schedule.status_date_or_start()) }
+  claim if succeeds { result.has_no_wait_across(schedule.status_date_or_start()) }
 
   // The checks also cover the outlines, by which delays are compared.
   claim if succeeds {
@@ -57,7 +57,7 @@ pub fn plan_for(schedule: Schedule, target: Target) -> Plan {
 
   var plan = convert(schedule, dates)
   if target is :without_calendars { plan = flatten(plan) }
-  if schedule.status_date is not none { plan = split_waits(plan, schedule.first_open_day()) }
+  if schedule.status_date is not none { plan = split_waits(plan, schedule.status_date_or_start()) }
   if not keeps_dates(schedule, plan) { panic("the conversion moved a task") }
   if not keeps_totals(schedule, plan) { panic("the conversion changed a task's days or cost") }
   plan

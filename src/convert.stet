@@ -74,7 +74,7 @@ fn Builder.follow(edit self, task: Size, wanted: [Route]) -> List<Size> {
   claim @plan.has_rows(result) and @plan.extends(old @plan)
   claim identical(@anchor_rows, old @anchor_rows)
   claim every at in (old @plan).rows.size..@plan.rows.size {
-    @plan.rows[at].task == task and @plan.rows[at].role is :lag(_)
+    @plan.rows[at].task == task and @plan.rows[at].role is :wait(:lag(_))
   }
 
   claim every end in result {
@@ -87,7 +87,7 @@ fn Builder.follow(edit self, task: Size, wanted: [Route]) -> List<Size> {
     if route.wait_days > 0 {
       end = @plan.add(Row {
         task,
-        role: :lag(route.predecessor),
+        role: :wait(:lag(route.predecessor)),
         calendar: route.wait_calendar,
         days: route.wait_days,
         after: [end],
@@ -137,7 +137,7 @@ fn choose_pin(schedule: Schedule, dates: [Span], position: Size, ready: Int) -> 
     return Pin { day: start, reason: :stands_in_for(link) }
   }
 
-  if task.calendar.next_working_day(schedule.first_open_day()) == start {
+  if task.calendar.next_working_day(schedule.status_date_or_start()) == start {
     return Pin { day: start, reason: :status_date }
   }
 
@@ -181,7 +181,7 @@ fn Builder.hold(edit self, schedule: Schedule, dates: [Span], needs: Needs, take
   claim @plan.has_rows(result.after) and @plan.extends(old @plan)
   claim identical(@anchor_rows, old @anchor_rows)
   claim every at in (old @plan).rows.size..@plan.rows.size {
-    @plan.rows[at].task == (old row).task and @plan.rows[at].role is :lag(_)
+    @plan.rows[at].task == (old row).task and @plan.rows[at].role is :wait(:lag(_))
   }
 
   claim identical(result, Row { ..old row, after: result.after, pin: result.pin, is_done: false })
@@ -203,8 +203,8 @@ fn Builder.add_task(edit self, schedule: Schedule, dates: [Span], position: Size
   claim @plan.extends(old @plan)
     and @plan.spans(position, schedule.tasks[position].whole(dates[position]))
   claim if (old @plan).has_calendars_of(schedule.tasks) { @plan.has_calendars_of(schedule.tasks) }
-  spec today = schedule.first_open_day()
-  claim if (old @plan).is_split_at(today) { @plan.is_split_at(today) }
+  spec status_date = schedule.status_date_or_start()
+  claim if (old @plan).is_split_at(status_date) { @plan.is_split_at(status_date) }
 
   task = schedule.tasks[position]
   spec span = dates[position]
@@ -212,7 +212,7 @@ fn Builder.add_task(edit self, schedule: Schedule, dates: [Span], position: Size
   prove task.calendar.is_placed(span, span.start, task.days)
     and schedule.start <= whole.start <= span.start
   prove schedule.wholes(dates)[position] == whole
-  prove task.progress is :finished(_) or today <= span.start <= span.finish
+  prove task.progress is :finished(_) or status_date <= span.start <= span.finish
   blank = Row { task: position, role: :work, calendar: task.calendar }
   var next = if task.actual_start() is some(day) {
     Row { ..blank, pin: Pin { day, reason: :started }, is_done: true }
@@ -243,7 +243,7 @@ fn Builder.add_task(edit self, schedule: Schedule, dates: [Span], position: Size
         :finished(_) => true
       }
 
-    invariant if (old @plan).is_split_at(today) { @plan.is_split_at(today) }
+    invariant if (old @plan).is_split_at(status_date) { @plan.is_split_at(status_date) }
     invariant if at == 0 {
       @starts_at(next, task.calendar, whole.start)
         and @plan.rows.size == first
@@ -265,7 +265,7 @@ fn Builder.add_task(edit self, schedule: Schedule, dates: [Span], position: Size
     row = @plan.add(Row { ..next, days: piece.days, cost: piece.cost })
     prove has_done(task, span, days_done + piece.days, @plan.dates[row].finish)
     prove whole.start <= @plan.dates[row].start <= @plan.dates[row].finish <= span.finish
-    prove @plan.rows[row].keeps_its_side(today, @plan.dates[row])
+    prove @plan.rows[row].keeps_its_side(status_date, @plan.dates[row])
     days_done += piece.days
     if days_done < task.total_days() { @anchor_rows[(position, :cut(days_done))] = row }
     next = Row { ..next, pin: none, after: [row] }
@@ -280,7 +280,7 @@ fn Builder.add_task(edit self, schedule: Schedule, dates: [Span], position: Size
     // On the crew's calendar, this would slip from Friday evening to Monday morning.
     calendar = Frozen.of(Calendar.every_day())
     exit = @plan.add(Row { ..blank, role: :finish_milestone, calendar, after })
-    prove @plan.rows[exit].keeps_its_side(today, @plan.dates[exit])
+    prove @plan.rows[exit].keeps_its_side(status_date, @plan.dates[exit])
   }
 
   prove @plan.dates[exit].finish == span.finish
@@ -297,7 +297,8 @@ fn cuts_among(anchors: Set<Anchor>) -> List<Int> {
 pub fn convert(schedule: Schedule, dates: [Span]) -> Plan {
   proved require schedule.are_dates(dates) and schedule.has_sound_progress()
   claim result.start == schedule.start and result.keeps(schedule.wholes(dates))
-  claim result.has_calendars_of(schedule.tasks) and result.is_split_at(schedule.first_open_day())
+  claim result.has_calendars_of(schedule.tasks)
+    and result.is_split_at(schedule.status_date_or_start())
 
   var builder = Builder { plan: Plan(schedule.start) }
   for position, needs in find_needs(schedule, dates) {

@@ -66,7 +66,7 @@ fn model_rows(plan: Plan, delay: Delay, delayed: Span) -> List<Span> {
   last_piece = plan.rows.find_last_where(row => row.task == delay.task and row.role is :work)
   for at, row in plan.rows {
     crew = Crew.from_name(row.calendar.name) else :nonstop
-    is_waiting = row.role is :lag(_) | :days_off
+    is_waiting = row.role is :wait(_)
     var start = row.pin?.day else monday
     start = max(start, row.after.map(earlier => row_dates[earlier].finish).max() else monday)
     if delay.kind is :late_start and row.task == delay.task and not is_waiting {
@@ -86,7 +86,7 @@ fn model_rows(plan: Plan, delay: Delay, delayed: Span) -> List<Span> {
 fn model_task_dates(plan: Plan, row_dates: [Span], planned: [Span]) -> List<Span> {
   var task_dates = copy planned, last_task: Int? = none, was_done = false
   for at, row in plan.rows {
-    if row.role is :lag(_) | :days_off { continue }
+    if row.role is :wait(_) { continue }
     if last_task != row.task or (was_done and not row.is_done) {
       task_dates[row.task].start = row_dates[at].start
     }

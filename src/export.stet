@@ -30,12 +30,12 @@ Line is csv.Csv
 // Planning tools number their rows from 1.
 pub fn row_id(position: Size) -> Int { position + 1 }
 
-fn kind_of(row: Row, span: Span, today: Day) -> Kind {
+fn kind_of(row: Row, span: Span, status_date: Day) -> Kind {
   match row.role {
     :work => if row.is_done { :done } else if row.days > 0 { :task } else { :milestone }
     :start_milestone => if row.is_done { :done } else { :milestone }
     :finish_milestone => :finish_milestone
-    :lag(_) | :days_off => if span.start < today { :done_wait } else { :wait }
+    :wait(_) => if span.start < status_date { :done_wait } else { :wait }
   }
 }
 
@@ -56,8 +56,8 @@ fn row_names(schedule: Schedule, plan: Plan) -> List<Text> {
       }
       :start_milestone => "{name}: start"
       :finish_milestone => "{name}: finish"
-      :lag(predecessor) => "{name}: wait after {schedule.tasks[predecessor].name}"
-      :days_off => "{name}: days off"
+      :wait(:lag(predecessor)) => "{name}: wait after {schedule.tasks[predecessor].name}"
+      :wait(:days_off) => "{name}: days off"
     }
   })
 }
@@ -69,15 +69,15 @@ fn shown_days(row: Row, span: Span) -> (Int, Int) {
 }
 
 fn line_for(schedule: Schedule, plan: Plan, at: Size, take name: Text) -> Line {
-  proved require plan.is_split_at(schedule.first_open_day())
-  proved require plan.has_no_wait_across(schedule.first_open_day())
+  proved require plan.is_split_at(schedule.status_date_or_start())
+  proved require plan.has_no_wait_across(schedule.status_date_or_start())
 
   // A line that's marked as done ends before the status date, and no other starts before it.
   claim if succeeds {
     if result.kind is :done | :done_wait {
-      result.finish.day_number() < schedule.first_open_day()
+      result.finish.day_number() < schedule.status_date_or_start()
     } else {
-      result.start.day_number() >= schedule.first_open_day()
+      result.start.day_number() >= schedule.status_date_or_start()
     }
   }
 
@@ -86,7 +86,7 @@ fn line_for(schedule: Schedule, plan: Plan, at: Size, take name: Text) -> Line {
   Line {
     id: row_id(at),
     name,
-    kind: kind_of(row, plan.dates[at], schedule.first_open_day()),
+    kind: kind_of(row, plan.dates[at], schedule.status_date_or_start()),
     original: schedule.tasks[row.task].id,
     days: row.days,
     cost: row.cost,
@@ -99,8 +99,8 @@ fn line_for(schedule: Schedule, plan: Plan, at: Size, take name: Text) -> Line {
 }
 
 pub fn to_csv(schedule: Schedule, plan: Plan) -> Text {
-  proved require plan.is_split_at(schedule.first_open_day())
-  proved require plan.has_no_wait_across(schedule.first_open_day())
+  proved require plan.is_split_at(schedule.status_date_or_start())
+  proved require plan.has_no_wait_across(schedule.status_date_or_start())
 
   var writer = csv.Writer.for_programs(',')
   writer.write_header<Line>()

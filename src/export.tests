@@ -109,15 +109,15 @@ test "an update, which moves each row that isn't done up to the status date, mov
   status: Status,
   target: Target,
 ) {
-  today = date_of(monday + status)
+  status_date = date_of(monday + status)
   lines = csv.decode<Line>(csv_for(jobs, target, status, skips_finished: each(false, true)), ',')
   var updated = copy lines
   for edit line in updated {
     if line.kind is :done | :done_wait {
-      expect line.finish < today
+      expect line.finish < status_date
     } else {
-      expect line.start >= today
-      line.not_before = max(line.not_before else today, today)
+      expect line.start >= status_date
+      line.not_before = max(line.not_before else status_date, status_date)
     }
   }
 

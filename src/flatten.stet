@@ -47,7 +47,7 @@ pub fn flatten(source: Plan) -> Plan {
     moved = Row { ..row, calendar: every_day, after }
     span = source.dates[at]
     last_rows.push(
-      if row.role is :lag(_) {
+      if row.role is :wait(:lag(_)) {
         flat.add(Row { ..moved, days: span.finish - flat.ready_time(after, flat.dates) })
       } else {
         add_runs(edit flat, moved, row.calendar, span)
@@ -143,7 +143,7 @@ fn add_at(edit flat: Plan, take row: Row, start: Day) -> Size {
   claim flat.pin_count() == (old flat).pin_count() + Int((old row).pin is not none)
   claim flat.dates[result].start == start and flat.dates[result].finish == start + (old row).days
   claim every added in (old flat).rows.size..result {
-    flat.rows[added].task == (old row).task and flat.rows[added].role is :days_off
+    flat.rows[added].task == (old row).task and flat.rows[added].role is :wait(:days_off)
   }
 
   ready = flat.ready_time(row.after, flat.dates)
@@ -158,7 +158,7 @@ fn add_at(edit flat: Plan, take row: Row, start: Day) -> Size {
   others = row.after.filter(earlier => flat.dates[earlier].finish < ready)
   days_off = flat.add(Row {
     task: row.task,
-    role: :days_off,
+    role: :wait(:days_off),
     calendar: row.calendar,
     days: start - ready,
     after: latest,

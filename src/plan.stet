@@ -7,8 +7,9 @@ pub type Role =
   | work  // All of the task, or a piece of it. An original milestone is work of no days.
   | start_milestone
   | finish_milestone
-  | lag(predecessor: Size)
-  | days_off
+  | wait(WaitReason)
+
+pub type WaitReason = lag(predecessor: Size) | days_off
 
 // A date that a row can't start before.
 pub data Pin { day: Day, reason: PinReason }
@@ -35,7 +36,7 @@ pub data Row {
 // without one, or it's on an actual start. A waiting period is never pinned.
 pub spec fn Row.may_be_pinned(self, ready: Int) -> Bool {
   pin = @pin else return true
-  @role is not :lag(_) | :days_off
+  @role is not :wait(_)
     and (pin.reason is :given
       or (pin.reason is :started and @is_done)
       or @calendar.days_worked(ready, pin.day) > 0)
@@ -194,7 +195,7 @@ pub spec fn Role.fits(self, own: Span, task: Span) -> Bool {
     :work => task.start <= own.start <= own.finish <= task.finish
     :start_milestone => own.start == task.start and own.finish == task.start
     :finish_milestone => own.start == task.finish and own.finish == task.finish
-    :lag(_) | :days_off => true
+    :wait(_) => true
   }
 }
 
@@ -229,7 +230,7 @@ pub spec fn Plan.keeps(self, task_dates: [Span?]) -> Bool {
 // doesn't begin before it. A finish milestone goes with the day that it ends.
 pub spec fn Row.keeps_its_side(self, day: Int, span: Span) -> Bool {
   match @role {
-    :lag(_) | :days_off => true
+    :wait(_) => true
     :finish_milestone => not @is_done and span.start > day
     :work | :start_milestone => if @is_done {
       span.start < day and span.finish <= day
@@ -246,7 +247,7 @@ pub spec fn Plan.is_split_at(self, day: Int) -> Bool {
 // Whether each waiting period has days only before `day`, or only from it on.
 pub spec fn Plan.has_no_wait_across(self, day: Int) -> Bool {
   every at in 0..@rows.size {
-    if @rows[at].role is :lag(_) | :days_off { @dates[at].start >= day or @dates[at].finish <= day }
+    if @rows[at].role is :wait(_) { @dates[at].start >= day or @dates[at].finish <= day }
   }
 }
 
@@ -335,7 +336,7 @@ pub fn Plan.outlines(self, task_count: Size) -> List<Outline?> {
         edit outline = outlines[row.task] else panic("a finish milestone follows its task's pieces")
         outline.exit = at
       }
-      :lag(_) | :days_off => {}
+      :wait(_) => {}
     }
   }
 

@@ -20,7 +20,7 @@ test "a task runs from its first piece to its finish milestone" {
   _ = plan.add(row(0, :work, 1, [0]))
   _ = plan.add(row(0, :work, 1, [1]))
   _ = plan.add(row(1, :work, 1, [1]))
-  _ = plan.add(row(1, :lag(0), 1, [2]))
+  _ = plan.add(row(1, :wait(:lag(0)), 1, [2]))
   _ = plan.add(row(1, :finish_milestone, 0, [3, 4]))
   expect plan.outlines(2) == [
     Outline { entry: 0, first_piece: 1, compared_from: 1, last_piece: 2, exit: 2 },

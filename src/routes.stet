@@ -105,8 +105,8 @@ fn route_by_lag(schedule: Schedule, link: Link) -> Route {
   if is_part_of_work { Route { ..route, anchor: :cut(link.lag), wait_days: 0 } } else { route }
 }
 
-// A route that's measured on today's dates, to end as near to `time` as the task's crew can tell.
-// It never leaves from the finish for a link from the start, or an overrun would move it.
+// A route that's measured on the undelayed dates, to end as near to `time` as the task's crew can
+// tell. It never leaves from the finish for a link from the start, or an overrun would move it.
 fn route_by_date(schedule: Schedule, dates: [Span], task: Task, link: Link, time: Day) -> Route? {
   claim if result is some(route) { route.ends_by(schedule, dates, time) }
 

@@ -235,7 +235,8 @@ pub fn model_out_of_sequence(jobs: [Job], status: Status?, position: Int) -> Lis
 // A line for each row, such as "T1 work 3 after [0, 2] pinned 7".
 pub fn sketch(plan: Plan) -> List<Text> {
   plan.rows.map(row => {
-    var line = "T{row.task} {row.role} {row.days}"
+    role = if row.role is :wait(reason) { "{reason}" } else { "{row.role}" }
+    var line = "T{row.task} {role} {row.days}"
     if row.is_done { line += " done" }
     if not row.after.is_empty() { line += " after {row.after}" }
     if row.pin is some(pin) { line += " pinned {pin.day - monday}" }

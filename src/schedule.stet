@@ -86,8 +86,9 @@ pub fn Schedule.links_to_carry(self, task: Task) -> List<Link> {
   task.open_links().filter(link => not @leaves_out(link.predecessor))
 }
 
-// The first day for work that's still to do.
-pub fn Schedule.first_open_day(self) -> Day {
+// Work that's still to do can't begin before this day. A schedule with no status date is as of its
+// start, when nothing is done.
+pub fn Schedule.status_date_or_start(self) -> Day {
   claim result >= @start and if @status_date is some(day) and day >= @start { result == day }
 
   max(@start, @status_date else @start)
@@ -287,13 +288,13 @@ fn Schedule.place(self, task: Task, dates: [Span]) -> Span {
 
   if task.progress is :finished(start) { return task.calendar.place(start, task.days) }
 
-  var ready = max(@first_open_day(), task.not_before else @start)
+  var ready = max(@status_date_or_start(), task.not_before else @start)
   for at, link in task.links {
     invariant every done in task.links[..at] { done.predecessor < dates.size }
     invariant every span: Span {
       if dates.size <= @tasks.size and task.calendar.is_placed(span, span.start, task.days) {
         (span.start >= ready)
-          == (span.start >= @first_open_day()
+          == (span.start >= @status_date_or_start()
             and span.start >= (task.not_before else @start)
             and every done in task.links[..at] {
               @link_allows(task, done, dates[done.predecessor], span)

@@ -5,9 +5,9 @@ import ./calendar { Day, Span }
 import ./plan { Plan, Row, latest_finish }
 import ./schedule { Task }
 
-pub fn split_waits(source: Plan, today: Day) -> Plan {
-  claim result.start == source.start and result.has_no_wait_across(today)
-  claim if source.is_split_at(today) { result.is_split_at(today) }
+pub fn split_waits(source: Plan, status_date: Day) -> Plan {
+  claim result.start == source.start and result.has_no_wait_across(status_date)
+  claim if source.is_split_at(status_date) { result.is_split_at(status_date) }
   claim every dates: List<Span?> {
     if source.keeps(dates) { result.keeps(dates) }
   }
@@ -22,7 +22,7 @@ pub fn split_waits(source: Plan, today: Day) -> Plan {
   var split = Plan(source.start), last_rows = List<Size>()
   for at, row in source.rows {
     invariant split.start == source.start and last_rows.size == at
-    invariant split.has_no_wait_across(today)
+    invariant split.has_no_wait_across(status_date)
     invariant split.pin_count() == source.rows[..at].count(done => done.pin is not none)
     invariant every done in 0..at {
       stands_for(split, last_rows[done], source, done)
@@ -37,8 +37,8 @@ pub fn split_waits(source: Plan, today: Day) -> Plan {
     var rest = Row { ..row, after: row.after.map(earlier => last_rows[earlier]) }
     prove latest_finish(split.start, rest.after, split.dates)
       == latest_finish(source.start, row.after, source.dates)
-    if row.role is :lag(_) | :days_off and span.start < today < span.finish {
-      days_past = row.calendar.days_between(span.start, today)
+    if row.role is :wait(_) and span.start < status_date < span.finish {
+      days_past = row.calendar.days_between(span.start, status_date)
       past = split.add(Row { ..rest, days: days_past })
       rest = Row { ..rest, days: row.days - days_past, after: [past] }
     }
@@ -59,5 +59,5 @@ spec fn stands_for(split: Plan, at: Int, source: Plan, from: Int) -> Bool {
     and row.role == original.role
     and row.is_done == original.is_done
     and identical(row.calendar, original.calendar)
-    and (row.role is :lag(_) | :days_off or split.dates[at] == source.dates[from])
+    and (row.role is :wait(_) or split.dates[at] == source.dates[from])
 }

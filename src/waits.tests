@@ -13,10 +13,10 @@ test "only a wait across the status date gains a row, and no delay's consequence
   schedule = schedule_of([copy first] + others, status, skips_finished)
   with_calendars = convert(schedule, schedule.dates())
   whole = Models(schedule, if each(false, true) { flatten(with_calendars) } else { with_calendars })
-  today = monday + status
-  split = Models(schedule, split_waits(whole.plan, today))
+  status_date = monday + status
+  split = Models(schedule, split_waits(whole.plan, status_date))
 
-  across = whole.plan.dates.count(span => span.start < today < span.finish)
+  across = whole.plan.dates.count(span => span.start < status_date < span.finish)
   expect split.plan.rows.size == whole.plan.rows.size + across
   for delay in whole.delays(extra + 1) { expect split.outcome(delay) == whole.outcome(delay) }
 }

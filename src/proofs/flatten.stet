@@ -23,7 +23,7 @@ spec fn is_run_of(flat: Plan, at: Int, row: Row) -> Bool {
 spec fn is_part_of(flat: Plan, at: Int, row: Row, crew: Calendar, span: Span) -> Bool {
   0 <= at < flat.rows.size
     and flat.rows[at].task == row.task
-    and (flat.rows[at].role is :lag(_) | :days_off
+    and (flat.rows[at].role is :wait(_)
       or (flat.rows[at].role == row.role
         and flat.rows[at].is_done == row.is_done
         and flat.rows[at].calendar.works_every_day()
