@@ -36,9 +36,8 @@ pub fn plan_for(schedule: Schedule, target: Target) -> Plan {
   // With no delays, no piece is worked on a day off.
   claim if succeeds { result.suits_crews(schedule.tasks) }
 
-  // Done work is over by the status date, and no other begins before it. No wait runs across it.
+  // Each row that's done is over by the status date, and no other begins before it.
   claim if succeeds { result.is_split_at(schedule.status_date_or_start()) }
-  claim if succeeds { result.has_no_wait_across(schedule.status_date_or_start()) }
 
   // The checks also cover the outlines, by which delays are compared.
   claim if succeeds {

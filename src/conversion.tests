@@ -50,15 +50,15 @@ test "besides its actual start, a task has at most one pin: its own limit or a d
     }
 
     progress = job.progress(status)
-    done = plan.rows.filter(row => row.task == task and row.is_done)
+    done = plan.rows.filter(row => row.task == task and row.is_done and row.role is not :wait(_))
     if progress is :under_way(day, _) | :finished(day) {
       expect done[0].pin == Pin { day, reason: :started } and done[1..].all(row => row.pin is none)
     } else {
       expect done.is_empty()
     }
 
-    to_do = plan.rows.filter(row => row.task == task and not row.is_done)
-    pinned = to_do.filter(row => row.pin is not none)
+    others = plan.rows.filter(row => row.task == task and (not row.is_done or row.role is :wait(_)))
+    pinned = others.filter(row => row.pin is not none)
     limit: Int? = if progress is :not_started {
       job.not_before.map(day => monday + day)
     } else {
@@ -71,7 +71,7 @@ test "besides its actual start, a task has at most one pin: its own limit or a d
     }
 
     pin = row.pin else panic("it's pinned")
-    first = to_do.first_where(own => own.role is :work | :start_milestone)
+    first = others.first_where(own => own.role is :work | :start_milestone)
     expect first == row
 
     // The first working day on which the links and the task's own limit would let it start.

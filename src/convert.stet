@@ -74,7 +74,9 @@ fn Builder.follow(edit self, task: Size, wanted: [Route]) -> List<Size> {
   claim @plan.has_rows(result) and @plan.extends(old @plan)
   claim identical(@anchor_rows, old @anchor_rows)
   claim every at in (old @plan).rows.size..@plan.rows.size {
-    @plan.rows[at].task == task and @plan.rows[at].role is :wait(:lag(_))
+    @plan.rows[at].task == task
+      and @plan.rows[at].role is :wait(:lag(_))
+      and not @plan.rows[at].is_done
   }
 
   claim every end in result {
@@ -181,7 +183,9 @@ fn Builder.hold(edit self, schedule: Schedule, dates: [Span], needs: Needs, take
   claim @plan.has_rows(result.after) and @plan.extends(old @plan)
   claim identical(@anchor_rows, old @anchor_rows)
   claim every at in (old @plan).rows.size..@plan.rows.size {
-    @plan.rows[at].task == (old row).task and @plan.rows[at].role is :wait(:lag(_))
+    @plan.rows[at].task == (old row).task
+      and @plan.rows[at].role is :wait(:lag(_))
+      and not @plan.rows[at].is_done
   }
 
   claim identical(result, Row { ..old row, after: result.after, pin: result.pin, is_done: false })
@@ -203,8 +207,11 @@ fn Builder.add_task(edit self, schedule: Schedule, dates: [Span], position: Size
   claim @plan.extends(old @plan)
     and @plan.spans(position, schedule.tasks[position].whole(dates[position]))
   claim if (old @plan).has_calendars_of(schedule.tasks) { @plan.has_calendars_of(schedule.tasks) }
+  claim if (old @plan).has_no_done_wait() { @plan.has_no_done_wait() }
   spec status_date = schedule.status_date_or_start()
-  claim if (old @plan).is_split_at(status_date) { @plan.is_split_at(status_date) }
+  claim if (old @plan).is_split_except_for_waits(status_date) {
+    @plan.is_split_except_for_waits(status_date)
+  }
 
   task = schedule.tasks[position]
   spec span = dates[position]
@@ -243,7 +250,11 @@ fn Builder.add_task(edit self, schedule: Schedule, dates: [Span], position: Size
         :finished(_) => true
       }
 
-    invariant if (old @plan).is_split_at(status_date) { @plan.is_split_at(status_date) }
+    invariant if (old @plan).is_split_except_for_waits(status_date) {
+      @plan.is_split_except_for_waits(status_date)
+    }
+
+    invariant if (old @plan).has_no_done_wait() { @plan.has_no_done_wait() }
     invariant if at == 0 {
       @starts_at(next, task.calendar, whole.start)
         and @plan.rows.size == first
@@ -298,7 +309,8 @@ pub fn convert(schedule: Schedule, dates: [Span]) -> Plan {
   proved require schedule.are_dates(dates) and schedule.has_sound_progress()
   claim result.start == schedule.start and result.keeps(schedule.wholes(dates))
   claim result.has_calendars_of(schedule.tasks)
-    and result.is_split_at(schedule.status_date_or_start())
+    and result.is_split_except_for_waits(schedule.status_date_or_start())
+  claim result.has_no_done_wait()
 
   var builder = Builder { plan: Plan(schedule.start) }
   for position, needs in find_needs(schedule, dates) {

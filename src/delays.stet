@@ -46,7 +46,7 @@ pub type Models {
 }
   claim @schedule.are_dates(@dates) and is_last_day(@dates, @last_day)
   claim @plan.suits_crews(@schedule.tasks) and @plan.is_covered_by(@outlines)
-  claim @plan.is_split_at(@schedule.status_date_or_start())
+  claim @plan.is_split_except_for_waits(@schedule.status_date_or_start())
 
 // The last day on which any task is worked, or a milestone falls.
 spec fn is_last_day(dates: [Span], day: Int) -> Bool {
@@ -56,7 +56,7 @@ spec fn is_last_day(dates: [Span], day: Int) -> Bool {
 
 pub fn Models.new(take schedule: Schedule, take plan: Plan) -> Models {
   proved require plan.suits_crews(schedule.tasks)
-    and plan.is_split_at(schedule.status_date_or_start())
+    and plan.is_split_except_for_waits(schedule.status_date_or_start())
 
   dates = schedule.dates()
   outlines = plan.outlines(schedule.tasks.size)
@@ -219,7 +219,7 @@ pub fn Models.outcome(self, delay: Delay) -> Outcome {
   spec status_date = @schedule.status_date_or_start()
   claim if @can_happen(delay) { @schedule.keeps_past(@dates, in_original) }
   claim every at, row in @plan.rows {
-    row.keeps_its_side(status_date, in_rows[at])
+    (row.is_open_wait() or row.keeps_its_side(status_date, in_rows[at]))
       and if row.is_done { in_rows[at] == @plan.dates[at] }
   }
 

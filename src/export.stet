@@ -1,7 +1,7 @@
 // Writes a plan as CSV, for the owner's tool to import.
 import csv
 import time
-import ./calendar { Day, Span, date_of }
+import ./calendar { Span, date_of }
 import ./plan { Plan, Row }
 import ./schedule { Money, Schedule }
 
@@ -30,12 +30,12 @@ Line is csv.Csv
 // Planning tools number their rows from 1.
 pub fn row_id(position: Size) -> Int { position + 1 }
 
-fn kind_of(row: Row, span: Span, status_date: Day) -> Kind {
+fn kind_of(row: Row) -> Kind {
   match row.role {
     :work => if row.is_done { :done } else if row.days > 0 { :task } else { :milestone }
     :start_milestone => if row.is_done { :done } else { :milestone }
     :finish_milestone => :finish_milestone
-    :wait(_) => if span.start < status_date { :done_wait } else { :wait }
+    :wait(_) => if row.is_done { :done_wait } else { :wait }
   }
 }
 
@@ -70,7 +70,6 @@ fn shown_days(row: Row, span: Span) -> (Int, Int) {
 
 fn line_for(schedule: Schedule, plan: Plan, at: Size, take name: Text) -> Line {
   proved require plan.is_split_at(schedule.status_date_or_start())
-  proved require plan.has_no_wait_across(schedule.status_date_or_start())
 
   // A line that's marked as done ends before the status date, and no other starts before it.
   claim if succeeds {
@@ -86,7 +85,7 @@ fn line_for(schedule: Schedule, plan: Plan, at: Size, take name: Text) -> Line {
   Line {
     id: row_id(at),
     name,
-    kind: kind_of(row, plan.dates[at], schedule.status_date_or_start()),
+    kind: kind_of(row),
     original: schedule.tasks[row.task].id,
     days: row.days,
     cost: row.cost,
@@ -100,7 +99,6 @@ fn line_for(schedule: Schedule, plan: Plan, at: Size, take name: Text) -> Line {
 
 pub fn to_csv(schedule: Schedule, plan: Plan) -> Text {
   proved require plan.is_split_at(schedule.status_date_or_start())
-  proved require plan.has_no_wait_across(schedule.status_date_or_start())
 
   var writer = csv.Writer.for_programs(',')
   writer.write_header<Line>()

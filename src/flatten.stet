@@ -8,6 +8,7 @@ import ./schedule { Task }
 part proofs/flatten
 
 pub fn flatten(source: Plan) -> Plan {
+  proved require source.has_no_done_wait()
   claim result.start == source.start
   claim every dates: List<Span?> {
     if source.keeps(dates) { result.keeps(dates) }
@@ -18,7 +19,7 @@ pub fn flatten(source: Plan) -> Plan {
   }
 
   claim every day: Day {
-    if source.is_split_at(day) { result.is_split_at(day) }
+    if source.is_split_except_for_waits(day) { result.is_split_except_for_waits(day) }
   }
 
   // No pin is added or lost.
@@ -143,7 +144,10 @@ fn add_at(edit flat: Plan, take row: Row, start: Day) -> Size {
   claim flat.pin_count() == (old flat).pin_count() + Int((old row).pin is not none)
   claim flat.dates[result].start == start and flat.dates[result].finish == start + (old row).days
   claim every added in (old flat).rows.size..result {
-    flat.rows[added].task == (old row).task and flat.rows[added].role is :wait(:days_off)
+    flat.rows[added].task == (old row).task
+      and flat.rows[added].role is :wait(:days_off)
+      and flat.rows[added].is_done == (old row).is_done
+      and flat.dates[added].start < flat.dates[added].finish <= start
   }
 
   ready = flat.ready_time(row.after, flat.dates)
@@ -156,6 +160,8 @@ fn add_at(edit flat: Plan, take row: Row, start: Day) -> Size {
   // Only the rows that run up to the days off lead to them, so that the others keep their float.
   latest = row.after.filter(earlier => flat.dates[earlier].finish == ready)
   others = row.after.filter(earlier => flat.dates[earlier].finish < ready)
+
+  // Days off before done work are done too, since what's done follows nothing that's still to do.
   days_off = flat.add(Row {
     task: row.task,
     role: :wait(:days_off),

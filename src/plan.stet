@@ -29,7 +29,7 @@ pub data Row {
   cost: Money = 0,
   pin: Pin? = none,
   after: List<Size> = [],  // The rows that have to finish first.
-  is_done: Bool = false,   // Work that's done, or a start milestone or days off that lead to it.
+  is_done: Bool = false,   // Whether it's over by the status date. See Plan.is_split_at.
 }
 
 // Given when its links let it start, a row may only have a new pin if it would start sooner
@@ -42,10 +42,21 @@ pub spec fn Row.may_be_pinned(self, ready: Int) -> Bool {
       or @calendar.days_worked(ready, pin.day) > 0)
 }
 
+// A wait that's done may follow another task, so long as no done work comes after it.
 pub spec fn Row.may_follow(self, rows: [Row]) -> Bool {
   not @is_done or every earlier in @after {
-    earlier < rows.size and rows[earlier].is_done and rows[earlier].task == @task
+    earlier < rows.size
+      and rows[earlier].is_done
+      and (@role is :wait(_) or rows[earlier].stays_in(@task, rows))
   }
+}
+
+// Whether the row belongs to the task and, if it's a wait, follows only that task's own work.
+pub spec fn Row.stays_in(self, task: Int, rows: [Row]) -> Bool {
+  @task == task
+    and (@role is not :wait(_) or every earlier in @after {
+      earlier < rows.size and rows[earlier].task == task and rows[earlier].role is not :wait(_)
+    })
 }
 
 pub type Plan {
@@ -57,7 +68,7 @@ pub type Plan {
   claim every at in 0..@rows.size {
     every earlier in @rows[at].after { earlier < at }
   }
-  // Done work follows no other task, and nothing that's still to do.
+  // What's done follows nothing that's still to do, and done work follows no other task.
   claim every row in @rows { row.may_follow(@rows) }
   // No row has a pin that it could do without, apart from a task's own limit or actual start.
   claim every row in @rows { row.may_be_pinned(latest_finish(@start, row.after, @dates)) }
@@ -226,29 +237,34 @@ pub spec fn Plan.keeps(self, task_dates: [Span?]) -> Bool {
   }
 }
 
-// Whether a piece or a milestone with these dates is over by `day` if it's done, and otherwise
-// doesn't begin before it. A finish milestone goes with the day that it ends.
-pub spec fn Row.keeps_its_side(self, day: Int, span: Span) -> Bool {
-  match @role {
-    :wait(_) => true
-    :finish_milestone => not @is_done and span.start > day
-    :work | :start_milestone => if @is_done {
-      span.start < day and span.finish <= day
-    } else {
-      span.start >= day
-    }
+// Whether a row with these dates is over by the status date if it's done, and otherwise doesn't
+// begin before it. A finish milestone goes with the day that it ends.
+pub spec fn Row.keeps_its_side(self, status_date: Int, span: Span) -> Bool {
+  if @role is :finish_milestone {
+    not @is_done and span.start > status_date
+  } else if @is_done {
+    span.start < status_date and span.finish <= status_date
+  } else {
+    span.start >= status_date
   }
 }
 
-pub spec fn Plan.is_split_at(self, day: Int) -> Bool {
-  every at in 0..@rows.size { @rows[at].keeps_its_side(day, @dates[at]) }
+// Whether just the rows that are done lie before the status date, as in the plan that's written.
+pub spec fn Plan.is_split_at(self, status_date: Int) -> Bool {
+  every at in 0..@rows.size { @rows[at].keeps_its_side(status_date, @dates[at]) }
 }
 
-// Whether each waiting period has days only before `day`, or only from it on.
-pub spec fn Plan.has_no_wait_across(self, day: Int) -> Bool {
+// Until `split_waits` has run, a wait that isn't marked as done may lie anywhere.
+pub spec fn Row.is_open_wait(self) -> Bool { @role is :wait(_) and not @is_done }
+
+pub spec fn Plan.is_split_except_for_waits(self, status_date: Int) -> Bool {
   every at in 0..@rows.size {
-    if @rows[at].role is :wait(_) { @dates[at].start >= day or @dates[at].finish <= day }
+    @rows[at].is_open_wait() or @rows[at].keeps_its_side(status_date, @dates[at])
   }
+}
+
+pub spec fn Plan.has_no_done_wait(self) -> Bool {
+  every row in @rows { not (row.role is :wait(_) and row.is_done) }
 }
 
 // Whether a piece of the task is worked on `day`, if the rows have these dates.

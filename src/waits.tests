@@ -18,5 +18,9 @@ test "only a wait across the status date gains a row, and no delay's consequence
 
   across = whole.plan.dates.count(span => span.start < status_date < span.finish)
   expect split.plan.rows.size == whole.plan.rows.size + across
+  for at, row in split.plan.rows {
+    expect row.is_done == (split.plan.dates[at].start < status_date)
+  }
+
   for delay in whole.delays(extra + 1) { expect split.outcome(delay) == whole.outcome(delay) }
 }

@@ -5,6 +5,9 @@ part of flatten
 spec fn can_start(flat: Plan, row: Row, start: Int) -> Bool {
   flat.has_rows(row.after)
     and row.may_follow(flat.rows)
+    and (not row.is_done
+      or (row.role is not :wait(_)
+        and every earlier in row.after { flat.rows[earlier].role is not :wait(_) }))
     and row.may_be_pinned(latest_finish(flat.start, row.after, flat.dates))
     and row.calendar.works_every_day()
     and latest_finish(flat.start, row.after, flat.dates) <= start
@@ -23,13 +26,16 @@ spec fn is_run_of(flat: Plan, at: Int, row: Row) -> Bool {
 spec fn is_part_of(flat: Plan, at: Int, row: Row, crew: Calendar, span: Span) -> Bool {
   0 <= at < flat.rows.size
     and flat.rows[at].task == row.task
-    and (flat.rows[at].role is :wait(_)
-      or (flat.rows[at].role == row.role
-        and flat.rows[at].is_done == row.is_done
+    and flat.rows[at].is_done == row.is_done
+    and if flat.rows[at].role is :wait(_) {
+      not row.is_done or flat.dates[at].start < flat.dates[at].finish <= span.finish
+    } else {
+      flat.rows[at].role == row.role
         and flat.rows[at].calendar.works_every_day()
         and crew.works_throughout(flat.dates[at])
         and (flat.dates[at].start == span.start or flat.dates[at].start < span.finish)
-        and span.start <= flat.dates[at].start <= flat.dates[at].finish <= span.finish))
+        and span.start <= flat.dates[at].start <= flat.dates[at].finish <= span.finish
+    }
 }
 
 spec fn comes_from(flat: Plan, at: Int, source: Plan) -> Bool {
