@@ -1,7 +1,8 @@
-// The whole conversion, which checks its own result before anything is written.
+// The whole conversion. It runs builder.stet, flatten.stet and waits.stet in turn, and checks their
+// result before anything is written.
 import time
 import ./calendar { Day, Span, date_of }
-import ./convert { convert }
+import ./builder { build_plan }
 import ./flatten { flatten }
 import ./plan { Plan, Row }
 import ./schedule { End, Schedule, Task }
@@ -41,7 +42,7 @@ pub fn plan_for(schedule: Schedule, target: Target) -> Plan {
 
   // The checks also cover the outlines, by which delays are compared.
   claim if succeeds {
-    keeps_dates(schedule, result) and keeps_totals(schedule, result)
+    reads_back_same_dates(schedule, result) and keeps_totals(schedule, result)
   }
 
   // Those dates are the ones that the planner stated.
@@ -54,10 +55,10 @@ pub fn plan_for(schedule: Schedule, target: Target) -> Plan {
 
   check_stated_dates(schedule, dates)
 
-  var plan = convert(schedule, dates)
+  var plan = build_plan(schedule, dates)
   if target is :without_calendars { plan = flatten(plan) }
   if schedule.status_date is not none { plan = split_waits(plan, schedule.status_date_or_start()) }
-  if not keeps_dates(schedule, plan) { panic("the conversion moved a task") }
+  if not reads_back_same_dates(schedule, plan) { panic("the conversion moved a task") }
   if not keeps_totals(schedule, plan) { panic("the conversion changed a task's days or cost") }
   plan
 }
@@ -66,7 +67,7 @@ pub fn plan_for(schedule: Schedule, target: Target) -> Plan {
 spec fn are_as_stated(tasks: [Task], dates: [Span]) -> Bool {
   tasks.size == dates.size and every at, task in tasks {
     first_day = if task.progress is :under_way(start, _) { start } else { dates[at].start }
-    last_day = if task.days == 0 { dates[at].start } else { dates[at].finish - 1 }
+    last_day = if task.days_in_span == 0 { dates[at].start } else { dates[at].finish - 1 }
     (task.stated_start else first_day) == first_day
       and (task.stated_finish else last_day) == last_day
   }
@@ -89,7 +90,8 @@ fn check_stated(task: Task, end: End, worked_out: Day, stated: Day?) {
   }
 }
 
-fn keeps_dates(schedule: Schedule, plan: Plan) -> Bool {
+// Whether the outlines, by which delays are compared, give each task the dates of its span.
+fn reads_back_same_dates(schedule: Schedule, plan: Plan) -> Bool {
   dates = schedule.dates()
   expected: List<Span?> =
     List.filled_by(dates.size, at => if schedule.leaves_out(at) { none } else { dates[at] })
@@ -101,7 +103,7 @@ fn keeps_totals(schedule: Schedule, plan: Plan) -> Bool {
   claim if result {
     every task in 0..schedule.tasks.size {
       schedule.leaves_out(task)
-        or (days_worked(plan.rows, task) == schedule.tasks[task].total_days()
+        or (days_in_pieces(plan.rows, task) == schedule.tasks[task].total_days()
           and cents_charged(plan.rows, task) == schedule.tasks[task].cost.units)
     }
   }
@@ -109,7 +111,7 @@ fn keeps_totals(schedule: Schedule, plan: Plan) -> Bool {
   var days = List.filled(schedule.tasks.size, 0), cents = List.filled(schedule.tasks.size, 0)
   for at, row in plan.rows {
     invariant every task in 0..schedule.tasks.size {
-      days[task] == days_worked(plan.rows[..at], task)
+      days[task] == days_in_pieces(plan.rows[..at], task)
         and cents[task] == cents_charged(plan.rows[..at], task)
     }
 
@@ -125,7 +127,7 @@ fn keeps_totals(schedule: Schedule, plan: Plan) -> Bool {
   true
 }
 
-spec fn days_worked(rows: [Row], task: Int) -> Int {
+spec fn days_in_pieces(rows: [Row], task: Int) -> Int {
   rows.sum(row => if row.task == task and row.role is :work { Int(row.days) } else { 0 })
 }
 

@@ -14,24 +14,24 @@ test "the checks notice a task that's wrongly left out, or wrongly left in" {
   jobs = [Job { days: 1, stage: :finished(0) }, Job { days: 1 }]
   (whole, what_is_left) = (schedule_of(jobs, 2), schedule_of(jobs, 2, skips_finished: true))
   target = each(Target.all)
-  expect not keeps_dates(whole, plan_for(what_is_left, target))
+  expect not reads_back_same_dates(whole, plan_for(what_is_left, target))
   expect not keeps_totals(whole, plan_for(what_is_left, target))
-  expect not keeps_dates(what_is_left, plan_for(whole, target))
+  expect not reads_back_same_dates(what_is_left, plan_for(whole, target))
 }
 
 test "the checks notice a task that moved, shrank or changed its cost" {
   job = Job { days: 3, cents: 100 }
   plan = plan_for(schedule_of([job]), each(Target.all))
-  expect not keeps_dates(schedule_of([Job { ..job, not_before: 1 }]), plan)
-  expect not keeps_dates(schedule_of([Job { ..job, days: 4 }]), plan)
+  expect not reads_back_same_dates(schedule_of([Job { ..job, not_before: 1 }]), plan)
+  expect not reads_back_same_dates(schedule_of([Job { ..job, days: 4 }]), plan)
   expect not keeps_totals(schedule_of([Job { ..job, days: 4 }]), plan)
   expect not keeps_totals(schedule_of([Job { ..job, cents: 101 }]), plan)
-  expect not keeps_dates(schedule_of([job, job]), plan)
+  expect not reads_back_same_dates(schedule_of([job, job]), plan)
 }
 
 test "a schedule that runs past the year 9999 is refused" {
   var schedule = schedule_of([Job { days: 1 }])
-  schedule.tasks[0].days = 3_000_000
+  schedule.tasks[0].days_in_span = 3_000_000
   expect plan_for(schedule, each(Target.all)) fails DateOutOfRange {}
 }
 

@@ -77,7 +77,7 @@ pub spec fn Models.can_happen(self, delay: Delay) -> Bool {
   task = @schedule.tasks.get(delay.task) else return false
   match delay.kind {
     :late_start => task.progress is :not_started
-    :overrun => task.progress is not :finished(_) and task.days > 0
+    :overrun => task.progress is not :finished(_) and task.days_in_span > 0
   }
 }
 
@@ -92,7 +92,9 @@ pub fn Models.delays(self, days: Size) -> List<Delay> {
     progress = @schedule.tasks[task].progress
     if progress is :finished(_) { continue }
     if progress is :not_started { delays.push(Delay { task, kind: :late_start, days }) }
-    if @schedule.tasks[task].days > 0 { delays.push(Delay { task, kind: :overrun, days }) }
+    if not @schedule.tasks[task].is_milestone() {
+      delays.push(Delay { task, kind: :overrun, days })
+    }
   }
 
   delays
@@ -102,7 +104,7 @@ pub fn Models.delays(self, days: Size) -> List<Delay> {
 // leaves the start alone, even where a link to the finish would let a longer task begin sooner.
 fn Models.delayed_span(self, delay: Delay) -> Span {
   spec crew = @schedule.tasks[delay.task].calendar
-  spec work = @schedule.tasks[delay.task].days
+  spec work = @schedule.tasks[delay.task].days_in_span
   spec planned = @dates[delay.task].start
   claim result.start >= planned
   claim match delay.kind {
@@ -114,8 +116,8 @@ fn Models.delayed_span(self, delay: Delay) -> Span {
   task = @schedule.tasks[delay.task]
   start = @dates[delay.task].start
   match delay.kind {
-    :late_start => task.calendar.place(task.calendar.advance(start, delay.days), task.days)
-    :overrun => task.calendar.place(start, task.days + delay.days)
+    :late_start => task.calendar.place(task.calendar.advance(start, delay.days), task.days_in_span)
+    :overrun => task.calendar.place(start, task.days_in_span + delay.days)
   }
 }
 

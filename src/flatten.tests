@@ -1,9 +1,9 @@
-import ./convert { convert }
+import ./builder { build_plan }
 import ./samples { Job, Status, Tie, model_dates, schedule_of, sketch }
 
 fn flat_plan_for(jobs: [Job], status: Status? = none) -> Plan {
   schedule = schedule_of(jobs, status)
-  flatten(convert(schedule, schedule.dates()))
+  flatten(build_plan(schedule, schedule.dates()))
 }
 
 test "work is split around a weekend, and its cost with it" {

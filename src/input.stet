@@ -149,7 +149,7 @@ fn listed_order(depends_on: graph.Graph) -> List<Int> {
 
 fn day_of(date: time.Date?) -> Day? { date.map(given => Int(given.day_number())) }
 
-// The task's progress, and the working days that its dates are to take in.
+// The task's progress, and the working days in its span.
 fn progress_of(
   entry: TaskEntry,
   crew: Calendar,
@@ -208,7 +208,7 @@ pub fn read(source: [u8]) -> Schedule {
     })
 
     crew = calendars.named(entry.calendar, entry) else calendars.first
-    (progress, days) = progress_of(entry, crew, start, status_date) catch mistake {
+    (progress, days_in_span) = progress_of(entry, crew, start, status_date) catch mistake {
       fail Problem.bad_progress(entry.id, mistake)
     }
 
@@ -216,7 +216,7 @@ pub fn read(source: [u8]) -> Schedule {
     tasks.push(Task {
       id: entry.id,
       name: entry.name else entry.id,
-      days,
+      days_in_span,
       cost: entry.cost,
       calendar: crew,
       not_before: if progress is :not_started { day_of(entry.not_before) } else { none },

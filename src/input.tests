@@ -167,14 +167,14 @@ fn calendar_json(name: Str, week: [Weekday], holidays: [Int]) -> Text {
 
 // A started task is given `days` and a limit that have to be ignored.
 fn timing_json(task: Task, dates: Span) -> Text {
-  ignored = "\"days\": {task.days * 2}, \"not_before\": \"2027-06-01\""
+  ignored = "\"days\": {task.days_in_span * 2}, \"not_before\": \"2027-06-01\""
   match task.progress {
     :not_started => {
       limit = if task.not_before is some(day) { quoted_date(day) } else { "null" }
-      "\"days\": {task.days}, \"not_before\": {limit}"
+      "\"days\": {task.days_in_span}, \"not_before\": {limit}"
     }
     :under_way(start, _) =>
-      "{ignored}, \"actual_start\": {quoted_date(start)}, \"remaining\": {task.days}"
+      "{ignored}, \"actual_start\": {quoted_date(start)}, \"remaining\": {task.days_in_span}"
     :finished(start) => "{ignored}, \"actual_start\": {quoted_date(start)}, "
       + "\"actual_finish\": {quoted_date(dates.last_day())}"
   }

@@ -20,7 +20,7 @@ pub fn report(models: Models, target: Target, delay_days: Size) -> Text {
     any pins_section(of) returned text { identical(of, models) and result.contains(text) }
   }
 
-  var links = dropped_links_section(models)
+  var links = lost_links_section(models)
   if leads_section(models) is some(leads) { links += "\n" + leads }
   if models.schedule.status_date is not none { links += "\n" + out_of_sequence_section(models) }
 
@@ -144,11 +144,11 @@ fn pins_section(models: Models) -> Text {
   section("Pinned dates: {rows.size}", ["Row", "Task", "Name", "Not before", "Why"], rows)
 }
 
-fn dropped_links_section(models: Models) -> Text {
+fn lost_links_section(models: Models) -> Text {
   var rows = List<List<Text>>()
   for at, task in models.schedule.tasks {
     for link in models.schedule.links_to_carry(task) {
-      if routes.is_dropped(models.schedule, models.dates, at, link) {
+      if routes.is_lost(models.schedule, models.dates, at, link) {
         rows.push([task.id, task.name, describe_link(models, link)])
       }
     }
@@ -166,7 +166,7 @@ fn leads_section(models: Models) -> Text? {
       if link.kind.from is :finish
           and link.lag < 0
           and models.schedule.tasks[link.predecessor].has_days_to_do()
-          and not routes.is_dropped(models.schedule, models.dates, at, link) {
+          and not routes.is_lost(models.schedule, models.dates, at, link) {
         rows.push([task.id, task.name, describe_link(models, link)])
       }
     }

@@ -177,7 +177,7 @@ test "every delay that differs has its own line, and is counted in the heading" 
 // The lost links of a task that's tied to one that's worked from Monday to Friday of week two.
 fn lost_links(tie: Tie, days: Few) -> List<Text> {
   jobs = [Job { days: 5, not_before: 7 }, Job { days, ties: [tie] }]
-  table_rows(dropped_links_section(models_for(jobs))).map(cells => Text(cells[2]))
+  table_rows(lost_links_section(models_for(jobs))).map(cells => Text(cells[2]))
 }
 
 test "a link to a finish is only lost if it can hold neither end, whatever its lag" {
@@ -199,7 +199,7 @@ test "a link is listed as lost just if it leaves no link in the new schedule" (
   skips_finished = each(false, true)
   models = models_for(jobs, target, status, skips_finished)
   rows = models.plan.rows
-  text = dropped_links_section(models)
+  text = lost_links_section(models)
   listed = table_rows(text)
   expect text.lines()[0] == "Links with no finish-to-start form: {listed.size}"
   for at, task in models.schedule.tasks {
@@ -273,7 +273,7 @@ test "just the leads from days still to do into an unfinished task are listed, u
   }
 
   // Two links can look the same, and differ in the calendar of their lag.
-  lost = table_rows(dropped_links_section(models))
+  lost = table_rows(lost_links_section(models))
   text = leads_section(models) else ""
   listed = table_rows(text)
   expect listed.all(cells => expected.has(cells))

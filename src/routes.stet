@@ -16,8 +16,8 @@ pub data Route {
 pub spec fn Anchor.is_at(self, task: Task, span: Span, time: Int) -> Bool {
   match self {
     :start => time == task.whole(span).start
-    :cut(days) => if days > task.days_before_rest() {
-      ends_work(task.calendar, span.start, days - task.days_before_rest(), time)
+    :cut(days) => if days > task.days_before_span() {
+      ends_work(task.calendar, span.start, days - task.days_before_span(), time)
     } else {
       ends_work(task.calendar, task.whole(span).start, days, time)
     }
@@ -78,7 +78,7 @@ pub fn route_to_finish(schedule: Schedule, dates: [Span], position: Size, link: 
 }
 
 // Whether nothing in the plan stands for this link to the task at `position`.
-pub fn is_dropped(schedule: Schedule, dates: [Span], position: Size, link: Link) -> Bool {
+pub fn is_lost(schedule: Schedule, dates: [Span], position: Size, link: Link) -> Bool {
   route_to_start(schedule, dates, position, link) is none
     and route_to_finish(schedule, dates, position, link) is none
 }
@@ -97,7 +97,7 @@ fn route_by_lag(schedule: Schedule, link: Link) -> Route {
   last_cut = if earlier.progress is :under_way(_, days_done) {
     Int(days_done)
   } else {
-    earlier.days - 1
+    earlier.days_in_span - 1
   }
 
   is_part_of_work =
@@ -133,12 +133,12 @@ fn last_anchor_by(task: Task, span: Span, time: Day) -> (Anchor, Day) {
 
   days = task.calendar.days_between(span.start, time)
   if days > 0 {
-    return (:cut(task.days_before_rest() + days), task.calendar.advance(span.start, days))
+    return (:cut(task.days_before_span() + days), task.calendar.advance(span.start, days))
   }
 
   // No work is done in the break before a task resumes.
   start = task.whole(span).start
-  days_done = min(task.calendar.days_between(start, time), task.days_before_rest())
+  days_done = min(task.calendar.days_between(start, time), task.days_before_span())
   if days_done == 0 { return (:start, start) }
   (:cut(days_done), task.calendar.advance(start, days_done))
 }

@@ -96,7 +96,7 @@ pub fn schedule_of(jobs: [Job], status: Status? = none, skips_finished: Bool = f
     tasks.push(Task {
       id: "T{position}",
       name: "Task {position}",
-      days: job.days,
+      days_in_span: job.days,
       cost: Money.units(Int(job.cents)),
       calendar: job.crew.calendar(),
       not_before: if progress is :not_started {

@@ -26,12 +26,14 @@ pub data Link {
 // How far a task has got by the status date. `start` is the day on which it really started.
 pub type Progress = not_started | under_way(start: Day, days_done: Size) | finished(start: Day)
 
-// A task is worked without a break, on its calendar's working days. With no days, it's a milestone.
-// If it's under way, its `days` and its dates are those of its rest, which may follow a break.
+// A task's dates are one Span, which is worked without a break on its calendar's working days.
+// That's the whole task, unless it's under way. Then it's just the rest, which may follow a break.
 pub data Task {
   id: Text,
   name: Text,
-  days: Size,
+  // The days that are planned if it hasn't started, that remain if it's under way, and that it took
+  // if it's finished.
+  days_in_span: Size,
   cost: Money,
   calendar: Frozen<Calendar>,
   not_before: Day?,
@@ -49,14 +51,16 @@ pub fn Task.actual_start(self) -> Day? {
   }
 }
 
-// The days that a task under way has behind it. Any other task's are all in `days`.
-pub fn Task.days_before_rest(self) -> Size {
+// Only a task under way has days outside its span, which are those that it has done.
+pub fn Task.days_before_span(self) -> Size {
   if @progress is :under_way(_, days_done) { days_done } else { 0 }
 }
 
-pub fn Task.total_days(self) -> Int { @days_before_rest() + @days }
+pub fn Task.total_days(self) -> Int { @days_before_span() + @days_in_span }
 
-pub fn Task.has_days_to_do(self) -> Bool { @days > 0 and @progress is not :finished(_) }
+pub fn Task.is_milestone(self) -> Bool { @days_in_span == 0 }
+
+pub fn Task.has_days_to_do(self) -> Bool { not @is_milestone() and @progress is not :finished(_) }
 
 // When the whole task starts and finishes, given its dates.
 pub fn Task.whole(self, dates: Span) -> Span {
@@ -100,8 +104,8 @@ pub spec fn Schedule.could_have_done(self, task: Task) -> Bool {
   status_date = @status_date else return false
   days_passed = task.calendar.days_worked(start, status_date)
   @start <= start < status_date and task.calendar.works(start) and match task.progress {
-    :under_way(_, days_done) => days_done == days_passed and task.days > 0
-    else => task.days <= days_passed
+    :under_way(_, days_done) => days_done == days_passed and task.days_in_span > 0
+    else => task.days_in_span <= days_passed
   }
 }
 
@@ -143,7 +147,7 @@ pub spec fn Schedule.link_allows(self, task: Task, link: Link, dates: Span, span
     dates
   }
 
-  if task.days > 0 and link.kind is :finish_to_finish | :start_to_finish {
+  if task.days_in_span > 0 and link.kind is :finish_to_finish | :start_to_finish {
     @may_finish(task, link, earlier, span.finish)
   } else {
     link.is_over(earlier, span.start)
@@ -152,7 +156,7 @@ pub spec fn Schedule.link_allows(self, task: Task, link: Link, dates: Span, span
 
 // Whether the task could be done in `span`, given the dates of the tasks before it.
 pub spec fn Schedule.allows(self, task: Task, before: [Span], span: Span) -> Bool {
-  task.calendar.is_placed(span, span.start, task.days)
+  task.calendar.is_placed(span, span.start, task.days_in_span)
     and span.start >= @start
     and span.start >= (@status_date else @start)
     and span.start >= (task.not_before else @start)
@@ -164,7 +168,10 @@ pub spec fn Schedule.allows(self, task: Task, before: [Span], span: Span) -> Boo
 // A finished task has its own dates, whatever its links say.
 pub spec fn Schedule.is_earliest(self, task: Task, before: [Span], span: Span) -> Bool {
   opaque
-  if task.progress is :finished(start) { return task.calendar.is_placed(span, start, task.days) }
+  if task.progress is :finished(start) {
+    return task.calendar.is_placed(span, start, task.days_in_span)
+  }
+
   @allows(task, before, span) and every other: Span {
     if @allows(task, before, other) { span.start <= other.start }
   }
@@ -238,7 +245,9 @@ pub fn Schedule.source(self, link: Link, dates: [Span]) -> Span {
 }
 
 // A milestone has only one end, so every link to it holds its start.
-pub fn Task.has_finish_held_by(self, link: Link) -> Bool { link.kind.to is :finish and @days > 0 }
+pub fn Task.has_finish_held_by(self, link: Link) -> Bool {
+  link.kind.to is :finish and not @is_milestone()
+}
 
 // The earliest finish that a link to a task's finish allows. Friday evening is as good as Monday
 // morning if neither crew works in between, but a positive lag has to run its whole length.
@@ -260,7 +269,7 @@ pub fn Schedule.earliest_start(self, task: Task, link: Link, dates: [Span]) -> D
   claim link.predecessor < dates.size
   claim if link.predecessor < @tasks.size {
     every span: Span {
-      if task.calendar.is_placed(span, span.start, task.days) {
+      if task.calendar.is_placed(span, span.start, task.days_in_span) {
         @link_allows(task, link, dates[link.predecessor], span) == (span.start >= result)
       }
     }
@@ -268,7 +277,7 @@ pub fn Schedule.earliest_start(self, task: Task, link: Link, dates: [Span]) -> D
 
   if not task.has_finish_held_by(link) { return link.due(@source(link, dates)) }
   last_day = @earliest_finish(task, link, dates) - 1
-  task.calendar.day(task.calendar.rank(last_day) - (task.days - 1))
+  task.calendar.day(task.calendar.rank(last_day) - (task.days_in_span - 1))
 }
 
 // Whether the link leads to an actual start or finish that's earlier than it allows.
@@ -277,8 +286,8 @@ pub fn Schedule.is_out_of_sequence(self, task: Task, link: Link, dates: [Span]) 
   if task.progress is :under_way(_, _) and task.has_finish_held_by(link) { return false }
 
   // A milestone may have been reached in the evening, once that day's work was finished.
-  follows_work = link.kind.from is :finish and @tasks[link.predecessor].days > 0
-  time = if task.days == 0 and follows_work { start + 1 } else { start }
+  follows_work = link.kind.from is :finish and not @tasks[link.predecessor].is_milestone()
+  time = if task.is_milestone() and follows_work { start + 1 } else { start }
   time < @earliest_start(task, link, dates)
 }
 
@@ -286,13 +295,14 @@ pub fn Schedule.is_out_of_sequence(self, task: Task, link: Link, dates: [Span]) 
 fn Schedule.place(self, task: Task, dates: [Span]) -> Span {
   claim if dates.size <= @tasks.size { @is_earliest(task, dates, result) }
 
-  if task.progress is :finished(start) { return task.calendar.place(start, task.days) }
+  if task.progress is :finished(start) { return task.calendar.place(start, task.days_in_span) }
 
   var ready = max(@status_date_or_start(), task.not_before else @start)
   for at, link in task.links {
     invariant every done in task.links[..at] { done.predecessor < dates.size }
     invariant every span: Span {
-      if dates.size <= @tasks.size and task.calendar.is_placed(span, span.start, task.days) {
+      if dates.size <= @tasks.size
+          and task.calendar.is_placed(span, span.start, task.days_in_span) {
         (span.start >= ready)
           == (span.start >= @status_date_or_start()
             and span.start >= (task.not_before else @start)
@@ -305,7 +315,7 @@ fn Schedule.place(self, task: Task, dates: [Span]) -> Span {
     ready = max(ready, @earliest_start(task, link, dates))
   }
 
-  task.calendar.place(ready, task.days)
+  task.calendar.place(ready, task.days_in_span)
 }
 
 // The dates of each task, which is as early as it can be.

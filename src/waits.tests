@@ -1,4 +1,4 @@
-import ./convert { convert }
+import ./builder { build_plan }
 import ./delays { Models }
 import ./flatten { flatten }
 import ./samples { Few, Job, Status, monday, schedule_of }
@@ -11,7 +11,7 @@ test "only a wait across the status date gains a row, and no delay's consequence
   extra: Few,
 ) {
   schedule = schedule_of([copy first] + others, status, skips_finished)
-  with_calendars = convert(schedule, schedule.dates())
+  with_calendars = build_plan(schedule, schedule.dates())
   whole = Models(schedule, if each(false, true) { flatten(with_calendars) } else { with_calendars })
   status_date = monday + status
   split = Models(schedule, split_waits(whole.plan, status_date))

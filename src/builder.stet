@@ -1,4 +1,4 @@
-// Builds the finish-to-start plan for a schedule. Each row keeps its crew's calendar.
+// The conversion's first step, which builds finish-to-start rows that keep their crews' calendars.
 import ./calendar { Calendar, Day, Span }
 import ./pieces
 import ./plan { Pin, Plan, Row, latest_finish }
@@ -18,7 +18,7 @@ spec fn Needs.end_within(self, schedule: Schedule, dates: [Span], position: Int)
   task = schedule.tasks.get(position) else return false
   span = dates.get(position) else return false
   (task.progress is not :finished(_) or (@to_start.is_empty() and @to_finish.is_empty()))
-    and (task.days > 0 or @to_finish.is_empty())
+    and (task.days_in_span > 0 or @to_finish.is_empty())
     and (every route in @to_start { route.ends_by(schedule, dates, span.start) })
     and every route in @to_finish { route.ends_by(schedule, dates, span.finish) }
 }
@@ -167,7 +167,7 @@ spec fn has_done(task: Task, span: Span, days: Int, time: Day) -> Bool {
     task.calendar.is_placed(
       Span { ..span, finish: time },
       span.start,
-      days - task.days_before_rest(),
+      days - task.days_before_span(),
     )
   }
 }
@@ -216,7 +216,7 @@ fn Builder.add_task(edit self, schedule: Schedule, dates: [Span], position: Size
   task = schedule.tasks[position]
   spec span = dates[position]
   spec whole = task.whole(span)
-  prove task.calendar.is_placed(span, span.start, task.days)
+  prove task.calendar.is_placed(span, span.start, task.days_in_span)
     and schedule.start <= whole.start <= span.start
   prove schedule.wholes(dates)[position] == whole
   prove task.progress is :finished(_) or status_date <= span.start <= span.finish
@@ -227,14 +227,14 @@ fn Builder.add_task(edit self, schedule: Schedule, dates: [Span], position: Size
     @hold(schedule, dates, needs, blank)
   }
 
-  if task.days > 0 and needs.anchors.has(:start) {
+  if not task.is_milestone() and needs.anchors.has(:start) {
     milestone = @plan.add(Row { ..next, role: :start_milestone })
     @anchor_rows[(position, :start)] = milestone
     next = Row { ..next, pin: none, after: [milestone] }
   }
 
   var days_done = 0
-  cuts = cuts_among(needs.anchors) + [Int(task.days_before_rest())]
+  cuts = cuts_among(needs.anchors) + [Int(task.days_before_span())]
   parts = pieces.split(task.total_days(), task.cost, cuts)
   spec first = @plan.rows.size
   for at, piece in parts {
@@ -269,7 +269,7 @@ fn Builder.add_task(edit self, schedule: Schedule, dates: [Span], position: Size
     }
 
     prove days_done + piece.days <= task.total_days()
-    prove not (days_done < task.days_before_rest() < days_done + piece.days)
+    prove not (days_done < task.days_before_span() < days_done + piece.days)
     is_resuming = task.progress is :under_way(_, days) and days_done == days
     if is_resuming { next = @hold(schedule, dates, needs, next) }
 
@@ -297,7 +297,7 @@ fn Builder.add_task(edit self, schedule: Schedule, dates: [Span], position: Size
   prove @plan.dates[exit].finish == span.finish
   prove @plan.is_piece(last, position) and @plan.dates[last].finish == span.finish
   @anchor_rows[(position, :finish)] = exit
-  if task.days == 0 { @anchor_rows[(position, :start)] = exit }
+  if task.is_milestone() { @anchor_rows[(position, :start)] = exit }
 }
 
 fn cuts_among(anchors: Set<Anchor>) -> List<Int> {
@@ -305,7 +305,7 @@ fn cuts_among(anchors: Set<Anchor>) -> List<Int> {
 }
 
 // `dates` are the schedule's own.
-pub fn convert(schedule: Schedule, dates: [Span]) -> Plan {
+pub fn build_plan(schedule: Schedule, dates: [Span]) -> Plan {
   proved require schedule.are_dates(dates) and schedule.has_sound_progress()
   claim result.start == schedule.start and result.keeps(schedule.wholes(dates))
   claim result.has_calendars_of(schedule.tasks)
