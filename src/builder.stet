@@ -1,5 +1,6 @@
 // The conversion's first step, which builds finish-to-start rows that keep their crews' calendars.
 import ./calendar { Calendar, Day, Span }
+import ./handover { Handover }
 import ./pieces
 import ./plan { Pin, Plan, Row, latest_finish }
 import ./routes { Anchor, Route }
@@ -23,7 +24,7 @@ spec fn Needs.end_within(self, schedule: Schedule, dates: [Span], position: Int)
     and every route in @to_finish { route.ends_by(schedule, dates, span.finish) }
 }
 
-fn find_needs(schedule: Schedule, dates: [Span]) -> List<Needs> {
+fn find_needs(schedule: Schedule, dates: [Span], handover: Handover) -> List<Needs> {
   proved require schedule.are_dates(dates)
   claim result.size == dates.size
   claim every at in 0..dates.size { result[at].end_within(schedule, dates, at) }
@@ -33,7 +34,7 @@ fn find_needs(schedule: Schedule, dates: [Span]) -> List<Needs> {
     invariant needs.size == at
     invariant every done in 0..at { needs[done].end_within(schedule, dates, done) }
 
-    links = schedule.links_to_carry(task)
+    links = handover.links_to_carry(schedule, task)
     to_start = links.filter_map(link => routes.route_to_start(schedule, dates, at, link))
     to_finish = links.filter_map(link => routes.route_to_finish(schedule, dates, at, link))
     for route in to_start + to_finish { needs[route.predecessor].anchors.add(route.anchor) }
@@ -110,7 +111,13 @@ spec fn begins_at(crew: Calendar, ready: Int, pin: Pin?, start: Int) -> Bool {
 }
 
 // A task keeps its own earliest date. It gets a new pin only if it would otherwise start too soon.
-fn choose_pin(schedule: Schedule, dates: [Span], position: Size, ready: Int) -> Pin? {
+fn choose_pin(
+  schedule: Schedule,
+  dates: [Span],
+  handover: Handover,
+  position: Size,
+  ready: Int,
+) -> Pin? {
   spec own = schedule.tasks[position]
   spec is_free = schedule.are_dates(dates)
     and ready <= dates[position].start
@@ -135,7 +142,8 @@ fn choose_pin(schedule: Schedule, dates: [Span], position: Size, ready: Int) -> 
     return task.not_before.map(day => Pin { day, reason: :given })
   }
 
-  if deciding_link(schedule, dates, position, schedule.links_to_carry(task)) is some(link) {
+  if deciding_link(schedule, dates, position, handover.links_to_carry(schedule, task))
+      is some(link) {
     return Pin { day: start, reason: :stands_in_for(link) }
   }
 
@@ -173,7 +181,14 @@ spec fn has_done(task: Task, span: Span, days: Int, time: Day) -> Bool {
 }
 
 // Makes `row` wait for the task's links, as the first of its rows that's still to do.
-fn Builder.hold(edit self, schedule: Schedule, dates: [Span], needs: Needs, take row: Row) -> Row {
+fn Builder.hold(
+  edit self,
+  schedule: Schedule,
+  dates: [Span],
+  handover: Handover,
+  needs: Needs,
+  take row: Row,
+) -> Row {
   spec start = dates[(old row).task].start
   proved require schedule.are_dates(dates) and row.task < dates.size
   proved require schedule.tasks[row.task].progress is not :finished(_)
@@ -193,17 +208,25 @@ fn Builder.hold(edit self, schedule: Schedule, dates: [Span], needs: Needs, take
     and result.pin?.reason is not some(:started)
 
   after = row.after + @follow(row.task, needs.to_start)
-  pin = choose_pin(schedule, dates, row.task, @plan.ready_time(after, @plan.dates))
+  pin = choose_pin(schedule, dates, handover, row.task, @plan.ready_time(after, @plan.dates))
   Row { ..row, after, pin, is_done: false }
 }
 
-fn Builder.add_task(edit self, schedule: Schedule, dates: [Span], position: Size, needs: Needs) {
+fn Builder.add_task(
+  edit self,
+  schedule: Schedule,
+  dates: [Span],
+  handover: Handover,
+  position: Size,
+  needs: Needs,
+) {
   proved require schedule.are_dates(dates) and position < dates.size
   proved require schedule.could_have_done(schedule.tasks[position])
-  proved require not schedule.leaves_out(position)
+  proved require not handover.leaves_out(schedule.tasks[position])
   proved require needs.end_within(schedule, dates, position)
-  proved require @has_anchors_of(schedule, dates) and @plan.stays_within(schedule.wholes(dates))
-  claim @has_anchors_of(schedule, dates) and @plan.stays_within(schedule.wholes(dates))
+  proved require @has_anchors_of(schedule, dates)
+    and @plan.stays_within(handover.wholes(schedule, dates))
+  claim @has_anchors_of(schedule, dates) and @plan.stays_within(handover.wholes(schedule, dates))
   claim @plan.extends(old @plan)
     and @plan.spans(position, schedule.tasks[position].whole(dates[position]))
   claim if (old @plan).has_calendars_of(schedule.tasks) { @plan.has_calendars_of(schedule.tasks) }
@@ -218,13 +241,13 @@ fn Builder.add_task(edit self, schedule: Schedule, dates: [Span], position: Size
   spec whole = task.whole(span)
   prove task.calendar.is_placed(span, span.start, task.days_in_span)
     and schedule.start <= whole.start <= span.start
-  prove schedule.wholes(dates)[position] == whole
+  prove handover.wholes(schedule, dates)[position] == whole
   prove task.progress is :finished(_) or status_date <= span.start <= span.finish
   blank = Row { task: position, role: :work, calendar: task.calendar }
   var next = if task.actual_start() is some(day) {
     Row { ..blank, pin: Pin { day, reason: :started }, is_done: true }
   } else {
-    @hold(schedule, dates, needs, blank)
+    @hold(schedule, dates, handover, needs, blank)
   }
 
   if not task.is_milestone() and needs.anchors.has(:start) {
@@ -238,7 +261,8 @@ fn Builder.add_task(edit self, schedule: Schedule, dates: [Span], position: Size
   parts = pieces.split(task.total_days(), task.cost, cuts)
   spec first = @plan.rows.size
   for at, piece in parts {
-    invariant @has_anchors_of(schedule, dates) and @plan.stays_within(schedule.wholes(dates))
+    invariant @has_anchors_of(schedule, dates)
+      and @plan.stays_within(handover.wholes(schedule, dates))
     invariant days_done == parts[..at].sum(part => part.days)
     invariant next.task == position
       and next.role is :work
@@ -271,7 +295,7 @@ fn Builder.add_task(edit self, schedule: Schedule, dates: [Span], position: Size
     prove days_done + piece.days <= task.total_days()
     prove not (days_done < task.days_before_span() < days_done + piece.days)
     is_resuming = task.progress is :under_way(_, days) and days_done == days
-    if is_resuming { next = @hold(schedule, dates, needs, next) }
+    if is_resuming { next = @hold(schedule, dates, handover, needs, next) }
 
     row = @plan.add(Row { ..next, days: piece.days, cost: piece.cost })
     prove has_done(task, span, days_done + piece.days, @plan.dates[row].finish)
@@ -305,20 +329,22 @@ fn cuts_among(anchors: Set<Anchor>) -> List<Int> {
 }
 
 // `dates` are the schedule's own.
-pub fn build_plan(schedule: Schedule, dates: [Span]) -> Plan {
+pub fn build_plan(schedule: Schedule, dates: [Span], handover: Handover) -> Plan {
   proved require schedule.are_dates(dates) and schedule.has_sound_progress()
-  claim result.start == schedule.start and result.keeps(schedule.wholes(dates))
+  claim result.start == schedule.start and result.keeps(handover.wholes(schedule, dates))
   claim result.has_calendars_of(schedule.tasks)
     and result.is_split_except_for_waits(schedule.status_date_or_start())
   claim result.has_no_done_wait()
 
   var builder = Builder { plan: Plan(schedule.start) }
-  for position, needs in find_needs(schedule, dates) {
+  for position, needs in find_needs(schedule, dates, handover) {
     invariant every done in 0..position {
-      if schedule.wholes(dates)[done] is some(whole) { builder.plan.spans(done, whole) }
+      if handover.wholes(schedule, dates)[done] is some(whole) { builder.plan.spans(done, whole) }
     }
 
-    if not schedule.leaves_out(position) { builder.add_task(schedule, dates, position, needs) }
+    if not handover.leaves_out(schedule.tasks[position]) {
+      builder.add_task(schedule, dates, handover, position, needs)
+    }
   }
 
   builder.plan

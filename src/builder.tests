@@ -2,8 +2,8 @@ import ./samples { Job, Status, Tie, model_dates, model_handover, schedule_of, s
 
 // The plan as it's first built, with its calendars and with no wait split.
 fn built_plan(jobs: [Job], status: Status? = none, skips_finished: Bool = false) -> Plan {
-  schedule = schedule_of(jobs, status, skips_finished)
-  build_plan(schedule, schedule.dates())
+  schedule = schedule_of(jobs, status)
+  build_plan(schedule, schedule.dates(), Handover { target: :with_calendars, skips_finished })
 }
 
 // The rows for a five-day task in week two, and a task that's tied to it.

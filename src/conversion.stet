@@ -4,12 +4,10 @@ import time
 import ./calendar { Day, Span, date_of }
 import ./builder { build_plan }
 import ./flatten { flatten }
+import ./handover { Handover }
 import ./plan { Plan, Row }
 import ./schedule { End, Schedule, Task }
 import ./waits { split_waits }
-
-// Whether the owner's tool can give each task a calendar.
-pub type Target = with_calendars | without_calendars
 
 // A date that the planner stated, and that isn't the one that was worked out.
 pub data Mismatch { task: Text, end: End, worked_out: time.Date, stated: time.Date }
@@ -18,19 +16,19 @@ pub Mismatch is Shown {
   fn text(self) -> Text { "{@task} {@end.verb} on {@worked_out}, not {@stated}" }
 }
 
-pub fn plan_for(schedule: Schedule, target: Target) -> Plan {
+pub fn plan_for(schedule: Schedule, handover: Handover) -> Plan {
   proved require schedule.has_sound_progress()
 
   // Every task keeps its dates. This follows from the conversion itself, and not from the checks.
   claim if succeeds {
-    result.start == schedule.start and result.keeps(schedule.wholes(schedule.dates()))
+    result.start == schedule.start and result.keeps(handover.wholes(schedule, schedule.dates()))
   }
 
   // A task has rows unless it's finished and those are skipped, and then it has none of any kind.
   claim if succeeds {
     every at, task in schedule.tasks {
       (any row in result.rows { row.task == at })
-        == (task.progress is not :finished(_) or not schedule.skips_finished)
+        == (task.progress is not :finished(_) or not handover.skips_finished)
     }
   }
 
@@ -42,7 +40,7 @@ pub fn plan_for(schedule: Schedule, target: Target) -> Plan {
 
   // The checks also cover the outlines, by which delays are compared.
   claim if succeeds {
-    reads_back_same_dates(schedule, result) and keeps_totals(schedule, result)
+    reads_back_same_dates(schedule, handover, result) and keeps_totals(schedule, handover, result)
   }
 
   // Those dates are the ones that the planner stated.
@@ -55,11 +53,14 @@ pub fn plan_for(schedule: Schedule, target: Target) -> Plan {
 
   check_stated_dates(schedule, dates)
 
-  var plan = build_plan(schedule, dates)
-  if target is :without_calendars { plan = flatten(plan) }
+  var plan = build_plan(schedule, dates, handover)
+  if handover.target is :without_calendars { plan = flatten(plan) }
   if schedule.status_date is not none { plan = split_waits(plan, schedule.status_date_or_start()) }
-  if not reads_back_same_dates(schedule, plan) { panic("the conversion moved a task") }
-  if not keeps_totals(schedule, plan) { panic("the conversion changed a task's days or cost") }
+  if not reads_back_same_dates(schedule, handover, plan) { panic("the conversion moved a task") }
+  if not keeps_totals(schedule, handover, plan) {
+    panic("the conversion changed a task's days or cost")
+  }
+
   plan
 }
 
@@ -91,18 +92,20 @@ fn check_stated(task: Task, end: End, worked_out: Day, stated: Day?) {
 }
 
 // Whether the outlines, by which delays are compared, give each task the dates of its span.
-fn reads_back_same_dates(schedule: Schedule, plan: Plan) -> Bool {
+fn reads_back_same_dates(schedule: Schedule, handover: Handover, plan: Plan) -> Bool {
   dates = schedule.dates()
-  expected: List<Span?> =
-    List.filled_by(dates.size, at => if schedule.leaves_out(at) { none } else { dates[at] })
+  expected: List<Span?> = List.filled_by(
+    dates.size,
+    at => if handover.leaves_out(schedule.tasks[at]) { none } else { dates[at] },
+  )
   plan.task_dates(schedule.tasks.size) == expected
 }
 
 // Waiting periods and milestones count toward the cost, so they have to be free.
-fn keeps_totals(schedule: Schedule, plan: Plan) -> Bool {
+fn keeps_totals(schedule: Schedule, handover: Handover, plan: Plan) -> Bool {
   claim if result {
     every task in 0..schedule.tasks.size {
-      schedule.leaves_out(task)
+      handover.leaves_out(schedule.tasks[task])
         or (days_in_pieces(plan.rows, task) == schedule.tasks[task].total_days()
           and cents_charged(plan.rows, task) == schedule.tasks[task].cost.units)
     }
@@ -120,7 +123,7 @@ fn keeps_totals(schedule: Schedule, plan: Plan) -> Bool {
   }
 
   for at, task in schedule.tasks {
-    if schedule.leaves_out(at) { continue }
+    if handover.leaves_out(task) { continue }
     if days[at] != task.total_days() or cents[at] != task.cost.units { return false }
   }
 

@@ -1,38 +1,41 @@
 import ./calendar { DateOutOfRange }
 import ./export { to_csv }
+import ./handover { Target }
 import ./plan { Pin, PinReason }
 import ./samples { Job, Status, Tie, model_dates, monday, schedule_of }
 
 test "every schedule passes the checks" (jobs: List<Job>, status: Status?, target: Target) {
   skips_finished = each(false, true)
-  outlines = plan_for(schedule_of(jobs, status, skips_finished), target).outlines(jobs.size)
+  outlines =
+    plan_for(schedule_of(jobs, status), Handover { target, skips_finished }).outlines(jobs.size)
   expect outlines.map(outline => outline is none)
     == jobs.map(job => job.is_left_out(status, skips_finished))
 }
 
 test "the checks notice a task that's wrongly left out, or wrongly left in" {
-  jobs = [Job { days: 1, stage: :finished(0) }, Job { days: 1 }]
-  (whole, what_is_left) = (schedule_of(jobs, 2), schedule_of(jobs, 2, skips_finished: true))
-  target = each(Target.all)
-  expect not reads_back_same_dates(whole, plan_for(what_is_left, target))
-  expect not keeps_totals(whole, plan_for(what_is_left, target))
-  expect not reads_back_same_dates(what_is_left, plan_for(whole, target))
+  schedule = schedule_of([Job { days: 1, stage: :finished(0) }, Job { days: 1 }], 2)
+  whole = Handover { target: each(Target.all) }
+  what_is_left = Handover { ..whole, skips_finished: true }
+  expect not reads_back_same_dates(schedule, whole, plan_for(schedule, what_is_left))
+  expect not keeps_totals(schedule, whole, plan_for(schedule, what_is_left))
+  expect not reads_back_same_dates(schedule, what_is_left, plan_for(schedule, whole))
 }
 
 test "the checks notice a task that moved, shrank or changed its cost" {
   job = Job { days: 3, cents: 100 }
-  plan = plan_for(schedule_of([job]), each(Target.all))
-  expect not reads_back_same_dates(schedule_of([Job { ..job, not_before: 1 }]), plan)
-  expect not reads_back_same_dates(schedule_of([Job { ..job, days: 4 }]), plan)
-  expect not keeps_totals(schedule_of([Job { ..job, days: 4 }]), plan)
-  expect not keeps_totals(schedule_of([Job { ..job, cents: 101 }]), plan)
-  expect not reads_back_same_dates(schedule_of([job, job]), plan)
+  handover = Handover { target: each(Target.all) }
+  plan = plan_for(schedule_of([job]), handover)
+  expect not reads_back_same_dates(schedule_of([Job { ..job, not_before: 1 }]), handover, plan)
+  expect not reads_back_same_dates(schedule_of([Job { ..job, days: 4 }]), handover, plan)
+  expect not keeps_totals(schedule_of([Job { ..job, days: 4 }]), handover, plan)
+  expect not keeps_totals(schedule_of([Job { ..job, cents: 101 }]), handover, plan)
+  expect not reads_back_same_dates(schedule_of([job, job]), handover, plan)
 }
 
 test "a schedule that runs past the year 9999 is refused" {
   var schedule = schedule_of([Job { days: 1 }])
   schedule.tasks[0].days_in_span = 3_000_000
-  expect plan_for(schedule, each(Target.all)) fails DateOutOfRange {}
+  expect plan_for(schedule, Handover { target: each(Target.all) }) fails DateOutOfRange {}
 }
 
 test "besides its actual start, a task has at most one pin: its own limit or a date that no link holds" (
@@ -41,7 +44,7 @@ test "besides its actual start, a task has at most one pin: its own limit or a d
   target: Target,
 ) {
   skips_finished = each(false, true)
-  plan = plan_for(schedule_of(jobs, status, skips_finished), target)
+  plan = plan_for(schedule_of(jobs, status), Handover { target, skips_finished })
   dates = model_dates(jobs, status)
   for task, job in jobs {
     if job.is_left_out(status, skips_finished) {
@@ -111,10 +114,12 @@ test "besides its actual start, a task has at most one pin: its own limit or a d
 test "the status date is only a pin's reason if nothing else gives the same day" {
   ties = [Tie { kind: :start_to_start, lag: -1 }]
   jobs = [Job { days: 1, not_before: 3 }, Job { days: 1, ties }]
-  reasons = plan_for(schedule_of(jobs, 2), each(Target.all)).rows.map(row => row.pin?.reason)
+  reasons = plan_for(schedule_of(jobs, 2), Handover { target: each(Target.all) }).rows
+    .map(row => row.pin?.reason)
   expect reasons is [some(:given), some(:stands_in_for(_))]
 
-  later = plan_for(schedule_of(jobs, 3), each(Target.all)).rows.map(row => row.pin?.reason)
+  later = plan_for(schedule_of(jobs, 3), Handover { target: each(Target.all) }).rows
+    .map(row => row.pin?.reason)
   expect later is [some(:given), some(:status_date)]
 }
 
@@ -136,7 +141,8 @@ test "a link that's left out is only a pin's reason if nothing else gives the sa
 // Why the last row is pinned, if the status date is the first Wednesday and finished jobs are
 // skipped.
 fn last_reason(jobs: [Job]) -> PinReason? {
-  plan_for(schedule_of(jobs, 2, skips_finished: true), :with_calendars).rows.last()?.pin?.reason
+  handover = Handover { target: :with_calendars, skips_finished: true }
+  plan_for(schedule_of(jobs, 2), handover).rows.last()?.pin?.reason
 }
 
 // How many days a stated date is from the true one.
@@ -150,7 +156,8 @@ test "each wrong stated date is named in turn, and the right ones change nothing
   target: Target,
 ) {
   jobs = stated.map(entry => entry.job)
-  plain = schedule_of(jobs, status, skips_finished: each(false, true))
+  plain = schedule_of(jobs, status)
+  handover = Handover { target, skips_finished: each(false, true) }
   dates = model_dates(jobs, status)
   wholes = List.filled_by(jobs.size, at => jobs[at].whole(status, dates[at]))
   days = wholes.map(span => (span.start, max(span.start, span.finish - 1)))
@@ -162,21 +169,22 @@ test "each wrong stated date is named in turn, and the right ones change nothing
 
   for at, (first, last) in days {
     if schedule.tasks[at].stated_start is some(day) and day != first {
-      expect mismatch_in(schedule, target) == "T{at} starts on {date_of(first)}, not {date_of(day)}"
+      expect mismatch_in(schedule, handover)
+        == "T{at} starts on {date_of(first)}, not {date_of(day)}"
       schedule.tasks[at].stated_start = first
     }
 
     if schedule.tasks[at].stated_finish is some(day) and day != last {
-      expect mismatch_in(schedule, target)
+      expect mismatch_in(schedule, handover)
         == "T{at} finishes on {date_of(last)}, not {date_of(day)}"
       schedule.tasks[at].stated_finish = last
     }
   }
 
-  expect to_csv(schedule, plan_for(schedule, target)) == to_csv(plain, plan_for(plain, target))
+  expect to_csv(schedule, plan_for(schedule, handover)) == to_csv(plain, plan_for(plain, handover))
 }
 
-fn mismatch_in(schedule: Schedule, target: Target) -> Text {
-  _ = plan_for(schedule, target) catch e { return "{e}" }
+fn mismatch_in(schedule: Schedule, handover: Handover) -> Text {
+  _ = plan_for(schedule, handover) catch e { return "{e}" }
   "accepted"
 }

@@ -1,6 +1,7 @@
 // Delays each original task in both models, and compares what follows.
 import cores
 import ./calendar { Day, Span }
+import ./handover { Handover }
 import ./plan { Outline, Plan }
 import ./schedule { Schedule, delay_keeps_past }
 
@@ -40,6 +41,7 @@ pub data Finding {
 pub type Models {
   pub readonly schedule: Schedule,
   pub readonly dates: List<Span>,
+  pub readonly handover: Handover,
   pub readonly plan: Plan,
   pub readonly last_day: Day,
   outlines: List<Outline?>,
@@ -54,13 +56,13 @@ spec fn is_last_day(dates: [Span], day: Int) -> Bool {
     and any span in dates { span.start == day or span.finish - 1 == day }
 }
 
-pub fn Models.new(take schedule: Schedule, take plan: Plan) -> Models {
+pub fn Models.new(take schedule: Schedule, handover: Handover, take plan: Plan) -> Models {
   proved require plan.suits_crews(schedule.tasks)
     and plan.is_split_except_for_waits(schedule.status_date_or_start())
 
   dates = schedule.dates()
   outlines = plan.outlines(schedule.tasks.size)
-  Models { last_day: last_day_of(dates), outlines, schedule, dates, plan }
+  Models { last_day: last_day_of(dates), outlines, schedule, dates, handover, plan }
 }
 
 pub fn Models.tasks_with_rows(self) -> Size { @outlines.count(outline => outline is not none) }

@@ -1,4 +1,4 @@
-import ./conversion { Target }
+import ./handover { Target }
 import ./routes
 import ./samples { Crew, Few, Job, Status, Tie, model_dates, models_for, monday, span }
 

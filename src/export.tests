@@ -1,4 +1,5 @@
-import ./conversion { Target, plan_for }
+import ./conversion { plan_for }
+import ./handover { Handover, Target }
 import ./samples { Crew, Job, Status, Tie, model_dates, monday, schedule_of }
 
 fn csv_for(
@@ -7,8 +8,8 @@ fn csv_for(
   status: Status? = none,
   skips_finished: Bool = false,
 ) -> Text {
-  schedule = schedule_of(jobs, status, skips_finished)
-  to_csv(schedule, plan_for(schedule, target))
+  schedule = schedule_of(jobs, status)
+  to_csv(schedule, plan_for(schedule, Handover { target, skips_finished }))
 }
 
 test "each kind of row has its name and dates" {
@@ -150,8 +151,8 @@ test "every line shows the kind, the dates and the links that importing it gives
   status: Status?,
   target: Target,
 ) {
-  schedule = schedule_of(jobs, status, skips_finished: each(false, true))
-  plan = plan_for(schedule, target)
+  schedule = schedule_of(jobs, status)
+  plan = plan_for(schedule, Handover { target, skips_finished: each(false, true) })
   lines = csv.decode<Line>(to_csv(schedule, plan), ',')
   dates = imported_dates(lines)
   expect dates == plan.dates

@@ -1,9 +1,10 @@
 import ./builder { build_plan }
+import ./handover { Handover }
 import ./samples { Job, Status, Tie, model_dates, schedule_of, sketch }
 
 fn flat_plan_for(jobs: [Job], status: Status? = none) -> Plan {
   schedule = schedule_of(jobs, status)
-  flatten(build_plan(schedule, schedule.dates()))
+  flatten(build_plan(schedule, schedule.dates(), Handover { target: :without_calendars }))
 }
 
 test "work is split around a weekend, and its cost with it" {

@@ -6,9 +6,9 @@ import ./calendar { DateOutOfRange }
 import ./conversion { Mismatch }
 import ./delays { Models }
 import ./export
+import ./handover { Handover }
 import ./input
 import ./report { explain, report }
-import ./schedule { Schedule }
 
 type DelayDays = Int where 1 <= it <= input.max_days
 
@@ -42,7 +42,7 @@ fn holds_report(out: Path) -> Bool {
 fn run(options: Options) {
   // A run only succeeds if the whole report was printed, for delays of the size that was asked for.
   claim if succeeds {
-    any report(_, _, days) returned text {
+    any report(_, days) returned text {
       days == options.delay and io.printed() is some(printed) and printed.starts_with(text)
     }
   }
@@ -59,23 +59,21 @@ fn run(options: Options) {
   overwrites_report = holds_report(options.out.path()) catch e { fail Failure.not_written("{e}") }
   if overwrites_report { fail Failure.bad_usage("--out would overwrite the report") }
 
-  original = input.read(source) catch e { fail Failure.bad_schedule("{e}") }
-  schedule = Schedule { ..original, skips_finished: options.skip_finished }
+  schedule = input.read(source) catch e { fail Failure.bad_schedule("{e}") }
   explained = options.explain.map(id => {
     schedule.tasks.find_where(task => task.id == id)
       else fail Failure.bad_usage("--explain: there is no task \"{id}\"")
   })
 
-  target: conversion.Target = if options.keep_calendars {
-    :with_calendars
-  } else {
-    :without_calendars
+  handover = Handover {
+    target: if options.keep_calendars { :with_calendars } else { :without_calendars },
+    skips_finished: options.skip_finished,
   }
 
-  plan = conversion.plan_for(schedule, target)
+  plan = conversion.plan_for(schedule, handover)
   table = export.to_csv(schedule, plan)
-  models = Models(schedule, plan)
-  var findings = report(models, target, options.delay)
+  models = Models(schedule, handover, plan)
+  var findings = report(models, options.delay)
   for task in explained { findings += "\n" + explain(models, task, options.delay) }
 
   io.save(options.out.path(), table) catch e { fail Failure.not_written("{e}") }

@@ -2,14 +2,14 @@
 import printf { replace_control_chars }
 import unicode
 import ./calendar { Calendar, Span, date_of, date_text }
-import ./conversion { Target }
 import ./delays { Delay, Difference, Models }
 import ./export { row_id }
+import ./handover { Handover }
 import ./plan { Pin, Plan }
 import ./routes
 import ./schedule { Link, Schedule }
 
-pub fn report(models: Models, target: Target, delay_days: Size) -> Text {
+pub fn report(models: Models, delay_days: Size) -> Text {
   claim if succeeds {
     any delays_section(of, days) returned text {
       identical(of, models) and days == delay_days and result.ends_with(text)
@@ -24,34 +24,33 @@ pub fn report(models: Models, target: Target, delay_days: Size) -> Text {
   if leads_section(models) is some(leads) { links += "\n" + leads }
   if models.schedule.status_date is not none { links += "\n" + out_of_sequence_section(models) }
 
-  sections = [
-    summary(models, target),
-    pins_section(models),
-    links,
-    delays_section(models, delay_days),
-  ]
+  sections = [summary(models), pins_section(models), links, delays_section(models, delay_days)]
 
   whole = sections.join("\n")
   prove appears_at(whole, sections[1], sections[0].size + 1)
   whole
 }
 
-fn summary(models: Models, target: Target) -> Text {
+fn summary(models: Models) -> Text {
   tasks = models.tasks_with_rows().with_noun("task")
   rows = models.plan.rows.size.with_noun("row")
   "Converted {tasks} into {rows}, with finish-to-start links alone.\n"
     + "Every task keeps its dates, working days and cost. "
     + "The project finishes on {date_of(models.last_day)}.\n"
-    + progress_line(models.schedule)
-    + if target is :with_calendars { built_in_calendar_line(models.plan) } else { "" }
+    + progress_line(models.schedule, models.handover)
+    + if models.handover.target is :with_calendars {
+      built_in_calendar_line(models.plan)
+    } else {
+      ""
+    }
 }
 
-fn progress_line(schedule: Schedule) -> Text {
+fn progress_line(schedule: Schedule, handover: Handover) -> Text {
   status_date = schedule.status_date else return ""
   finished = schedule.tasks.count(task => task.progress is :finished(_))
   under_way = schedule.tasks.count(task => task.progress is :under_way(_, _))
   not_started = schedule.tasks.count(task => task.progress is :not_started)
-  left_out = if schedule.skips_finished { " and left out" } else { "" }
+  left_out = if handover.skips_finished { " and left out" } else { "" }
   "Progress by {date_of(status_date)}: "
     + "{finished} finished{left_out}, {under_way} under way, {not_started} not started.\n"
 }
@@ -147,7 +146,7 @@ fn pins_section(models: Models) -> Text {
 fn lost_links_section(models: Models) -> Text {
   var rows = List<List<Text>>()
   for at, task in models.schedule.tasks {
-    for link in models.schedule.links_to_carry(task) {
+    for link in models.handover.links_to_carry(models.schedule, task) {
       if routes.is_lost(models.schedule, models.dates, at, link) {
         rows.push([task.id, task.name, describe_link(models, link)])
       }
@@ -162,7 +161,7 @@ fn lost_links_section(models: Models) -> Text {
 fn leads_section(models: Models) -> Text? {
   var rows = List<List<Text>>()
   for at, task in models.schedule.tasks {
-    for link in models.schedule.links_to_carry(task) {
+    for link in models.handover.links_to_carry(models.schedule, task) {
       if link.kind.from is :finish
           and link.lag < 0
           and models.schedule.tasks[link.predecessor].has_days_to_do()

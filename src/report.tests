@@ -1,8 +1,9 @@
 import csv
 import ./calendar { Calendar }
-import ./conversion { Target, plan_for }
+import ./conversion { plan_for }
 import ./delays { DelayKind }
 import ./export { to_csv }
+import ./handover { Target }
 import ./samples {
   Crew, Few, Job, Status, Tie, allows, model_dates, model_out_of_sequence, models_for,
   predecessor_of, schedule_of,
@@ -10,7 +11,7 @@ import ./samples {
 
 test "a schedule that loses nothing has a short report" {
   models = models_for([Job { days: 2 }, Job { days: 0, ties: [Tie { kind: :finish_to_start }] }])
-  expect report(models, :with_calendars, 1).lines() == [
+  expect report(models, 1).lines() == [
     "Converted 2 tasks into 2 rows, with finish-to-start links alone.",
     "Every task keeps its dates, working days and cost. The project finishes on 2027-03-03.",
     "",
@@ -24,7 +25,7 @@ test "a schedule that loses nothing has a short report" {
 
 test "the summary counts the new rows, and gives the latest task's last day" {
   models = models_for([Job { days: 6 }, Job { days: 1 }], :without_calendars)
-  expect summary(models, :without_calendars).lines() == [
+  expect summary(models).lines() == [
     "Converted 2 tasks into 4 rows, with finish-to-start links alone.",
     "Every task keeps its dates, working days and cost. The project finishes on 2027-03-08.",
   ]
@@ -39,7 +40,7 @@ test "a pin's link is shown with its lag" {
 test "a link that reaches back shows as a pin, a lost link and a delay that differs" {
   ties = [Tie { kind: :start_to_start, lag: -1 }]
   models = models_for([Job { days: 1, not_before: 2 }, Job { days: 4, ties }])
-  expect report(models, :with_calendars, 2).lines()[3..] == [
+  expect report(models, 2).lines()[3..] == [
     "Pinned dates: 2",
     "  Row  Task  Name    Not before  Why",
     "  1    T0    Task 0  2027-03-03  the original has this limit too",
@@ -79,7 +80,7 @@ test "with calendars, the report asks for each one in the file that the planner 
   status: Status?,
   skips_finished: Bool,
 ) {
-  var schedule = schedule_of([copy first] + others, status, skips_finished)
+  var schedule = schedule_of([copy first] + others, status)
 
   // A planner may define a calendar with no days off, or give tasks and lags the built-in one.
   if each(false, true) {
@@ -92,14 +93,15 @@ test "with calendars, the report asks for each one in the file that the planner 
     }
   }
 
-  models = Models(schedule, plan_for(schedule, :with_calendars))
+  handover = Handover { target: :with_calendars, skips_finished }
+  models = Models(schedule, handover, plan_for(schedule, handover))
   var undefined = Map<Text, Int>()
   for cells in csv.rows(to_csv(schedule, models.plan), ',')[1..] {
     if Crew.from_name(cells[6]) is none { undefined.increment(cells[6]) }
   }
 
   usual_lines = if status is none { 2 } else { 3 }
-  expect summary(models, :with_calendars).lines()[usual_lines..].map(line => Text(line))
+  expect summary(models).lines()[usual_lines..].map(line => Text(line))
     == undefined.map((name, rows) => {
       "Give the owner's tool a calendar \"{name}\" with no days off, for {rows.with_noun("row")}."
     })
@@ -138,7 +140,7 @@ test "every delay that differs has its own line, and is counted in the heading" 
   days = extra + 2
   findings = models.findings(models.delays(days))
   text = delays_section(models, days)
-  expect report(models, target, days).ends_with(text)
+  expect report(models, days).ends_with(text)
 
   open = jobs.filter(job => job.progress(status) is not :finished(_))
   tried = open.count(job => job.progress(status) is :not_started) + open.count(job => job.days > 0)
@@ -233,7 +235,7 @@ test "with calendars, an overrun only breaks a link from its task if the report 
 ) {
   jobs = [copy first] + others
   models = models_for(jobs, status: status, skips_finished: each(false, true))
-  named = report(models, :with_calendars, 1)
+  named = report(models, 1)
     .split_text("\n\n")
     .filter(text => not text.starts_with("Links out of sequence"))
     .flat_map(text => table_rows(text))
@@ -284,7 +286,7 @@ test "just the leads from days still to do into an unfinished task are listed, u
   expect listed.filter(cells => not lost.has(cells))
     == expected.filter(cells => not lost.has(cells))
   expect if listed.is_empty() {
-    not report(models, target, 1).contains("Leads")
+    not report(models, 1).contains("Leads")
   } else {
     text.lines()[0] == "Leads that may not pass on a delay: {listed.size}"
   }
@@ -356,9 +358,8 @@ test "a task's id or name can't add lines to the report, or send codes to the te
     task.name += "\n\u{1b}[2J"
   }
 
-  odd = Models(schedule, plain.plan)
-  text = report(odd, :with_calendars, 2) + explain(odd, 0, 2)
-  expect text.lines().size
-    == (report(plain, :with_calendars, 2) + explain(plain, 0, 2)).lines().size
+  odd = Models(schedule, plain.handover, plain.plan)
+  text = report(odd, 2) + explain(odd, 0, 2)
+  expect text.lines().size == (report(plain, 2) + explain(plain, 0, 2)).lines().size
   expect not text.contains("\u{1b}")
 }

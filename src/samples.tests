@@ -1,7 +1,8 @@
 // Small schedules for tests, and a slow model of their dates that shares no code with the program.
 import ./calendar { Calendar, Span, Weekday }
-import ./conversion { Target, plan_for }
+import ./conversion { plan_for }
 import ./delays { Models }
+import ./handover { Handover, Target }
 import ./plan { Plan }
 import ./schedule { Link, LinkKind, Money, Progress, Schedule, Task }
 
@@ -83,7 +84,7 @@ pub fn Job.whole(self, status: Status?, dates: Span) -> Span {
   Span { ..dates, start: @days_behind(status).first() else dates.start }
 }
 
-pub fn schedule_of(jobs: [Job], status: Status? = none, skips_finished: Bool = false) -> Schedule {
+pub fn schedule_of(jobs: [Job], status: Status? = none) -> Schedule {
   var tasks = List<Task>()
   for position, job in jobs {
     links = job.ties.filter_map(tie => {
@@ -109,7 +110,7 @@ pub fn schedule_of(jobs: [Job], status: Status? = none, skips_finished: Bool = f
     })
   }
 
-  Schedule { start: monday, status_date: status.map(day => monday + day), tasks, skips_finished }
+  Schedule { start: monday, status_date: status.map(day => monday + day), tasks }
 }
 
 // The jobs' schedule, together with the program's conversion of it.
@@ -119,8 +120,9 @@ pub fn models_for(
   status: Status? = none,
   skips_finished: Bool = false,
 ) -> Models {
-  schedule = schedule_of(jobs, status, skips_finished)
-  Models(schedule, plan_for(schedule, target))
+  schedule = schedule_of(jobs, status)
+  handover = Handover { target, skips_finished }
+  Models(schedule, handover, plan_for(schedule, handover))
 }
 
 pub fn span(start: Int, finish: Int) -> Span {

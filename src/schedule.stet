@@ -73,22 +73,7 @@ pub fn Task.open_links(self) -> [Link] {
 }
 
 // Every task comes after its predecessors. Progress is as of the morning of the status date.
-pub data Schedule {
-  start: Day,
-  status_date: Day? = none,
-  tasks: List<Task>,
-  skips_finished: Bool = false,  // Whether only what's left is handed over. It changes no date.
-}
-
-// Whether the new schedule has no rows for the task at `position`.
-pub fn Schedule.leaves_out(self, position: Size) -> Bool {
-  @skips_finished and @tasks[position].progress is :finished(_)
-}
-
-// The links into a task that the new schedule has to stand for.
-pub fn Schedule.links_to_carry(self, task: Task) -> List<Link> {
-  task.open_links().filter(link => not @leaves_out(link.predecessor))
-}
+pub data Schedule { start: Day, status_date: Day? = none, tasks: List<Task> }
 
 // Work that's still to do can't begin before this day. A schedule with no status date is as of its
 // start, when nothing is done.
@@ -213,16 +198,6 @@ pub proof fn delay_keeps_past(
   require 0 <= moved < planned.size, schedule.tasks[moved].progress is not :finished(_)
   require span.start >= planned[moved].start
   claim schedule.keeps_past(planned, dates)
-}
-
-// When each whole task starts and finishes, or none for one that's left out.
-pub spec fn Schedule.wholes(self, dates: [Span]) -> [Span?] {
-  range_list(0, min(@tasks.size, dates.size)).map(at => @whole_of(dates, at))
-}
-
-spec fn Schedule.whole_of(self, dates: [Span], at: Int) -> Span? {
-  task = try @tasks.get(at)
-  if @leaves_out(at) { none } else { task.whole(try dates.get(at)) }
 }
 
 pub fn End.of(self, span: Span) -> Day {
