@@ -1,10 +1,12 @@
 // The conversion's first step, which builds finish-to-start rows that keep their crews' calendars.
 import ./calendar { Calendar, Day, Span }
 import ./handover { Handover }
-import ./pieces
+import ./pieces { Piece }
 import ./plan { Pin, Plan, Row, latest_finish }
 import ./routes { Anchor, Route }
 import ./schedule { Link, Schedule, Task }
+
+part proofs/builder
 
 // What the links ask of one task.
 type Needs {
@@ -45,33 +47,28 @@ fn find_needs(schedule: Schedule, dates: [Span], handover: Handover) -> List<Nee
 }
 
 type Builder {
+  schedule: read Schedule,
+  dates: [Span],
+  handover: Handover,
   plan: Plan,
   // The row that finishes at each anchor of each task so far.
   anchor_rows: Map<(Size, Anchor), Size> = Map(),
 }
-  claim every _, row in @anchor_rows { row < @plan.rows.size }
-
-// Whether each anchor's row finishes when the original task reaches that anchor.
-spec fn Builder.has_anchors_of(self, schedule: Schedule, dates: [Span]) -> Bool {
-  @plan.start == schedule.start and every key, row in @anchor_rows {
-    key.0 < dates.size
-      and key.0 < schedule.tasks.size
-      and schedule.start <= @plan.dates[row].finish
-      and key.1.is_at(schedule.tasks[key.0], dates[key.0], @plan.dates[row].finish)
+  claim @schedule.are_dates(@dates) and @schedule.has_sound_progress()
+  claim @plan.start == @schedule.start and @plan.stays_within(@handover.wholes(@schedule, @dates))
+  claim @plan.has_calendars_of(@schedule.tasks) and @plan.has_no_done_wait()
+  claim @plan.is_split_except_for_waits(@schedule.status_date_or_start())
+  // Each anchor's row finishes when the original task reaches that anchor.
+  claim every key, row in @anchor_rows {
+    row < @plan.rows.size
+      and key.0 < @dates.size
+      and @schedule.start <= @plan.dates[row].finish
+      and key.1.is_at(@schedule.tasks[key.0], @dates[key.0], @plan.dates[row].finish)
   }
-}
-
-// Whether the route's waiting period, which begins at its anchor's row, ends at `time`.
-spec fn Builder.is_end_of(self, route: Route, time: Int) -> Bool {
-  row = @anchor_rows.get((route.predecessor, route.anchor)) else return false
-  from = @plan.dates[row].finish
-  if route.wait_days == 0 { return time == from }
-  route.wait_calendar.days_worked(max(@plan.start, from), time) == route.wait_days
-    and route.wait_calendar.works(time - 1)
-}
 
 // Adds any waiting periods that these routes need, and returns the rows that they end with.
 fn Builder.follow(edit self, task: Size, wanted: [Route]) -> List<Size> {
+  proved require task < @dates.size and not @handover.leaves_out(@schedule.tasks[task])
   claim @plan.has_rows(result) and @plan.extends(old @plan)
   claim identical(@anchor_rows, old @anchor_rows)
   claim every at in (old @plan).rows.size..@plan.rows.size {
@@ -101,13 +98,6 @@ fn Builder.follow(edit self, task: Size, wanted: [Route]) -> List<Size> {
   }
 
   ends
-}
-
-// Whether a crew that its links free at `ready` begins at `start`, and needs any new pin for that.
-spec fn begins_at(crew: Calendar, ready: Int, pin: Pin?, start: Int) -> Bool {
-  from = max(ready, pin?.day else ready)
-  is_needed = (pin?.reason else :given) is :given | :started or crew.days_worked(ready, from) > 0
-  from <= start and crew.days_worked(from, start) == 0 and is_needed
 }
 
 // A task keeps its own earliest date. It gets a new pin only if it would otherwise start too soon.
@@ -163,165 +153,170 @@ fn deciding_link(schedule: Schedule, dates: [Span], position: Size, links: [Link
   if first_day == dates[position].start { latest } else { none }
 }
 
-spec fn Builder.starts_at(self, row: Row, crew: Calendar, start: Int) -> Bool {
-  begins_at(crew, latest_finish(@plan.start, row.after, @plan.dates), row.pin, start)
-}
-
-// Whether a task with the dates `span` has done `days` of its work just at `time`.
-spec fn has_done(task: Task, span: Span, days: Int, time: Day) -> Bool {
-  if task.progress is :under_way(start, days_done) and days <= days_done {
-    task.calendar.is_placed(Span { start, finish: time }, start, days)
-  } else {
-    task.calendar.is_placed(
-      Span { ..span, finish: time },
-      span.start,
-      days - task.days_before_span(),
-    )
+// Makes `row` wait for the task's links, and pins it if they aren't enough. Links only hold work
+// that's still to do, so this is for a task's first row or, if it's under way, the first of its
+// rest.
+fn Builder.hold(edit self, needs: Needs, take row: Row) -> Row {
+  proved require @can_add(row.task, needs) and @plan.has_rows(row.after)
+  proved require @schedule.tasks[row.task].progress is not :finished(_)
+  proved require every earlier in row.after {
+    @plan.dates[earlier].finish <= @dates[row.task].start
   }
-}
 
-// Makes `row` wait for the task's links, as the first of its rows that's still to do.
-fn Builder.hold(
-  edit self,
-  schedule: Schedule,
-  dates: [Span],
-  handover: Handover,
-  needs: Needs,
-  take row: Row,
-) -> Row {
-  spec start = dates[(old row).task].start
-  proved require schedule.are_dates(dates) and row.task < dates.size
-  proved require schedule.tasks[row.task].progress is not :finished(_)
-  proved require needs.end_within(schedule, dates, row.task)
-  proved require @has_anchors_of(schedule, dates) and @plan.has_rows(row.after)
-  proved require every earlier in row.after { @plan.dates[earlier].finish <= dates[row.task].start }
   claim @plan.has_rows(result.after) and @plan.extends(old @plan)
   claim identical(@anchor_rows, old @anchor_rows)
   claim every at in (old @plan).rows.size..@plan.rows.size {
-    @plan.rows[at].task == (old row).task
-      and @plan.rows[at].role is :wait(:lag(_))
-      and not @plan.rows[at].is_done
+    @plan.rows[at].task == (old row).task and @plan.rows[at].role is :wait(:lag(_))
   }
 
   claim identical(result, Row { ..old row, after: result.after, pin: result.pin, is_done: false })
-  claim @starts_at(result, schedule.tasks[result.task].calendar, start)
+  claim @starts_at(result, @schedule.tasks[result.task].calendar, @dates[result.task].start)
     and result.pin?.reason is not some(:started)
 
   after = row.after + @follow(row.task, needs.to_start)
-  pin = choose_pin(schedule, dates, handover, row.task, @plan.ready_time(after, @plan.dates))
+  pin = choose_pin(@schedule, @dates, @handover, row.task, @plan.ready_time(after, @plan.dates))
   Row { ..row, after, pin, is_done: false }
 }
 
-fn Builder.add_task(
-  edit self,
-  schedule: Schedule,
-  dates: [Span],
-  handover: Handover,
-  position: Size,
-  needs: Needs,
-) {
-  proved require schedule.are_dates(dates) and position < dates.size
-  proved require schedule.could_have_done(schedule.tasks[position])
-  proved require not handover.leaves_out(schedule.tasks[position])
-  proved require needs.end_within(schedule, dates, position)
-  proved require @has_anchors_of(schedule, dates)
-    and @plan.stays_within(handover.wholes(schedule, dates))
-  claim @has_anchors_of(schedule, dates) and @plan.stays_within(handover.wholes(schedule, dates))
+// Adds all of a task's rows, and records the anchors that later tasks follow.
+fn Builder.add_task(edit self, position: Size, needs: Needs) {
+  proved require @can_add(position, needs)
   claim @plan.extends(old @plan)
-    and @plan.spans(position, schedule.tasks[position].whole(dates[position]))
-  claim if (old @plan).has_calendars_of(schedule.tasks) { @plan.has_calendars_of(schedule.tasks) }
-  claim if (old @plan).has_no_done_wait() { @plan.has_no_done_wait() }
-  spec status_date = schedule.status_date_or_start()
-  claim if (old @plan).is_split_except_for_waits(status_date) {
-    @plan.is_split_except_for_waits(status_date)
+    and @plan.spans(position, @schedule.tasks[position].whole(@dates[position]))
+
+  task = @schedule.tasks[position]
+  proof span_is_placed(self, position)
+  var opening = @opening_row(position, needs)
+  if needs.anchors.has(:start) and not task.is_milestone() {
+    opening = @add_start_milestone(position, opening)
   }
 
-  task = schedule.tasks[position]
-  spec span = dates[position]
-  spec whole = task.whole(span)
-  prove task.calendar.is_placed(span, span.start, task.days_in_span)
-    and schedule.start <= whole.start <= span.start
-  prove handover.wholes(schedule, dates)[position] == whole
-  prove task.progress is :finished(_) or status_date <= span.start <= span.finish
-  blank = Row { task: position, role: :work, calendar: task.calendar }
-  var next = if task.actual_start() is some(day) {
-    Row { ..blank, pin: Pin { day, reason: :started }, is_done: true }
+  last_piece = @add_pieces(position, needs, opening)
+  exit = if needs.to_finish.is_empty() {
+    last_piece
   } else {
-    @hold(schedule, dates, handover, needs, blank)
+    @add_finish_milestone(position, needs, last_piece)
   }
 
-  if not task.is_milestone() and needs.anchors.has(:start) {
-    milestone = @plan.add(Row { ..next, role: :start_milestone })
-    @anchor_rows[(position, :start)] = milestone
-    next = Row { ..next, pin: none, after: [milestone] }
-  }
-
-  var days_done = 0
-  cuts = cuts_among(needs.anchors) + [Int(task.days_before_span())]
-  parts = pieces.split(task.total_days(), task.cost, cuts)
-  spec first = @plan.rows.size
-  for at, piece in parts {
-    invariant @has_anchors_of(schedule, dates)
-      and @plan.stays_within(handover.wholes(schedule, dates))
-    invariant days_done == parts[..at].sum(part => part.days)
-    invariant next.task == position
-      and next.role is :work
-      and identical(next.calendar, task.calendar)
-    invariant next.may_follow(@plan.rows)
-      and next.is_done == match task.progress {
-        :not_started => false
-        :under_way(_, days) => days_done <= days
-        :finished(_) => true
-      }
-
-    invariant if (old @plan).is_split_except_for_waits(status_date) {
-      @plan.is_split_except_for_waits(status_date)
-    }
-
-    invariant if (old @plan).has_no_done_wait() { @plan.has_no_done_wait() }
-    invariant if at == 0 {
-      @starts_at(next, task.calendar, whole.start)
-        and @plan.rows.size == first
-        and (next.is_done or next.pin?.reason is not some(:started))
-    } else {
-      next.pin is none
-        and next.after.size == 1
-        and @plan.is_piece(first, position)
-        and @plan.dates[first].start == whole.start
-        and @plan.is_piece(next.after[0], position)
-        and has_done(task, span, days_done, @plan.dates[next.after[0]].finish)
-    }
-
-    prove days_done + piece.days <= task.total_days()
-    prove not (days_done < task.days_before_span() < days_done + piece.days)
-    is_resuming = task.progress is :under_way(_, days) and days_done == days
-    if is_resuming { next = @hold(schedule, dates, handover, needs, next) }
-
-    row = @plan.add(Row { ..next, days: piece.days, cost: piece.cost })
-    prove has_done(task, span, days_done + piece.days, @plan.dates[row].finish)
-    prove whole.start <= @plan.dates[row].start <= @plan.dates[row].finish <= span.finish
-    prove @plan.rows[row].keeps_its_side(status_date, @plan.dates[row])
-    days_done += piece.days
-    if days_done < task.total_days() { @anchor_rows[(position, :cut(days_done))] = row }
-    next = Row { ..next, pin: none, after: [row] }
-  }
-
-  var exit = next.after[0]
-  spec last = exit
-  prove @plan.dates[last].finish == span.finish
-  if not needs.to_finish.is_empty() {
-    after = [exit] + @follow(position, needs.to_finish)
-
-    // On the crew's calendar, this would slip from Friday evening to Monday morning.
-    calendar = Frozen.of(Calendar.every_day())
-    exit = @plan.add(Row { ..blank, role: :finish_milestone, calendar, after })
-    prove @plan.rows[exit].keeps_its_side(status_date, @plan.dates[exit])
-  }
-
-  prove @plan.dates[exit].finish == span.finish
-  prove @plan.is_piece(last, position) and @plan.dates[last].finish == span.finish
   @anchor_rows[(position, :finish)] = exit
   if task.is_milestone() { @anchor_rows[(position, :start)] = exit }
+}
+
+// The row that a task begins with, which has no days yet and isn't added. A task that has started
+// is pinned on that day, whatever its links say.
+fn Builder.opening_row(edit self, position: Size, needs: Needs) -> Row {
+  proved require @can_add(position, needs)
+  claim @plan.extends(old @plan) and @can_open(position, result)
+
+  task = @schedule.tasks[position]
+  row = Row { task: position, role: :work, calendar: task.calendar }
+  day = task.actual_start() else return @hold(needs, row)
+  Row { ..row, pin: Pin { day, reason: :started }, is_done: true }
+}
+
+// The milestone takes over the opening row's links and pin. Returns that row, which now follows it.
+fn Builder.add_start_milestone(edit self, position: Size, opening: Row) -> Row {
+  proved require @can_open(position, opening)
+  claim @plan.extends(old @plan) and @can_open(position, result)
+
+  milestone = @plan.add(Row { ..opening, role: :start_milestone })
+  @anchor_rows[(position, :start)] = milestone
+  Row { ..opening, pin: none, after: [milestone] }
+}
+
+// Splits the task's work, and adds the pieces one after another. Returns the last.
+fn Builder.add_pieces(edit self, position: Size, needs: Needs, opening: Row) -> Size {
+  proved require @can_add(position, needs) and @can_open(position, opening)
+  claim @plan.extends(old @plan)
+    and @plan.spans(position, @schedule.tasks[position].whole(@dates[position]))
+  claim @plan.is_piece(result, position) and @plan.dates[result].finish == @dates[position].finish
+
+  // Besides where other tasks leave it, a task under way is cut between what's done and its rest,
+  // as only the rest can move. For any other task that cut is at 0, and splits nothing.
+  task = @schedule.tasks[position]
+  cuts = cuts_among(needs.anchors) + [Int(task.days_before_span())]
+  parts = pieces.split(task.total_days(), task.cost, cuts)
+
+  var last = @add_first_piece(position, opening, parts[0]), days_added = Int(parts[0].days)
+  spec first = last
+  for at in 1..parts.size {
+    invariant days_added == parts[..at].sum(part => part.days)
+    invariant @plan.extends(old @plan) and @ends_days(last, position, days_added)
+    invariant @plan.is_piece(first, position)
+      and @plan.dates[first].start == task.whole(@dates[position]).start
+
+    prove days_added + parts[at].days <= task.total_days()
+    prove not (days_added < task.days_before_span() < days_added + parts[at].days)
+    last = @add_next_piece(position, needs, last, days_added, parts[at])
+    days_added += parts[at].days
+  }
+
+  proof span_is_placed(self, position)
+  prove days_added == task.total_days()
+  prove @plan.dates[last].finish == @dates[position].finish
+  last
+}
+
+fn Builder.add_first_piece(edit self, position: Size, opening: Row, piece: Piece) -> Size {
+  proved require @can_open(position, opening) and fits_in(@schedule.tasks[position], 0, piece.days)
+  claim @plan.extends(old @plan) and @ends_days(result, position, piece.days)
+  claim @plan.dates[result].start == @schedule.tasks[position].whole(@dates[position]).start
+
+  proof span_is_placed(self, position)
+  proof ends_in_time(self, position, piece.days)
+  added = @plan.add(Row { ..opening, days: piece.days, cost: piece.cost })
+  prove has_done(@schedule.tasks[position], @dates[position], piece.days, @plan.dates[added].finish)
+  added
+}
+
+// Adds the piece that follows the row `previous`, which ends the task's first `days_before`.
+fn Builder.add_next_piece(
+  edit self,
+  position: Size,
+  needs: Needs,
+  previous: Size,
+  days_before: Size,
+  piece: Piece,
+) -> Size {
+  proved require @can_add(position, needs) and @ends_days(previous, position, days_before)
+  proved require days_before > 0 and fits_in(@schedule.tasks[position], days_before, piece.days)
+  claim @plan.extends(old @plan) and @ends_days(result, position, days_before + piece.days)
+
+  task = @schedule.tasks[position]
+  @anchor_rows[(position, :cut(days_before))] = previous
+  var row = Row {
+    task: position,
+    role: :work,
+    calendar: task.calendar,
+    days: piece.days,
+    cost: piece.cost,
+    after: [previous],
+    is_done: @plan.rows[previous].is_done,
+  }
+
+  is_resuming = task.progress is :under_way(_, days_done) and days_before == days_done
+  if is_resuming { row = @hold(needs, row) }
+  proof span_is_placed(self, position)
+  proof ends_in_time(self, position, days_before + piece.days)
+  added = @plan.add(row)
+  prove has_done(task, @dates[position], days_before + piece.days, @plan.dates[added].finish)
+  added
+}
+
+// The milestone waits for the task's last piece, and for the links to its finish.
+fn Builder.add_finish_milestone(edit self, position: Size, needs: Needs, last_piece: Size) -> Size {
+  proved require @can_add(position, needs) and not needs.to_finish.is_empty()
+  proved require @plan.is_piece(last_piece, position)
+    and @plan.dates[last_piece].finish == @dates[position].finish
+  claim @plan.extends(old @plan)
+  claim result < @plan.rows.size and @plan.dates[result].finish == @dates[position].finish
+
+  proof span_is_placed(self, position)
+  after = [last_piece] + @follow(position, needs.to_finish)
+
+  // On the crew's calendar, this would slip from Friday evening to Monday morning.
+  calendar = Frozen.of(Calendar.every_day())
+  @plan.add(Row { task: position, role: :finish_milestone, calendar, after })
 }
 
 fn cuts_among(anchors: Set<Anchor>) -> List<Int> {
@@ -336,15 +331,13 @@ pub fn build_plan(schedule: Schedule, dates: [Span], handover: Handover) -> Plan
     and result.is_split_except_for_waits(schedule.status_date_or_start())
   claim result.has_no_done_wait()
 
-  var builder = Builder { plan: Plan(schedule.start) }
+  var builder = Builder { schedule, dates, handover, plan: Plan(schedule.start) }
   for position, needs in find_needs(schedule, dates, handover) {
     invariant every done in 0..position {
       if handover.wholes(schedule, dates)[done] is some(whole) { builder.plan.spans(done, whole) }
     }
 
-    if not handover.leaves_out(schedule.tasks[position]) {
-      builder.add_task(schedule, dates, handover, position, needs)
-    }
+    if not handover.leaves_out(schedule.tasks[position]) { builder.add_task(position, needs) }
   }
 
   builder.plan
