@@ -12,9 +12,13 @@ pub fn Handover.leaves_out(self, task: Task) -> Bool {
   @skips_finished and task.progress is :finished(_)
 }
 
-// The links into a task that the new schedule has to stand for.
+// Whether the new schedule has to stand for this link into `task`. No link holds a finished task.
+pub fn Handover.carries(self, schedule: Schedule, task: Task, link: Link) -> Bool {
+  task.progress is not :finished(_) and not @leaves_out(schedule.tasks[link.predecessor])
+}
+
 pub fn Handover.links_to_carry(self, schedule: Schedule, task: Task) -> List<Link> {
-  task.open_links().filter(link => not @leaves_out(schedule.tasks[link.predecessor]))
+  task.links.filter(link => @carries(schedule, task, link))
 }
 
 // When each whole task starts and finishes, or none for one that's left out.

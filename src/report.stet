@@ -20,11 +20,10 @@ pub fn report(models: Models, delay_days: Size) -> Text {
     any pins_section(of) returned text { identical(of, models) and result.contains(text) }
   }
 
-  var links = lost_links_section(models)
-  if leads_section(models) is some(leads) { links += "\n" + leads }
-  if models.schedule.status_date is not none { links += "\n" + out_of_sequence_section(models) }
-
-  sections = [summary(models), pins_section(models), links, delays_section(models, delay_days)]
+  var sections: List<Text> = [summary(models), pins_section(models), lost_links_section(models)]
+  if leads_section(models) is some(leads) { sections.push(leads) }
+  if models.schedule.status_date is not none { sections.push(out_of_sequence_section(models)) }
+  sections.push(delays_section(models, delay_days))
 
   whole = sections.join("\n")
   prove appears_at(whole, sections[1], sections[0].size + 1)
@@ -143,49 +142,45 @@ fn pins_section(models: Models) -> Text {
   section("Pinned dates: {rows.size}", ["Row", "Task", "Name", "Not before", "Why"], rows)
 }
 
-fn lost_links_section(models: Models) -> Text {
+// A row for each of the original's links that `is_listed` picks, given its task's position.
+fn link_rows(models: Models, is_listed: fn(Size, Link) -> Bool) -> List<List<Text>> {
   var rows = List<List<Text>>()
   for at, task in models.schedule.tasks {
-    for link in models.handover.links_to_carry(models.schedule, task) {
-      if routes.is_lost(models.schedule, models.dates, at, link) {
-        rows.push([task.id, task.name, describe_link(models, link)])
-      }
+    for link in task.links {
+      if is_listed(at, link) { rows.push([task.id, task.name, describe_link(models, link)]) }
     }
   }
 
-  section("Links with no finish-to-start form: {rows.size}", ["Task", "Name", "Link"], rows)
+  rows
 }
 
-// A lead from a finish leaves its predecessor before the last piece, which is the one that
-// overruns. There's no section if there are no such leads.
-fn leads_section(models: Models) -> Text? {
-  var rows = List<List<Text>>()
-  for at, task in models.schedule.tasks {
-    for link in models.handover.links_to_carry(models.schedule, task) {
-      if link.kind.from is :finish
-          and link.lag < 0
-          and models.schedule.tasks[link.predecessor].has_days_to_do()
-          and not routes.is_lost(models.schedule, models.dates, at, link) {
-        rows.push([task.id, task.name, describe_link(models, link)])
-      }
-    }
-  }
+fn links_section(title: Str, rows: List<List<Text>>) -> Text {
+  section("{title}: {rows.size}", ["Task", "Name", "Link"], rows)
+}
 
-  if rows.is_empty() { return none }
-  section("Leads that may not pass on a delay: {rows.size}", ["Task", "Name", "Link"], rows)
+fn lost_links_section(models: Models) -> Text {
+  rows = link_rows(models, (at, link) => {
+    routes.is_lost(models.schedule, models.dates, models.handover, at, link)
+  })
+
+  links_section("Links with no finish-to-start form", rows)
+}
+
+// There's no section if there are no such leads.
+fn leads_section(models: Models) -> Text? {
+  rows = link_rows(models, (at, link) => {
+    routes.may_miss_overrun(models.schedule, models.dates, models.handover, at, link)
+  })
+
+  if rows.is_empty() { none } else { links_section("Leads that may not pass on a delay", rows) }
 }
 
 fn out_of_sequence_section(models: Models) -> Text {
-  var rows = List<List<Text>>()
-  for task in models.schedule.tasks {
-    for link in task.links {
-      if models.schedule.is_out_of_sequence(task, link, models.dates) {
-        rows.push([task.id, task.name, describe_link(models, link)])
-      }
-    }
-  }
+  rows = link_rows(models, (at, link) => {
+    models.schedule.is_out_of_sequence(models.schedule.tasks[at], link, models.dates)
+  })
 
-  section("Links out of sequence: {rows.size}", ["Task", "Name", "Link"], rows)
+  links_section("Links out of sequence", rows)
 }
 
 // Such as "B starts 2 days earlier".

@@ -1,5 +1,6 @@
 // Restates each link as a point in its predecessor, followed by a waiting period.
 import ./calendar { Calendar, Day, Span }
+import ./handover { Handover }
 import ./schedule { Link, Schedule, Task }
 
 // A point in a task. A cut comes after that many working days, with some still to go.
@@ -77,10 +78,33 @@ pub fn route_to_finish(schedule: Schedule, dates: [Span], position: Size, link: 
   route_by_date(schedule, dates, task, link, schedule.earliest_finish(task, link, dates))
 }
 
-// Whether nothing in the plan stands for this link to the task at `position`.
-pub fn is_lost(schedule: Schedule, dates: [Span], position: Size, link: Link) -> Bool {
-  route_to_start(schedule, dates, position, link) is none
+// Whether the plan should stand for this link to the task at `position`, and nothing in it does.
+pub fn is_lost(
+  schedule: Schedule,
+  dates: [Span],
+  handover: Handover,
+  position: Size,
+  link: Link,
+) -> Bool {
+  handover.carries(schedule, schedule.tasks[position], link)
+    and route_to_start(schedule, dates, position, link) is none
     and route_to_finish(schedule, dates, position, link) is none
+}
+
+// Whether the plan has this link as a lead that an overrun may not reach. A lead from a finish
+// leaves its predecessor before the last piece, which is the one that overruns.
+pub fn may_miss_overrun(
+  schedule: Schedule,
+  dates: [Span],
+  handover: Handover,
+  position: Size,
+  link: Link,
+) -> Bool {
+  link.kind.from is :finish
+    and link.lag < 0
+    and schedule.tasks[link.predecessor].has_days_to_do()
+    and handover.carries(schedule, schedule.tasks[position], link)
+    and not is_lost(schedule, dates, handover, position, link)
 }
 
 // A route that counts the link's own lag, and so stays right wherever the predecessor moves.

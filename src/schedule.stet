@@ -67,11 +67,6 @@ pub fn Task.whole(self, dates: Span) -> Span {
   if @progress is :under_way(start, _) { Span { ..dates, start } } else { dates }
 }
 
-// The links that still hold the task, which a finished one has none of.
-pub fn Task.open_links(self) -> [Link] {
-  if @progress is :finished(_) { [] } else { @links }
-}
-
 // Every task comes after its predecessors. Progress is as of the morning of the status date.
 pub data Schedule { start: Day, status_date: Day? = none, tasks: List<Task> }
 
