@@ -104,8 +104,8 @@ fn Calendars.named(self, name: Text?, task: TaskEntry) -> Frozen<Calendar>? {
   @by_name.get(wanted) else fail Problem.unknown_calendar(task.id, wanted)
 }
 
-// The entries' positions, with each after those of its predecessors, and otherwise as listed.
-fn working_order(entries: [TaskEntry]) -> List<Int> {
+// Each entry has an edge to each of its predecessors.
+fn dependencies_of(entries: [TaskEntry]) -> graph.Graph {
   var positions = Map<Text, Int>()
   for position, entry in entries {
     if positions.has(entry.id) { fail Problem.repeated_task(entry.id) }
@@ -116,18 +116,13 @@ fn working_order(entries: [TaskEntry]) -> List<Int> {
     positions.get(link.from) else fail Problem.unknown_predecessor(entry.id, link.from)
   }))
 
-  depends_on = graph.Graph.of_lists(predecessors)
-  _ = depends_on.reverse_toposort() catch cycle {
-    ids = cycle.nodes.reversed().map(node => Text(entries[node].id))
-    fail Problem.circular(ids + [ids[0]])
-  }
-
-  listed_order(depends_on)
+  graph.Graph.of_lists(predecessors)
 }
 
-// Takes each task in turn, after those that it depends on and that aren't placed yet. Of these, the
-// next is always the first whose own predecessors are all placed. The graph has no loop.
-fn listed_order(depends_on: graph.Graph) -> List<Int> {
+// Takes each task in the file's order, after those that it depends on and that aren't placed yet.
+// Of these, the next is always the first whose own predecessors are all placed. A task that's in a
+// loop, or that depends on one, is never placed.
+fn predecessors_first(depends_on: graph.Graph) -> List<Int> {
   tasks = List.filled_by(depends_on.node_count, task => Int(task))
   leads_to = depends_on.reversed()
 
@@ -145,6 +140,17 @@ fn listed_order(depends_on: graph.Graph) -> List<Int> {
   }
 
   order
+}
+
+// The ids around one of the graph's loops, in the order of its links and back to the first.
+fn ids_in_loop(entries: [TaskEntry], depends_on: graph.Graph) -> List<Text> {
+  // A sort is how the library finds a loop.
+  _ = depends_on.reverse_toposort() catch cycle {
+    ids = cycle.nodes.reversed().map(node => Text(entries[node].id))
+    return ids + [ids[0]]
+  }
+
+  panic("only a loop keeps a task from being placed")
 }
 
 fn day_of(date: time.Date?) -> Day? { date.map(given => Int(given.day_number())) }
@@ -196,8 +202,12 @@ pub fn read(source: [u8]) -> Schedule {
   status_date = day_of(file.status_date)
   if (status_date else start) < start { fail Problem.early_status_date }
   calendars = Calendars(file.calendars)
+  depends_on = dependencies_of(file.tasks)
+  order = predecessors_first(depends_on)
+  if order.size < file.tasks.size { fail Problem.circular(ids_in_loop(file.tasks, depends_on)) }
+
   var tasks = List<Task>(), positions = Map<Text, Size>()
-  for listed_at in working_order(file.tasks) {
+  for listed_at in order {
     entry = file.tasks[listed_at]
     links = entry.links.map(link => {
       predecessor = positions.get(link.from) else panic("predecessors come first")
