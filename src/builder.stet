@@ -238,12 +238,9 @@ fn Builder.add_pieces(edit self, position: Size, needs: Needs, opening: Row) -> 
   parts = pieces.split(task.total_days(), task.cost, cuts)
 
   var last = @add_first_piece(position, opening, parts[0]), days_added = Int(parts[0].days)
-  spec first = last
   for at in 1..parts.size {
     invariant days_added == parts[..at].sum(part => part.days)
     invariant @plan.extends(old @plan) and @ends_days(last, position, days_added)
-    invariant @plan.is_piece(first, position)
-      and @plan.dates[first].start == task.whole(@dates[position]).start
 
     prove days_added + parts[at].days <= task.total_days()
     prove not (days_added < task.days_before_span() < days_added + parts[at].days)

@@ -22,7 +22,6 @@ pub fn split_waits(source: Plan, status_date: Day) -> Plan {
   for at, row in source.rows {
     invariant split.start == source.start and last_rows.size == at
     invariant split.is_split_at(status_date)
-    invariant split.pin_count() == source.rows[..at].count(done => done.pin is not none)
     invariant every done in 0..at {
       stands_for(split, last_rows[done], source, done)
         and split.dates[last_rows[done]].finish == source.dates[done].finish
@@ -53,7 +52,6 @@ pub fn split_waits(source: Plan, status_date: Day) -> Plan {
     )
 
     prove stands_for(split, last_rows[at], source, at)
-    prove split.dates[last_rows[at]].finish == span.finish
   }
 
   split

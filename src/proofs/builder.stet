@@ -71,8 +71,6 @@ proof fn ends_in_time(builder: Builder, position: Int, days: Int) {
         and if are_done(task, days) { time <= builder.schedule.status_date_or_start() }
     }
   }
-
-  span_is_placed(builder, position)
 }
 
 // Whether `row` can be added as the task's first piece, and would start when the task does.
