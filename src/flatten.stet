@@ -109,7 +109,10 @@ fn add_runs(edit flat: Plan, take row: Row, crew: Calendar, span: Span) -> Size 
     proof if row.days > 0 { is_unbroken(crew, run.start, run.finish) }
     prove crew.works_throughout(run)
 
+    spec before = flat
     latest = add_at(edit flat, Row { ..next, days: piece.days, cost: piece.cost }, run.start)
+    prove every added in before.rows.size..latest { is_part_of(flat, added, row, crew, span) }
+    prove is_part_of(flat, latest, row, crew, span)
     spec first = if at == 0 { Int(latest) } else { first }
     next = Row { ..next, pin: none, after: [latest] }
     time = run.finish
